@@ -1,0 +1,11 @@
+// What the user is told on standard error.
+import system
+
+// Something that stops a command from giving its answer.
+pub data Trouble { message: Text }
+
+pub Trouble is Shown {
+  fn text(self) -> Text { @message }
+}
+
+pub fn say(message: Str) { Log.line("storm: {system.unquoted_line(message)}") }
