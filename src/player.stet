@@ -1,0 +1,130 @@
+// Performs steps in a scratch folder. Every call goes through an `io.Folder`, which can't leave the
+// folder and follows no link.
+import file_details
+import io
+import system
+import tasks
+import unix
+import ./script { Script }
+import ./steps { Action, Step }
+
+// A longer write is made in pieces of this size.
+const max_write_bytes = 1 << 20
+
+pub data Interrupted {}
+
+pub type Player {
+  scratch: io.Folder,
+  played: Script,
+  // The files that are open, by the step that made their name.
+  open_files: Map<Int, io.File> = Map(),
+  // The steps that couldn't be performed, because another program had changed the folder.
+  pub readonly blocked: List<Step> = [],
+}
+
+// The folder has to be empty.
+pub fn Player.new(path: Path) -> Player {
+  scratch = io.Folder.open_to_edit(path)
+  for name in [steps.watched, steps.outside] { scratch.make_folders(name, durable: false) }
+  Player { scratch, played: Script.new() }
+}
+
+// Performs the next steps of a script, and then closes the files that they left open. Otherwise
+// shrinking could drop a `close`, and blame the watcher for ignoring an unfinished file.
+pub fn Player.play(edit self, next_steps: [Step]) {
+  var began = Clock.monotonic()
+  for step in next_steps {
+    // The time that the last step took counts toward the pause, as it did in the recording.
+    pause_for(step.pause - (Clock.monotonic() - began))
+    began = Clock.monotonic()
+    @perform(step.action) catch io.Error(e) {
+      if not is_interference(e.reason) { fail e }
+      @blocked.push(step)
+    }
+
+    if @played.add(step) is not none { panic("the steps come from a Script, in order") }
+  }
+
+  for key in @open_files.keys() { @close(key) }
+}
+
+fn pause_for(time: Duration) {
+  // Timer.sleep can time a fraction of a millisecond, which tasks.sleep can't.
+  is_running = if time > 0s { Timer.sleep(time) is :woke } else { tasks.yield_now() }
+  if not is_running { fail Interrupted {} }
+}
+
+// A watcher may move or delete the files that it finds.
+fn is_interference(reason: system.FsError) -> Bool {
+  reason is :missing | :exists | :not_folder | :is_folder | :not_empty | :not_file | :link
+}
+
+fn Player.perform(edit self, action: Action) {
+  match action {
+    :mkdir(path) => @scratch.make_folders(path.join("/"), durable: false)
+    :create(path) => @open_files[@played.steps.size] = @scratch.create_new(path.join("/"), none)
+    :append(path, size) => {
+      key = @open(path)
+      @fill(@open_files[key], @open_files[key].size(), size)
+    }
+    :overwrite(path, size) => {
+      key = @open(path)
+      @fill(@open_files[key], 0, size)
+    }
+    :truncate(path, size) => {
+      key = @open(path)
+      @open_files[key].resize(size)
+    }
+    :close(path) => @close(@open(path))
+    :link(from, to) => file_details.make_hard_link_in(@scratch, from.join("/"), to.join("/"))
+    :symlink(target, path) => make_symlink(@scratch, target, path.join("/"))
+    :rename(from, to) => {
+      @scratch.rename(from.join("/"), to.join("/"), durable: false)
+      if @played.at(to) is some(replaced) { @close(replaced.made_by) }
+    }
+    :remove(path) => {
+      @scratch.remove(path.join("/"), durable: false)
+      @close(@key_of(path))
+    }
+  }
+}
+
+fn Player.key_of(self, path: [Text]) -> Int {
+  @played.at(path)?.made_by else panic("a step only uses a name that exists")
+}
+
+// Opens the file unless it's open already, and returns its key.
+fn Player.open(edit self, path: [Text]) -> Int {
+  key = @key_of(path)
+  if not @open_files.has(key) {
+    @open_files[key] = @scratch.open_to_write(path.join("/"), create: false, durable: false)
+  }
+
+  key
+}
+
+fn Player.close(edit self, key: Int) {
+  if @open_files.swap_remove(key) is some(file) { file.close() }
+}
+
+// Each step has its own filler, so a check that compares contents can tell a stale copy.
+fn Player.fill(self, file: io.File, start: Size, size: Size) {
+  line = "step {@played.steps.size + 1} filler\n"
+  filler = line.repeat(min(size, max_write_bytes).ceil_div(line.size))
+  for done in 0..size by max_write_bytes {
+    if done > 0 { pause_for(0s) }
+    file.write_at(start + done, filler.bytes[..min(size - done, max_write_bytes)])
+  }
+}
+
+// The target is kept as it was recorded, wherever it leads.
+fn make_symlink(scratch: io.Folder, target: Str, path: Str) {
+  scratch.with_parent(path, (folder, name) => {
+    result = FileControl.any_link_in(
+      system.raw_name_bytes(target),
+      folder.handle,
+      system.raw_name_bytes(name),
+    )
+    if result is :failed(reason) { fail reason }
+  })
+}
