@@ -1,0 +1,91 @@
+// Replays a script against the watcher with different pauses, to see whether the check fails.
+import random
+import ./messages { Trouble }
+import ./player { Interrupted }
+import ./script { Script }
+import ./steps { Pause, Step }
+
+// `code` is the check's exit code, and `report` has lines for the developer to read.
+pub data Outcome { code: Int, report: List<Text> = [] }
+
+// Performs a script against a new copy of the watcher, and then runs the check.
+pub port Bench {
+  replay(script: Script) within forever -> checked(Outcome) | trouble(Text) | interrupted
+}
+
+// A script whose replay made the check fail. Only `attempt` makes one.
+pub type Failure { pub readonly script: Script, pub readonly outcome: Outcome }
+
+// Replays the script once, with the pauses that it has.
+pub fn attempt(take script: Script) -> Failure? {
+  match Bench.replay(script) {
+    :checked(outcome) => if outcome.code == 0 { none } else { Failure { script, outcome } }
+    :trouble(message) => fail Trouble { message }
+    :interrupted | :canceled | :timed_out => fail Interrupted {}
+    :malformed => fail Trouble { message: "the replay gave no answer" }
+  }
+}
+
+pub table Pacing | description: Str {
+  written        | "the pauses as written"
+  rushed         | "no pauses"
+  varied         | "varied pauses"
+}
+
+// Tries are counted from 0.
+pub table pacing_of(try_number: Size) -> Pacing {
+  0    => :written
+  1    => :rushed
+  else => :varied
+}
+
+pub fn paced(script: Script, pacing: Pacing, edit rng: random.Rng) -> Script {
+  match pacing {
+    :written => script
+    :rushed => with_pauses(script, script.steps.map(_ => 0s))
+    :varied => with_pauses(script, varied_pauses(script.steps, edit rng))
+  }
+}
+
+// Setup is done before the watcher starts, so its pauses are left out.
+pub fn with_pauses(script: Script, pauses: [Pause]) -> Script {
+  require pauses.size == script.steps.size
+
+  var steps = copy script.steps
+  for index, edit step in steps {
+    step.pause = if step.origin is :setup { 0s } else { pauses[index] }
+  }
+
+  Script.of_possible(steps)
+}
+
+// The whole script is sped up or slowed down, and each pause varies around that. Scaling can't part
+// two steps that came at once, so a few steps also get a short stall.
+fn varied_pauses(steps: [Step], edit rng: random.Rng) -> List<Pause> {
+  percent = rng.choice([5, 25, 50, 100, 200]) else panic("there are choices")
+  stall_one_in = max(steps.size / 10, 3)
+  var pauses = List<Pause>()
+  for step in steps {
+    scaled = step.pause * (percent * rng.between(50, 150)) / 10_000
+    stall = if rng.below(stall_one_in) == 0 { rng.below(20_000) * 1us } else { 0s }
+    pauses.push(scaled + stall)
+  }
+
+  pauses
+}
+
+// Replays the script up to `tries` times, and returns the first failure.
+pub fn find_failure(
+  script: Script,
+  tries: Size,
+  edit rng: random.Rng,
+  on_result: fn(Size, Failure?),
+) -> Failure? {
+  for try_number in 0..tries {
+    failure = attempt(paced(script, pacing_of(try_number), edit rng))
+    on_result(try_number, failure)
+    if failure is not none { return failure }
+  }
+
+  none
+}
