@@ -8,4 +8,11 @@ pub Trouble is Shown {
   fn text(self) -> Text { @message }
 }
 
+// A signal stopped the work.
+pub data Interrupted {}
+
+pub Interrupted is Shown {
+  fn text(self) -> LogLine { "interrupted" }
+}
+
 pub fn say(message: Str) { Log.line("storm: {system.unquoted_line(message)}") }

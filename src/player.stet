@@ -5,13 +5,12 @@ import io
 import system
 import tasks
 import unix
+import ./messages { Interrupted }
 import ./script { Script }
 import ./steps { Action, Step }
 
 // A longer write is made in pieces of this size.
 const max_write_bytes = 1 << 20
-
-pub data Interrupted {}
 
 pub type Player {
   scratch: io.Folder,

@@ -1,7 +1,6 @@
 // Replays a script against the watcher with different pauses, to see whether the check fails.
 import random
-import ./messages { Trouble }
-import ./player { Interrupted }
+import ./messages { Interrupted, Trouble }
 import ./script { Script }
 import ./steps { Pause, Step }
 

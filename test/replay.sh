@@ -1,0 +1,62 @@
+#!/bin/sh
+# Replays against real commands: exit codes, setup, and what's left behind.
+set -eu
+. "$(dirname "$0")/helpers.sh"
+
+cat > script <<'END'
+setup create old
+mkdir forms
+create ../outside/1
+append ../outside/1 3000000
+rename ../outside/1 forms/a%20b
+link forms/a%20b again
+symlink /nowhere/./x dangling
+END
+
+# The watcher lists what it starts with, and leaves a process outside its own group.
+watcher='ls "$STORM_FOLDER" > "$STORM_STATE/first"; setsid sleep 60 & echo $! > pid; echo up; wait'
+replay() { "$PROGRAM" replay script --watcher "$watcher" --ready up --settle 0s "$@"; }
+expect_clean() {
+  test -z "$(ls scratch)" || { echo "a scratch folder was left"; exit 1; }
+  if kill -0 "$(cat pid)" 2> /dev/null; then echo "the watcher's child was left"; exit 1; fi
+}
+
+expect_exit 0 replay --check 'cd "$STORM_FOLDER" && test "$(cat "$STORM_STATE/first")" = old &&
+  test "$(stat -c "%s %h" "forms/a b")" = "3000000 2" && test "$(readlink dangling)" = /nowhere/./x'
+expect_text err 'try 4, with varied pauses: the check passed'
+expect_clean
+
+expect_exit 1 replay --check 'echo a form is missing; exit 3'
+expect_text err 'try 1, with the pauses as written: the check failed with exit code 3'
+expect_text err 'check: a form is missing'
+expect_text err 'watcher: up'
+expect_clean
+
+# None of these is an answer from the check.
+expect_exit 2 replay --check ./no-such-check
+expect_text err "the check can't be run"
+expect_clean
+expect_exit 2 replay --check 'kill -9 $$'
+expect_text err 'killed by signal 9'
+expect_exit 2 replay --check 'sleep 60' --timeout 2s
+expect_text err "the check didn't end within 2s"
+expect_clean
+expect_exit 2 "$PROGRAM" replay script --watcher 'echo no config' --ready up --check false
+expect_text err 'the watcher ended before the first step: no config'
+expect_exit 2 "$PROGRAM" replay script --watcher 'sleep 60' --ready up --timeout 100ms --check false
+expect_text err "the watcher didn't print"
+
+# A signal in the middle of a replay cleans up too.
+rm pid
+"$PROGRAM" replay script --watcher "$watcher" --warmup 60s --check true 2> err &
+storm=$!
+wait_for test -s pid
+kill -TERM $storm
+expect_exit 143 wait $storm
+expect_clean
+
+# A watcher that deletes what it finds can block a step.
+printf 'setup create a\nrename a b\n' > script
+watcher='rm "$STORM_FOLDER/a"; echo up; sleep 60'
+expect_exit 1 replay --check false
+expect_text err 'blocked 1 step, from: rename a b'
