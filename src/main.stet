@@ -7,6 +7,7 @@ import ./notation
 import ./messages { Trouble, say }
 import ./rig { Rig }
 import ./script { Script }
+import ./shrink { Count }
 import ./trials { Bench, Failure }
 
 // Records folder activity as a script, and shrinks it to the few steps that confuse a watcher.
@@ -28,7 +29,6 @@ data Replay {
 
 type Wait = Duration where it >= 0s, "can't be negative"
 type Limit = Duration where it > 0s, "has to be above 0s"
-type Count = Size where it >= 1, "has to be at least 1"
 
 Command is cli.Cli
 

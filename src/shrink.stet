@@ -1,0 +1,124 @@
+// Removes steps from a failing script for as long as the failure recurs.
+import random
+import sha256
+import ./messages { Trouble }
+import ./notation
+import ./script { Script }
+import ./steps { Pause, Step }
+import ./trials { Failure }
+
+pub type Count = Size where it >= 1, "has to be at least 1"
+
+// A shorter script is paced in up to `tries` ways. It's kept if one of them fails `confirm` times
+// in a row.
+pub data Effort { tries: Count, confirm: Count }
+
+// If a script needs its pauses, it may still not need more than this of each.
+const long_pause = 1s
+
+pub type Shrinker {
+  pub readonly best: Failure,
+  effort: Effort,
+  rng: random.Rng,
+  // Digests of the scripts that didn't fail. Different cuts often leave the same steps.
+  rejected: Set<[u8; 32]> = Set(),
+}
+
+pub fn Shrinker.new(take first: Failure, effort: Effort, rng: random.Rng) -> Shrinker {
+  Shrinker { best: first, effort, rng }
+}
+
+// Shrinks until no single step or pause can be removed. If it fails, `best` is still good.
+pub fn Shrinker.run(edit self, on_progress: fn(Script)) {
+  // Otherwise every step would look unneeded.
+  if trials.attempt(Script.new())?.outcome.code == @best.outcome.code {
+    fail Trouble { message: "the check fails in the same way with no steps at all" }
+  }
+
+  // This comes first because it makes every later replay quicker.
+  _ = @limit_pauses(0s) or @limit_pauses(long_pause)
+
+  var run_size = @best.script.steps.size
+  while run_size > 2 {
+    run_size = min(run_size, @best.script.steps.size).ceil_div(2)
+    _ = @remove_runs(run_size, on_progress)
+  }
+
+  while @remove_runs(1, on_progress) or @remove_pauses() {}
+}
+
+// Tries to remove each run of that many steps. It works backward, since removing a step only takes
+// later ones with it.
+fn Shrinker.remove_runs(edit self, run_size: Size, on_progress: fn(Script)) -> Bool {
+  var end = @best.script.steps.size, is_shorter = false
+  while end > 0 {
+    start = max(end - run_size, 0)
+    if @consider(without(@best.script, start, end)) {
+      is_shorter = true
+      on_progress(@best.script)
+    }
+
+    end = min(start, @best.script.steps.size)
+  }
+
+  is_shorter
+}
+
+// Leaves out a run of steps, and the later ones that needed them. Their pauses pass to the next
+// step that stays, so that the rest keep their distance.
+fn without(script: Script, start: Size, end: Size) -> Script {
+  var shorter = Script.new(), owed: Pause = 0s
+  for index, step in script.steps {
+    pause = step.pause + owed
+    is_kept = not (start <= index < end) and shorter.add(Step { ..step, pause }) is none
+    has_begun = shorter.steps.last() is some(last) and last.origin is not :setup
+    owed = if has_begun and not is_kept { pause } else { 0s }
+  }
+
+  shorter
+}
+
+fn Shrinker.consider(edit self, candidate: Script) -> Bool {
+  digest = sha256.sha256(notation.format(candidate))
+  if candidate.steps.is_empty() or @rejected.has(digest) { return false }
+  for try_number in 0..@effort.tries {
+    paced = trials.paced(candidate, trials.pacing_of(try_number), edit @rng)
+    if @keep_if_it_fails(paced) { return true }
+  }
+
+  @rejected.add(digest)
+  false
+}
+
+fn Shrinker.limit_pauses(edit self, limit: Pause) -> Bool {
+  steps = @best.script.steps
+  if steps.all(step => step.pause <= limit) { return true }
+  @keep_if_it_fails(trials.with_pauses(@best.script, steps.map(step => min(step.pause, limit))))
+}
+
+fn Shrinker.remove_pauses(edit self) -> Bool {
+  var is_quicker = false
+  for index in 0..@best.script.steps.size {
+    var pauses = @best.script.steps.map(step => step.pause)
+    if pauses[index] == 0s { continue }
+    pauses[index] = 0s
+    if @keep_if_it_fails(trials.with_pauses(@best.script, pauses)) { is_quicker = true }
+  }
+
+  is_quicker
+}
+
+// This is the only place where `best` changes.
+fn Shrinker.keep_if_it_fails(edit self, candidate: Script) -> Bool {
+  for _ in 1..@effort.confirm {
+    if @same_failure(candidate) is none { return false }
+  }
+
+  @best = @same_failure(candidate) else return false
+  true
+}
+
+fn Shrinker.same_failure(self, candidate: Script) -> Failure? {
+  failure = try trials.attempt(candidate)
+  if failure.outcome.code == @best.outcome.code { failure } else { none }
+}
