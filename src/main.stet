@@ -3,17 +3,19 @@ import cli
 import io
 import random
 import sockets
+import tasks
 import ./notation
 import ./messages { Trouble, say }
 import ./rig { Rig }
 import ./script { Script }
-import ./shrink { Count }
+import ./shrink { Count, Effort, Shrinker }
 import ./trials { Bench, Failure }
 
 // Records folder activity as a script, and shrinks it to the few steps that confuse a watcher.
 type Command =
-  | verify(script: cli.File)          // check that a script can be performed
+  | verify(script: cli.File)  // check that a script can be performed
   | replay(script: cli.File, Replay)  // replay a script against a watcher, varying the pauses
+  | shrink(script: cli.File, Replay, Shrink)  // print a short script that fails in the same way
 
 data Replay {
   // a shell line that watches $STORM_FOLDER, and keeps its files in $STORM_STATE
@@ -27,6 +29,11 @@ data Replay {
   seed: Int = 1,         // chooses the varied pauses
 }
 
+data Shrink {
+  confirm: Count = 2,  // keep a shorter script only if it fails this many times in a row
+  out: cli.File?,      // save the short script here, in place of printing it
+}
+
 type Wait = Duration where it >= 0s, "can't be negative"
 type Limit = Duration where it > 0s, "has to be above 0s"
 
@@ -38,13 +45,30 @@ Replay is cli.Cli {
   ready as "--ready TEXT"
 }
 
+Shrink is cli.Cli { out as "-o --out SCRIPT" }
+
 // The exit code for anything that stops a command from giving its answer.
 const trouble: u8 = 2
+
+// A race may not fail every time, so a short script is replayed to show how reliable it is.
+const final_replays = 5
 
 fn load(file: cli.File) -> Script {
   notation.parse(io.read_text(file.path())) catch notation.BadLine(bad) {
     fail Trouble { message: "{file.text()}:{bad.line_number}: {bad.message}" }
   }
+}
+
+// This works after a signal too. A script may have taken hours to make, so it's printed if it can't
+// be saved.
+fn deliver(script: Script, out: cli.File?) {
+  text = notation.format(script)
+  tasks.uncanceled(forever, () => {
+    io.save_or_print(out?.path(), add => add(text)) catch e {
+      if out is not none { io.write_stdout(text) }
+      fail e
+    }
+  })
 }
 
 fn summary(script: Script) -> Text {
@@ -79,6 +103,30 @@ fn replay(script: Script, options: Replay) -> u8 {
   1
 }
 
+fn shrink_script(script: Script, options: Replay, extras: Shrink) -> u8 {
+  var rng = random.new(options.seed)
+  first = find_failure(script, options.tries, edit rng) else {
+    say("the check never failed, so there's nothing to shrink")
+    return 1
+  }
+
+  var shrinker = Shrinker.new(first, Effort { tries: options.tries, confirm: extras.confirm }, rng)
+  shrinker.run(shorter => say("still fails with {summary(shorter)}")) catch e {
+    if shrinker.best.script.steps.size < script.steps.size {
+      say("stopped early, so this script may not be the shortest")
+      deliver(shrinker.best.script, extras.out)
+    }
+
+    fail e
+  }
+
+  for line in shrinker.best.outcome.report { say(line) }
+  say("shrunk from {script.steps.size} to {summary(shrinker.best.script)}")
+  deliver(shrinker.best.script, extras.out)
+  say("it failed {shrinker.count_failures(final_replays)} of {final_replays} more replays")
+  0
+}
+
 fn run(command: Command) -> u8 {
   match command {
     :verify(file) => {
@@ -86,6 +134,9 @@ fn run(command: Command) -> u8 {
       0
     }
     :replay(file, options) => with Bench = options.rig() { replay(load(file), options) }
+    :shrink(file, options, extras) => with Bench = options.rig() {
+      shrink_script(load(file), options, extras)
+    }
   }
 }
 

@@ -7,7 +7,7 @@ import ./script { Script }
 import ./steps { Pause, Step }
 import ./trials { Failure }
 
-pub type Count = Size where it >= 1, "has to be at least 1"
+pub type Count = Int where it >= 1, "has to be at least 1"
 
 // A shorter script is paced in up to `tries` ways. It's kept if one of them fails `confirm` times
 // in a row.
@@ -45,6 +45,16 @@ pub fn Shrinker.run(edit self, on_progress: fn(Script)) {
   }
 
   while @remove_runs(1, on_progress) or @remove_pauses() {}
+}
+
+// Replays the best script that many times, and returns how often it failed in the same way.
+pub fn Shrinker.count_failures(self, replays: Size) -> Size {
+  var failures: Size = 0
+  for _ in 0..replays {
+    if @same_failure(@best.script) is not none { failures += 1 }
+  }
+
+  failures
 }
 
 // Tries to remove each run of that many steps. It works backward, since removing a step only takes

@@ -76,7 +76,7 @@ fn varied_pauses(steps: [Step], edit rng: random.Rng) -> List<Pause> {
 // Replays the script up to `tries` times, and returns the first failure.
 pub fn find_failure(
   script: Script,
-  tries: Size,
+  tries: Int,
   edit rng: random.Rng,
   on_result: fn(Size, Failure?),
 ) -> Failure? {

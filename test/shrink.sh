@@ -1,0 +1,39 @@
+#!/bin/sh
+# Shrinks with real commands. The check looks only at the folder, so timing can't change the result.
+set -eu
+. "$(dirname "$0")/helpers.sh"
+
+for n in $(seq 20); do
+  printf '+1ms mkdir s%s\ninferred create s%s/tmp\nappend s%s/tmp 10\nrename s%s/tmp s%s/form\n' \
+    "$n" "$n" "$n" "$n" "$n"
+done > long
+options='--ready up --settle 0s --tries 2'
+watcher='echo up; exec sleep 60'
+check='test ! -e "$STORM_FOLDER/s7/form"'
+
+printf 'mkdir s7\ninferred create s7/tmp\nrename s7/tmp s7/form\n' > expected
+expect_exit 0 "$PROGRAM" shrink long --watcher "$watcher" $options --check "$check"
+diff expected out
+expect_text err 'shrunk from 80 to 3 steps (0 setup, 1 inferred)'
+expect_text err 'it failed 5 of 5 more replays'
+
+# A script that can't be saved is printed.
+expect_exit 2 "$PROGRAM" shrink expected --watcher "$watcher" $options --check "$check" -o no/short
+diff expected out
+
+expect_exit 1 "$PROGRAM" shrink long --watcher "$watcher" $options --check true
+test ! -s out
+expect_exit 2 "$PROGRAM" shrink long --watcher "$watcher" $options --check false
+expect_text err 'with no steps at all'
+test ! -s out
+
+# A signal leaves the shortest script so far. The check stalls once there's been some progress.
+"$PROGRAM" shrink long --watcher "$watcher" $options -o short \
+  --check "if grep -q 'still fails' log; then touch stalled; sleep 60; fi; $check" 2> log &
+storm=$!
+wait_for test -e stalled
+kill -TERM $storm
+expect_exit 143 wait $storm
+test "$(wc -l < short)" = 40
+expect_exit 1 "$PROGRAM" replay short --watcher "$watcher" $options --check "$check"
+test -z "$(ls scratch)"
