@@ -1,0 +1,40 @@
+// Events and looks that are made by hand. The top folder's watch is 1.
+import unix { Change, ChangeKind }
+import ./layout { Id }
+import ./survey { Identity, Listing, Look, Notice, Sighting, Survey }
+
+pub fn on_file(kind: ChangeKind, name: Str, watch: Int = 1, move_id: Int = 0) -> Notice {
+  Notice { time: 0s, change: Change { id: watch, kind, name: name.bytes, move_id } }
+}
+
+pub fn on_folder(kind: ChangeKind, name: Str, watch: Int = 1, move_id: Int = 0) -> Notice {
+  change = on_file(kind, name, watch, move_id).change
+  Notice { time: 0s, change: Change { ..change, is_folder: true } }
+}
+
+pub fn file(inode: Int, size: Size = 0, links: Int = 1) -> Sighting {
+  Sighting { kind: :file, identity: Identity { device: 1, inode }, size, links }
+}
+
+pub fn folder(inode: Int) -> Sighting { Sighting { ..file(inode), kind: :folder } }
+
+// Returns the number of the node that's in question at that path.
+pub fn asked(survey: Survey, path: Str) -> Id {
+  survey.questions().first_where(question => question.path == path)?.id
+    else panic("{path} isn't in question")
+}
+
+pub fn sighted(survey: Survey, path: Str, sighting: Sighting) -> Look {
+  Look { id: asked(survey, path), answer: :sighted(sighting) }
+}
+
+// A folder's inode is the same as its watch.
+pub fn listed(survey: Survey, path: Str, watch: Int, entries: List<(Text, Sighting)>) -> Look {
+  Look { id: asked(survey, path), answer: :listed(folder(watch), Listing { watch, entries }) }
+}
+
+pub fn started_with(entries: List<(Text, Sighting)>) -> Survey {
+  var survey = Survey.new(0s)
+  expect survey.advance([listed(survey, "", 1, entries)], []) is none
+  survey
+}

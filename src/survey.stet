@@ -1,0 +1,257 @@
+// Follows one unbroken stream of inotify events, and ties each to the file that it's about.
+//
+// An event has only a name. The rest has to come from a look at the disk, by which time the name
+// may be another file's. So the work goes in rounds: look at what's in question, and then read
+// every event so far. A look is believed only if none of those events renamed, removed or replaced
+// a name on its path. Otherwise it's taken again in the next round, wherever the file is by then.
+import system
+import unix { Change }
+import ./layout { Id, Layout, Place }
+
+pub type Kind = folder | file | symlink(target: Text)
+pub data Identity { device: Int, inode: Int }
+
+// What a look showed. A pipe, a socket or a device is special, and passes for an empty file.
+pub data Sighting {
+  kind: Kind,
+  identity: Identity,
+  size: Size = 0,
+  links: Int = 1,
+  is_special: Bool = false,
+}
+
+// A folder's entries, listed after it was given the watch with this number.
+pub data Listing { watch: Int, entries: List<(Text, Sighting)> }
+
+pub data Question { id: Id, path: Text, is_folder: Bool }
+pub type Answer = sighted(Sighting) | listed(Sighting, Listing) | unreadable
+pub data Look { id: Id, answer: Answer }
+
+// The time is counted from the start of the recording.
+pub data Notice { time: Duration, change: Change }
+
+// A file's size after that many writes.
+pub data Measure { writes: Size, size: Size }
+
+// One name's life, through any renames.
+pub data Node {
+  is_folder: Bool,
+  sighting: Sighting? = none,
+  // What was in a folder before it was watched. No event says how these came to be there.
+  found: List<(Text, Id)> = [],
+  is_listed: Bool = false,
+  writes: Size = 0,
+  was_opened: Bool = false,
+  measures: List<Measure> = [],
+}
+
+// A file arrives when it's moved in from a folder that isn't watched, and leaves in the same way.
+pub type Event =
+  | created(Id, Place)
+  | arrived(Id, Place)
+  | moved(Id, Place)
+  | left(Id)
+  | removed(Id)
+  | written(Id)
+  | closed(Id)
+
+pub data Record { time: Duration, event: Event, is_inferred: Bool = false }
+
+// Why a survey can't go on. It's confused if an event contradicts what it knows.
+pub type Ending = overflowed | confused | folder_gone
+
+pub type Survey {
+  pub readonly start: Duration,
+  pub readonly nodes: List<Node> = [Node { is_folder: true }],
+  pub readonly records: List<Record> = [],
+  layout: Layout = Layout.new(),
+  folders_by_watch: Map<Int, Id> = Map(),
+  in_question: Set<Id> = Set.of([layout.top]),
+}
+
+// What's known only during one round.
+type Round {
+  // The folders whose listing was believed in this round.
+  fresh_folders: Set<Id> = Set(),
+  vacated: Set<Place> = Set(),
+  // The second halves of renames, by the number that both halves have.
+  destinations: Map<Int, Change> = Map(),
+  finished_moves: Set<Int> = Set(),
+  // Whether some folder had no watch, so that a move to or from it would show only one half.
+  has_blind_spot: Bool,
+}
+
+pub fn Survey.new(start: Duration) -> Survey { Survey { start } }
+
+pub fn Survey.has_questions(self) -> Bool { not @in_question.is_empty() }
+
+// Folders come first, since events are being lost until they're watched.
+pub fn Survey.questions(self) -> List<Question> {
+  var questions = @in_question.keys().filter_map(id => {
+    Question { id, path: (try @layout.path(id)).join("/"), is_folder: @nodes[id].is_folder }
+  })
+
+  questions.sort_by(question => not question.is_folder)
+  questions
+}
+
+// Ends a round. The notices have to be all that came between the last round and the last look.
+pub fn Survey.advance(edit self, looks: [Look], notices: [Notice]) -> Ending? {
+  var round = Round { has_blind_spot: @in_question.any(id => @nodes[id].is_folder) }
+  var changed_names = Set<(Int, Text)>()
+  for notice in notices {
+    change = notice.change
+    if change.kind is :moved_here { round.destinations[change.move_id] = change }
+    if change.kind is :created | :removed | :moved_away | :moved_here {
+      changed_names.add((change.id, system.decode_file_name(change.name)))
+    }
+  }
+
+  var changed_places = Set<Place>(), sizes = List<(Id, Size)>()
+  for (watch, name) in changed_names {
+    if @folders_by_watch.get(watch) is some(folder) { changed_places.add(Place { folder, name }) }
+  }
+
+  for look in looks {
+    if @layout.any_place(look.id, place => changed_places.has(place)) { continue }
+    match look.answer {
+      :sighted(sighting) => @believe(look.id, sighting, edit sizes)
+      :listed(sighting, listing) => {
+        @believe(look.id, sighting, edit sizes)
+        @folders_by_watch[listing.watch] = look.id
+        @nodes[look.id].is_listed = true
+        round.fresh_folders.add(look.id)
+        for (name, entry) in listing.entries {
+          if changed_names.has((listing.watch, name)) { continue }
+          id = @find(Place { folder: look.id, name }, entry.kind is :folder)
+          @believe(id, entry, edit sizes)
+          if entry.kind is :folder { @in_question.add(id) }
+        }
+      }
+      :unreadable => _ = @in_question.swap_remove(look.id)
+    }
+  }
+
+  ending = @follow_all(notices, edit round)
+
+  // A size may include this round's writes. If it misses some, the next look will correct it.
+  for (id, size) in sizes { @nodes[id].measure(size) }
+  @in_question = Set.of(@in_question.keys().filter(id => @layout.is_within(id, layout.top)))
+  ending
+}
+
+fn Node.measure(edit self, size: Size) {
+  if @measures.last()?.writes == @writes { _ = @measures.pop() }
+  @measures.push(Measure { writes: @writes, size })
+}
+
+fn Survey.believe(edit self, id: Id, sighting: Sighting, edit sizes: List<(Id, Size)>) {
+  _ = @in_question.swap_remove(id)
+  if @nodes[id].sighting is none { @nodes[id].sighting = sighting }
+  if sighting.kind is :file { sizes.push((id, sighting.size)) }
+}
+
+fn Survey.add_node(edit self, place: Place, is_folder: Bool) -> Id {
+  id = @layout.add()
+  @nodes.push(Node { is_folder })
+  @layout.put(id, place)
+  @in_question.add(id)
+  id
+}
+
+fn Survey.find(edit self, place: Place, is_folder: Bool) -> Id {
+  id = @add_node(place, is_folder)
+  @nodes[place.folder].found.push((place.name, id))
+  id
+}
+
+fn Survey.follow_all(edit self, notices: [Notice], edit round: Round) -> Ending? {
+  for notice in notices {
+    event = @follow(notice.change, edit round) catch ending { return ending }
+    if event is some(known) {
+      is_inferred = round.has_blind_spot and known is :arrived(_, _) | :left(_)
+      @records.push(Record { time: notice.time, event: known, is_inferred })
+      if notice.change.is_folder and known is :created(_, _) | :arrived(_, _) {
+        round.has_blind_spot = true
+      }
+    }
+  }
+
+  none
+}
+
+// Returns none for a folder that has left, or whose look wasn't believed. The next look at that one
+// will find what its events did.
+fn Survey.place_of(self, change: Change) -> Place? {
+  folder = try @folders_by_watch.get(change.id)
+  if change.name.is_empty() or not @layout.is_within(folder, layout.top) { return none }
+  Place { folder, name: system.decode_file_name(change.name) }
+}
+
+// A listing misses a name that's moved or removed as it's made, but the event shows it was there.
+fn Survey.occupant(edit self, place: Place, is_folder: Bool, round: Round) -> Id? {
+  if @layout.at(place) is some(id) {
+    return if @nodes[id].is_folder == is_folder { id } else { none }
+  }
+
+  if not round.fresh_folders.has(place.folder) or round.vacated.has(place) { return none }
+  @find(place, is_folder)
+}
+
+fn Survey.follow(edit self, change: Change, edit round: Round) -> Event? {
+  if change.kind is :events_lost { fail Ending.overflowed }
+  if change.kind is :watch_ended and @folders_by_watch.get(change.id) == layout.top {
+    fail Ending.folder_gone
+  }
+
+  place = try @place_of(change)
+  match change.kind {
+    :created => {
+      if @layout.at(place) is not none { fail Ending.confused }
+      :created(@add_node(place, change.is_folder), place)
+    }
+    :moved_here => {
+      if round.finished_moves.has(change.move_id) { return none }
+      @check_replaceable(place, change.is_folder)
+      :arrived(@add_node(place, change.is_folder), place)
+    }
+    :moved_away => {
+      id = @vacate(place, change.is_folder, edit round)
+      destination = round.destinations.get(change.move_id) else return :left(id)
+      to = @place_of(destination) else return :left(id)
+      @check_replaceable(to, change.is_folder)
+      round.finished_moves.add(change.move_id)
+      @layout.put(id, to)
+      if not change.is_folder { @in_question.add(id) }
+      :moved(id, to)
+    }
+    :removed => :removed(@vacate(place, change.is_folder, edit round))
+    :written | :closed_after_write => {
+      if change.is_folder { return none }
+
+      // A write that races with a rename can be reported under a name that the file doesn't have.
+      id = try @occupant(place, false, round)
+      @in_question.add(id)
+      @nodes[id].was_opened = true
+      if change.kind is :closed_after_write { return :closed(id) }
+      @nodes[id].writes += 1
+      :written(id)
+    }
+    :metadata_changed | :watch_ended | :events_lost | :unreadable => none
+  }
+}
+
+fn Survey.vacate(edit self, place: Place, is_folder: Bool, edit round: Round) -> Id {
+  id = @occupant(place, is_folder, round) else fail Ending.confused
+  @layout.take_out(id)
+  round.vacated.add(place)
+  id
+}
+
+// Linux reports an exchange of two names as two renames, which may be ones that it would refuse.
+fn Survey.check_replaceable(self, place: Place, is_folder: Bool) {
+  id = @layout.at(place) else return
+  if @nodes[id].is_folder != is_folder or not @layout.children(id).is_empty() {
+    fail Ending.confused
+  }
+}

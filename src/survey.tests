@@ -1,0 +1,91 @@
+import ./notices { asked, file, folder, listed, on_file, on_folder, sighted, started_with }
+
+fn Survey.asked_paths(self) -> List<Text> { @questions().map(question => question.path).sorted() }
+
+fn Survey.found_in(self, id: Id) -> List<Text> { @nodes[id].found.map(((name, _)) => name) }
+
+test "a look at a name that has changed hands is taken again" {
+  var survey = started_with([])
+  _ = survey.advance([], [on_file(:created, "tmp"), on_file(:written, "tmp")])
+  first = asked(survey, "tmp")
+  _ = survey.advance(
+    [sighted(survey, "tmp", file(8, 999))],
+    [
+      on_file(:moved_away, "tmp", move_id: 5),
+      on_file(:moved_here, "a", move_id: 5),
+      on_file(:created, "tmp"),
+    ],
+  )
+  expect survey.nodes[first].sighting is none and survey.asked_paths() == ["a", "tmp"]
+
+  _ = survey.advance([sighted(survey, "a", file(7, 10))], [])
+  expect survey.nodes[first].measures == [Measure { writes: 1, size: 10 }]
+  expect survey.records[2].event == :moved(first, Place { folder: layout.top, name: "a" })
+}
+
+test "a watch that was put on the wrong folder isn't used" {
+  var survey = started_with([])
+  _ = survey.advance([], [on_folder(:created, "d")])
+  _ = survey.advance(
+    [listed(survey, "d", 2, [("x", file(7))])],
+    [
+      on_folder(:moved_away, "d", move_id: 5),
+      on_folder(:moved_here, "e", move_id: 5),
+      on_folder(:created, "d"),
+      on_file(:created, "x", watch: 2),
+    ],
+  )
+  expect survey.records.size == 3 and survey.asked_paths() == ["d", "e"]
+  expect survey.found_in(asked(survey, "e")).is_empty()
+}
+
+test "events that overlap a listing say what was there before the watch" {
+  var survey = Survey.new(0s)
+  _ = survey.advance(
+    [listed(survey, "", 1, [("old", file(7)), ("new", file(8))])],
+    [on_file(:created, "new"), on_file(:removed, "gone"), on_file(:written, "gone")],
+  )
+  expect survey.found_in(layout.top) == ["old", "gone"] and survey.records.size == 2
+}
+
+test "half of a move is a guess while some folder has no watch" {
+  var survey = started_with([("a", file(7)), ("b", file(8))])
+  _ = survey.advance(
+    [],
+    [
+      on_file(:moved_away, "a", move_id: 5),
+      on_folder(:created, "d"),
+      on_file(:moved_away, "b", move_id: 6),
+    ],
+  )
+  expect survey.records.map(record => record.is_inferred) == [false, false, true]
+}
+
+test "a folder that has left is no longer followed" {
+  var survey = started_with([("d", folder(2))])
+  _ = survey.advance([listed(survey, "d", 2, [])], [])
+  _ = survey.advance(
+    [],
+    [
+      on_file(:created, "x", watch: 2),
+      on_folder(:moved_away, "d", move_id: 5),
+      on_file(:watch_ended, "", watch: 2),
+      on_file(:created, "y", watch: 2),
+    ],
+  )
+  expect survey.records.size == 2 and not survey.has_questions()
+}
+
+fn ending_by(notice: Notice) -> Ending? {
+  var survey = started_with([("a", file(7))])
+  survey.advance([], [notice])
+}
+
+test "how a survey ends" {
+  expect ending_by(on_file(:events_lost, "", watch: -1)) == :overflowed
+  expect ending_by(on_file(:watch_ended, "")) == :folder_gone
+  expect ending_by(on_file(:created, "a")) == :confused
+  expect ending_by(on_file(:removed, "b")) == :confused
+  expect ending_by(on_folder(:moved_here, "a")) == :confused
+  expect ending_by(on_file(:written, "b")) is none
+}
