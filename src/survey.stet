@@ -45,6 +45,26 @@ pub data Node {
   measures: List<Measure> = [],
 }
 
+// What was gone before any look is taken for a file, unless its events said that it's a folder.
+pub fn Node.kind(self) -> Kind {
+  if @is_folder { :folder } else { @sighting?.kind else :file }
+}
+
+// The size before the first write, if a look came in time.
+pub fn Node.first_size(self) -> Size? {
+  measure = try @measures.first()
+  if measure.writes == 0 { measure.size } else { none }
+}
+
+pub fn Node.has_other_names(self) -> Bool {
+  not @is_folder and @sighting is some(seen) and seen.links > 1
+}
+
+// A new name that was never opened, and yet has contents or other names, can only be a hard link.
+pub fn Node.is_hard_link(self) -> Bool {
+  @kind() is :file and not @was_opened and (@has_other_names() or (@first_size() else 0) > 0)
+}
+
 // A file arrives when it's moved in from a folder that isn't watched, and leaves in the same way.
 pub type Event =
   | created(Id, Place)

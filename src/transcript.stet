@@ -1,0 +1,225 @@
+// Turns what a survey saw into steps.
+import ./layout { Id, Layout, Place }
+import ./script { Script }
+import ./steps { Action, Location, Origin, Pause, Step }
+import ./survey { Identity, Kind, Node, Record, Survey }
+
+// Linux doesn't say how much was written in place, so an overwrite is given this size at most.
+const overwrite_bytes = 4096
+
+// A name that the script has made.
+type Item { kind: Kind, identity: Identity? = none }
+
+// The first items are the scratch folder and the two folders in it.
+const watched: Id = 1
+const outside: Id = 2
+
+pub type Transcript {
+  pub readonly script: Script = Script.new(),
+  layout: Layout,
+  items: List<Item>,
+  // The items that were seen to be each file, oldest first. Some may be gone by now.
+  items_by_identity: Map<Identity, List<Id>> = Map(),
+  // Each file's size so far, by its inode in the script.
+  sizes: Map<Int, Size> = Map(),
+  outside_names: Size = 0,
+  now: Duration = 0s,
+  last_step_time: Duration? = none,
+  // These are for the survey that's being added, and are keyed by its nodes.
+  items_by_node: Map<Id, Id> = Map(),
+  writes_by_node: Map<Id, Size> = Map(),
+}
+
+pub fn Transcript.new() -> Transcript {
+  var items = Layout.new()
+  for name in [steps.watched, steps.outside] {
+    id = items.add()
+    items.put(id, Place { folder: layout.top, name })
+  }
+
+  Transcript { layout: items, items: List.filled(3, Item { kind: :folder }) }
+}
+
+pub fn Transcript.add(edit self, survey: Survey) {
+  @now = survey.start
+  @items_by_node = Map.of_pairs([(layout.top, watched)])
+  @writes_by_node = Map()
+  @fill_folder(survey.nodes, layout.top, :setup)
+  for record in survey.records { @follow(survey.nodes, record) }
+}
+
+fn Transcript.follow(edit self, nodes: [Node], record: Record) {
+  @now = record.time
+  origin: Origin = if record.is_inferred { :inferred } else { :observed }
+  match record.event {
+    :created(node, place) => @create(nodes, node, @translate(place))
+    :arrived(node, place) => {
+      @build(nodes, node, @new_outside_place(), :inferred)
+      @rename(@items_by_node[node], @translate(place), origin)
+    }
+    :moved(node, place) => @rename(@items_by_node[node], @translate(place), origin)
+    :left(node) => {
+      @rename(@items_by_node[node], @new_outside_place(), origin)
+      @layout.take_out(@items_by_node[node])
+    }
+    :removed(node) => @remove(@items_by_node[node], origin)
+    :written(node) => @write(nodes[node], node)
+    :closed(node) => {
+      item = @items_by_node[node]
+      if @items[item].kind is :file { @emit(:close(@path(item)), origin) }
+    }
+  }
+}
+
+// Linux reports a new file, a hard link and a symbolic link in the same way.
+fn Transcript.create(edit self, nodes: [Node], id: Id, place: Place) {
+  node = nodes[id]
+  if not node.is_folder and @twin_of(node) is some(twin) {
+    @link(twin, id, place, :observed)
+  } else if node.is_hard_link() {
+    @build(nodes, id, @new_outside_place(), :inferred)
+    source = @items_by_node[id]
+    @link(source, id, place, :inferred)
+    @layout.take_out(source)
+  } else {
+    is_known =
+      node.is_folder or (node.sighting.map(seen => not seen.is_special) else node.was_opened)
+    @make(node, id, place, if is_known { :observed } else { :inferred })
+    @fill_folder(nodes, id, :inferred)
+  }
+}
+
+// Builds something that no event saw being made.
+fn Transcript.build(edit self, nodes: [Node], id: Id, place: Place, origin: Origin) {
+  node = nodes[id]
+  if node.has_other_names() and @twin_of(node) is some(twin) {
+    return @link(twin, id, place, origin)
+  }
+
+  @make(node, id, place, origin)
+  @fill_folder(nodes, id, origin)
+  if node.kind() is not :file { return }
+  path = @path(@items_by_node[id])
+  if node.first_size() is some(size) and size > 0 { @emit(:append(path, size), origin) }
+  @emit(:close(path), origin)
+}
+
+fn Transcript.fill_folder(edit self, nodes: [Node], id: Id, origin: Origin) {
+  folder = @items_by_node[id]
+  for (name, child) in nodes[id].found { @build(nodes, child, Place { folder, name }, origin) }
+}
+
+// Returns an item that exists now, and was seen to be the same file.
+fn Transcript.twin_of(edit self, node: Node) -> Id? {
+  identity = try node.sighting?.identity
+  while @items_by_identity.get(identity)?.last() is some(item) {
+    if @layout.is_within(item, layout.top) and @items[item].kind == node.kind() { return item }
+    _ = @items_by_identity[identity].pop()
+  }
+
+  none
+}
+
+fn Transcript.make(edit self, node: Node, id: Id, place: Place, origin: Origin) {
+  path = @path_of(place)
+  @emit(
+    match node.kind() {
+      :folder => :mkdir(path)
+      :file => :create(path)
+      :symlink(target) => :symlink(target, path)
+    },
+    origin,
+  )
+  @add_item(Item { kind: node.kind(), identity: node.sighting?.identity }, id, place)
+}
+
+fn Transcript.link(edit self, source: Id, node: Id, place: Place, origin: Origin) {
+  @emit(:link(@path(source), @path_of(place)), origin)
+  @add_item(@items[source], node, place)
+}
+
+fn Transcript.add_item(edit self, take item: Item, node: Id, place: Place) {
+  id = @layout.add()
+  @layout.put(id, place)
+  @items_by_node[node] = id
+  if item.identity is some(identity) { @items_by_identity.get_or_insert(identity, []).push(id) }
+  @items.push(item)
+}
+
+// An event has no size, so a file's growth between two looks is shared among the writes between
+// them. If the file was gone before any look, all that's known is that there was a write.
+fn Transcript.write(edit self, node: Node, id: Id) {
+  @writes_by_node.get_or_insert(id, 0) += 1
+  number = @writes_by_node[id]
+  if @items[@items_by_node[id]].kind is not :file { return }
+  path = @path(@items_by_node[id])
+  measure = node.measures.get(node.measures.partition_point(each => each.writes < number))
+    else return @emit(:append(path, 1), :inferred)
+
+  size = @size(path)
+  writes_left = measure.writes - number + 1
+  action: Action = if measure.size > size {
+    :append(path, (measure.size - size).ceil_div(writes_left))
+  } else if measure.size == size and size > 0 {
+    :overwrite(path, min(size, overwrite_bytes))
+  } else {
+    :truncate(path, if writes_left == 1 { measure.size } else { 0 })
+  }
+
+  @emit(action, :observed)
+}
+
+fn Transcript.rename(edit self, item: Id, to: Place, origin: Origin) {
+  // What the script thinks is there may not be something that a rename can replace.
+  if @layout.at(to) is some(replaced) {
+    is_twin = @inode(@path(replaced)) == @inode(@path(item))
+    if is_twin or not @layout.children(replaced).is_empty() { @remove(replaced, :inferred) }
+  }
+
+  @emit(:rename(@path(item), @path_of(to)), origin)
+  @layout.put(item, to)
+}
+
+fn Transcript.remove(edit self, item: Id, origin: Origin) {
+  for child in @layout.children(item) { @remove(child, :inferred) }
+  @emit(:remove(@path(item)), origin)
+  @layout.take_out(item)
+}
+
+fn Transcript.emit(edit self, action: Action, origin: Origin) {
+  var pause: Pause = 0s
+  if origin is not :setup {
+    pause = @now - (@last_step_time else @now)
+    @last_step_time = @now
+  }
+
+  if @script.add(Step { action, origin, pause }) is some(refusal) {
+    panic("the layout matches the script, but a step was refused as {refusal}")
+  }
+
+  match action {
+    :append(path, size) => @sizes[@inode(path)] = @size(path) + size
+    :truncate(path, size) => @sizes[@inode(path)] = size
+    else => {}
+  }
+}
+
+fn Transcript.new_outside_place(edit self) -> Place {
+  @outside_names += 1
+  Place { folder: outside, name: "{@outside_names}" }
+}
+
+// Returns the place among the items for one among the survey's nodes.
+fn Transcript.translate(self, place: Place) -> Place {
+  Place { ..place, folder: @items_by_node[place.folder] }
+}
+
+fn Transcript.path(self, item: Id) -> Location { @layout.path(item) else panic("the item exists") }
+fn Transcript.path_of(self, place: Place) -> Location { @path(place.folder) + [place.name] }
+
+fn Transcript.inode(self, path: [Text]) -> Int {
+  @script.at(path)?.inode else panic("the layout matches the script")
+}
+
+// A file that hasn't been written is empty.
+fn Transcript.size(self, path: [Text]) -> Size { @sizes.get(@inode(path)) else 0 }
