@@ -23,8 +23,7 @@ pub fn Layout.children(self, folder: Id) -> List<Id> { @slots[folder].children.v
 
 // Moves an item, and takes out any that was in the way.
 pub fn Layout.put(edit self, id: Id, take place: Place) {
-  require not @is_within(place.folder, id)
-
+  if @is_within(place.folder, id) { panic("a folder can't be put inside itself") }
   if @at(place) is some(replaced) { @take_out(replaced) }
   @take_out(id)
   @slots[place.folder].children[place.name] = id

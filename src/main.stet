@@ -6,6 +6,7 @@ import sockets
 import tasks
 import ./notation
 import ./messages { Trouble, say }
+import ./recorder { Recorder }
 import ./rig { Rig }
 import ./script { Script }
 import ./shrink { Count, Effort, Shrinker }
@@ -13,9 +14,15 @@ import ./trials { Bench, Failure }
 
 // Records folder activity as a script, and shrinks it to the few steps that confuse a watcher.
 type Command =
+  | record(folder: cli.File, Record)  // record a folder until Ctrl-C, and print the script
   | verify(script: cli.File)  // check that a script can be performed
   | replay(script: cli.File, Replay)  // replay a script against a watcher, varying the pauses
   | shrink(script: cli.File, Replay, Shrink)  // print a short script that fails in the same way
+
+data Record {
+  time: Limit?,    // stop after this long
+  out: cli.File?,  // save the script here, in place of printing it
+}
 
 data Replay {
   // a shell line that watches $STORM_FOLDER, and keeps its files in $STORM_STATE
@@ -38,6 +45,7 @@ type Wait = Duration where it >= 0s, "can't be negative"
 type Limit = Duration where it > 0s, "has to be above 0s"
 
 Command is cli.Cli
+Record is cli.Cli { time as "--for TIME", out as "-o --out SCRIPT" }
 
 Replay is cli.Cli {
   watcher as "--watcher COMMAND"
@@ -75,6 +83,26 @@ fn summary(script: Script) -> Text {
   setup = script.steps.count(step => step.origin is :setup)
   inferred = script.steps.count(step => step.origin is :inferred)
   "{script.steps.size.with_noun("step", "steps")} ({setup} setup, {inferred} inferred)"
+}
+
+fn record(folder: cli.File, options: Record) -> u8 {
+  var recorder = tasks.uncanceled(forever, () => Recorder.start(folder.path()))
+  say("recording {folder.text()}")
+  var exit_code: u8 = 0
+  tasks.limit_waits(options.time else forever, () => recorder.follow()) catch e {
+    say("{e}")
+    exit_code = trouble
+  }
+
+  if not recorder.unreadable.is_empty() {
+    say("{recorder.unreadable.size.with_noun("path", "paths")} couldn't be followed")
+    exit_code = trouble
+  }
+
+  script = recorder.into_script()
+  deliver(script, options.out)
+  say("recorded {summary(script)}")
+  exit_code
 }
 
 fn Replay.rig(self) -> Rig {
@@ -129,6 +157,7 @@ fn shrink_script(script: Script, options: Replay, extras: Shrink) -> u8 {
 
 fn run(command: Command) -> u8 {
   match command {
+    :record(folder, options) => record(folder, options)
     :verify(file) => {
       Console.print("{summary(load(file))}, all possible")
       0
@@ -149,6 +178,7 @@ fn main() -> u8 {
     }
   })
 
-  if received is some(signal) { Signals.exit_with_signal(signal) }
+  // A signal is the usual way to end a recording, but it cuts any other command short.
+  if received is some(signal) and command is not :record(_, _) { Signals.exit_with_signal(signal) }
   exit_code
 }

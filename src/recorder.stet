@@ -1,0 +1,223 @@
+// Feeds a survey from inotify and from looks at the disk. It never opens a file, only folders.
+import file_details
+import io
+import system
+import tasks
+import unix
+import ./messages { Trouble, say }
+import ./script { Script }
+import ./survey {
+  Answer, Ending, Identity, Kind, Listing, Look, Notice, Question, Sighting, Survey,
+}
+import ./transcript { Transcript }
+
+// The two halves of a rename aren't queued at once, so the second gets this long to come.
+const rename_wait = 10ms
+
+// If a look finds nothing and no event says why, it's taken again after this long.
+const retry_wait = 10ms
+
+// Events are read after this many looks, so that a long round doesn't let the kernel's queue fill.
+const looks_between_reads = 64
+
+// Each round lists one more level of folders, but while a storm goes on there's always more to ask.
+const max_catch_up_rounds = 100
+
+pub type Recorder {
+  top: Path,
+  real_top: Text,
+  began: MonotonicTime,
+  watcher: unix.Watcher,
+  survey: Survey = Survey.new(0s),
+  transcript: Transcript = Transcript.new(),
+  // The events that have been read in this round.
+  notices: List<Notice> = [],
+  // The first halves of renames whose second half hasn't been read.
+  open_moves: Set<Int> = Set(),
+  // The paths that couldn't be watched or looked at.
+  pub readonly unreadable: Set<Text> = Set(),
+}
+
+fn open_watcher() -> unix.Watcher {
+  match Watch.open() {
+    :ok(watcher) => watcher
+    :failed(reason) => fail Trouble { message: "can't start inotify: {reason}" }
+  }
+}
+
+// Returns once what's already in the folder is being watched.
+pub fn Recorder.start(top: Path) -> Recorder {
+  _ = io.Folder.open_to_read(top)
+  var recorder = Recorder {
+    top,
+    real_top: io.real_path(top),
+    began: Clock.monotonic(),
+    watcher: open_watcher(),
+  }
+
+  recorder.catch_up()
+  recorder
+}
+
+// Records until the task is canceled or reaches its time limit, and then takes its last looks.
+pub fn Recorder.follow(edit self) {
+  while tasks.yield_now() {
+    if not @survey.has_questions() { _ = @wait_for_events(forever) }
+    tasks.uncanceled(forever, () => @round())
+  }
+
+  tasks.uncanceled(forever, () => @catch_up())
+}
+
+// Returns what was recorded, even if `follow` failed.
+pub fn Recorder.into_script(take self) -> Script {
+  var transcript = take @transcript
+  transcript.add(@survey)
+  transcript.script
+}
+
+fn Recorder.catch_up(edit self) {
+  for _ in 0..max_catch_up_rounds {
+    @round()
+    if not @survey.has_questions() { return }
+  }
+}
+
+fn Recorder.round(edit self) {
+  questions = @survey.questions()
+  looks = @look_at_all(questions)
+  @read_events()
+  @wait_for_second_halves()
+  is_stuck = not questions.is_empty() and looks.is_empty() and @notices.is_empty()
+  ending = @survey.advance(looks, replace(edit @notices, []))
+  if ending is some(reason) { @handle(reason) }
+  if is_stuck { _ = @wait_for_events(retry_wait) }
+}
+
+fn Recorder.handle(edit self, ending: Ending) {
+  match ending {
+    :overflowed | :confused => fail Trouble { message: "events were lost" }
+    :folder_gone => fail Trouble { message: "{@top.display()} was removed or moved" }
+  }
+}
+
+// Returns false if the time ran out, or the task was canceled.
+fn Recorder.wait_for_events(edit self, limit: Duration) -> Bool {
+  // Unlike a time limit, a race tries the read even when the limit is 0s.
+  (result, _) = tasks.race(() => Watch.read(@watcher), () => tasks.sleep(limit))
+  changes = match result {
+    :ok(changes) => changes
+    :canceled | :timed_out => return false
+    :failed(reason) => fail Trouble { message: "can't read from inotify: {reason}" }
+    :malformed => fail Trouble { message: "can't read from inotify" }
+  }
+
+  time = Clock.monotonic() - @began
+  for change in changes {
+    if change.kind is :moved_away { @open_moves.add(change.move_id) }
+    if change.kind is :moved_here { _ = @open_moves.swap_remove(change.move_id) }
+    @notices.push(Notice { time, change })
+  }
+
+  true
+}
+
+fn Recorder.read_events(edit self) {
+  while @wait_for_events(0s) {}
+}
+
+fn Recorder.wait_for_second_halves(edit self) {
+  deadline = Clock.monotonic() + rename_wait
+  while not @open_moves.is_empty() and Clock.monotonic() < deadline {
+    _ = @wait_for_events(deadline - Clock.monotonic())
+  }
+
+  @open_moves.clear()
+}
+
+// The top is opened anew in each round, since Linux doesn't report its removal while it's open.
+fn Recorder.look_at_all(edit self, questions: [Question]) -> List<Look> {
+  var looks = List<Look>()
+  if questions.is_empty() { return looks }
+  top = io.Folder.open_to_read(@top)
+  for index, question in questions {
+    if index % looks_between_reads == looks_between_reads - 1 { @read_events() }
+    answer = @look_at(top, question) catch io.Error(e) { @give_up_or_retry(question, e) }
+    if answer is some(known) { looks.push(Look { id: question.id, answer: known }) }
+  }
+
+  looks
+}
+
+// Returns none if the name has changed, which an event will explain.
+fn Recorder.look_at(self, top: io.Folder, question: Question) -> Answer? {
+  sighting = try @sight(top, question.path)
+  if (sighting.kind is :folder) != question.is_folder { return none }
+  if not question.is_folder { return :sighted(sighting) }
+
+  // The watch comes before the listing, so that nothing can arrive unseen between the two.
+  path = if question.path.is_empty() {
+    @top
+  } else {
+    @top.inside(question.path) else panic("the names come from Linux")
+  }
+
+  watch = match Watch.add(@watcher, path) {
+    :ok(number) => number
+    :failed(reason) => fail top.error(question.path, reason)
+  }
+
+  var entries = List<(Text, Sighting)>()
+  for name in top.list_names(question.path) {
+    below = if question.path.is_empty() { name } else { "{question.path}/{name}" }
+    if @sight(top, below) is some(entry) { entries.push((name, entry)) }
+  }
+
+  :listed(sighting, Listing { watch, entries })
+}
+
+fn Recorder.give_up_or_retry(edit self, question: Question, error: io.Error) -> Answer? {
+  if error.reason is :missing | :not_folder | :link { return none }
+  if @unreadable.is_empty() { say("not all of the folder can be recorded: {error}") }
+  @unreadable.add(question.path)
+  :unreadable
+}
+
+fn Recorder.sight(self, top: io.Folder, path: Str) -> Sighting? {
+  metadata = try file_details.metadata_in(top, path)
+  kind: Kind = match metadata.kind {
+    :folder => :folder
+    :link => {
+      // The name may have stopped being a link since the last call.
+      target = file_details.link_target_in(top, path) catch io.Error {
+        reason: :missing | :invalid,
+        ..,
+      } {
+        return none
+      }
+
+      :symlink(portable_target(system.decode_file_name(target), @real_top, path))
+    }
+    else => :file
+  }
+
+  Sighting {
+    kind,
+    identity: Identity { device: metadata.device, inode: metadata.inode },
+    size: if metadata.kind is :file { metadata.size } else { 0 },
+    links: metadata.links,
+    is_special: metadata.kind is not :file | :folder | :link,
+  }
+}
+
+// An absolute link into the recorded folder would still lead there from the scratch folder.
+fn portable_target(target: Str, real_top: Str, link_path: Str) -> Text {
+  below = "{target}/".strip_prefix("{real_top}/").map(rest => copy rest.trim_chars("/"))
+    else return target
+  relative = "../".repeat(link_path.count("/")) + below
+  if relative.is_empty() { "." } else { relative }
+}
+
+expect portable_target("/up/a/b", "/up", "d/link") == "../a/b"
+expect portable_target("/up", "/up", "link") == "."
+expect portable_target("/upper/a", "/up", "link") == "/upper/a"

@@ -1,0 +1,79 @@
+import system { Disks, FakeDisk, FakeLog }
+import unix { FakeWatch }
+import ./notation
+import ./player { Player }
+
+with Fs, Disk, Disks, FileInfo, FileControl = FakeDisk.new(),
+  Watch = FakeWatch.new(),
+  Log = FakeLog.new()
+
+fn new_player(scratch: Path) -> Player {
+  io.make_folders(scratch)
+  Player.new(scratch)
+}
+
+// Records the folder live/watched while the script is played in it.
+fn record(script: Script) -> Script {
+  setup_size = script.steps.count(step => step.origin is :setup)
+  var player = new_player("live")
+  player.play(script.steps[..setup_size])
+  (_, recorded) = tasks.all(
+    () => {
+      _ = tasks.sleep(1s)
+      player.play(script.steps[setup_size..])
+    },
+    () => {
+      var recorder = Recorder.start("live/watched")
+      tasks.limit_waits(1h, () => recorder.follow())
+      recorder.into_script()
+    },
+  )
+  recorded
+}
+
+test "steps with time between them are recorded as they were" {
+  text = """
+    setup mkdir old
+    setup create old/a
+    setup append old/a 5
+    setup close old/a
+    mkdir d
+    +20ms create d/tmp
+    +30ms append d/tmp 5000
+    +20ms rename d e
+    +20ms append e/tmp 7
+    +20ms close e/tmp
+    +20ms link e/tmp e/form
+    +20ms remove e/tmp
+    +20ms symlink e/form latest
+    +20ms rename e/form old/a
+    +20ms rename old ../outside/1
+
+    """
+  expect notation.format(record(notation.parse(text))) == text
+}
+
+test "contents aren't recorded, and the folder isn't changed" {
+  io.make_folders("up")
+  io.save("up/form", "secret")
+  changes = Fs.changes_tried
+  recorded = notation.format(Recorder.start("up").into_script())
+  expect recorded == "setup create form\nsetup append form 6\nsetup close form\n"
+  expect Fs.changes_tried == changes
+}
+
+test "a folder that can't be watched is reported, and the rest is recorded" {
+  io.make_folders("up/d/e")
+  Fs.max_watches = 2
+  recorder = Recorder.start("up")
+  expect recorder.unreadable.keys() == ["d/e"] and Log.lines.size == 1
+  expect notation.format(recorder.into_script()) == "setup mkdir d\nsetup mkdir d/e\n"
+}
+
+test "the recording stops if the folder is removed" {
+  io.make_folders("up/d")
+  var recorder = Recorder.start("up")
+  io.remove_tree("up")
+  expect recorder.follow() fails Trouble { .. }
+  expect notation.format(recorder.into_script()) == "setup mkdir d\nremove d\n"
+}
