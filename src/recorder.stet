@@ -66,7 +66,12 @@ pub fn Recorder.follow(edit self) {
     tasks.uncanceled(forever, () => @round())
   }
 
-  tasks.uncanceled(forever, () => @catch_up())
+  // Some changes have no event, so a last survey compares the script's end with the folder.
+  tasks.uncanceled(forever, () => {
+    @catch_up()
+    @start_new_survey()
+    @catch_up()
+  })
 }
 
 // Returns what was recorded, even if `follow` failed.
@@ -85,20 +90,36 @@ fn Recorder.catch_up(edit self) {
 
 fn Recorder.round(edit self) {
   questions = @survey.questions()
-  looks = @look_at_all(questions)
+  var problem: io.Error? = none
+  looks = @look_at_all(questions) catch io.Error(e) {
+    problem = e  // It waits until the last events have been followed.
+    []
+  }
+
   @read_events()
   @wait_for_second_halves()
   is_stuck = not questions.is_empty() and looks.is_empty() and @notices.is_empty()
   ending = @survey.advance(looks, replace(edit @notices, []))
   if ending is some(reason) { @handle(reason) }
+  if problem is some(e) { fail e }
   if is_stuck { _ = @wait_for_events(retry_wait) }
 }
 
 fn Recorder.handle(edit self, ending: Ending) {
   match ending {
-    :overflowed | :confused => fail Trouble { message: "events were lost" }
+    :overflowed => {
+      say("Linux dropped some events, so those steps will be inferred")
+      @start_new_survey()
+    }
+    :confused => @start_new_survey()
     :folder_gone => fail Trouble { message: "{@top.display()} was removed or moved" }
   }
+}
+
+fn Recorder.start_new_survey(edit self) {
+  @watcher = open_watcher()
+  @transcript.add(@survey)
+  @survey = Survey.new(Clock.monotonic() - @began)
 }
 
 // Returns false if the time ran out, or the task was canceled.

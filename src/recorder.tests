@@ -2,6 +2,8 @@ import system { Disks, FakeDisk, FakeLog }
 import unix { FakeWatch }
 import ./notation
 import ./player { Player }
+import ./samples { Move, step_of }
+import ./steps { Step }
 
 with Fs, Disk, Disks, FileInfo, FileControl = FakeDisk.new(),
   Watch = FakeWatch.new(),
@@ -76,4 +78,41 @@ test "the recording stops if the folder is removed" {
   io.remove_tree("up")
   expect recorder.follow() fails Trouble { .. }
   expect notation.format(recorder.into_script()) == "setup mkdir d\nremove d\n"
+}
+
+fn contents(scratch: Path) -> List<(Text, system.FileKind, Int)> {
+  io.walk("{scratch}/watched", _ => true).map(entry => {
+    (entry.name, entry.stat.kind, if entry.stat.kind is :folder { 0 } else { entry.stat.size })
+  })
+}
+
+fn expect_same_end(recorded: Script) {
+  var player = new_player("again")
+  player.play(recorded.steps)
+  expect player.blocked.is_empty() and contents("again") == contents("live")
+}
+
+fn script_of(moves: [(Move, Bool)]) -> Script {
+  Script.of_possible(moves.map(((move, is_paused)) => {
+    Step { ..step_of(move), pause: if is_paused { 20ms } else { 0s } }
+  }))
+}
+
+test "a replay ends as the recorded folder did" (moves: List<(Move, Bool)>) {
+  expect_same_end(record(script_of(moves)))
+}
+
+test "whatever happened while events were lost is inferred" (before: List<Move>, lost: List<Move>) {
+  kept = Script.of_possible(before.map(step_of)).steps
+  script = Script.of_possible(kept + lost.map(step_of))
+  var player = new_player("live")
+  player.play(kept)
+  var recorder = Recorder.start("live/watched")
+  Watch.read.answer_next(:ok([unix.Change { id: -1, kind: :events_lost }]))
+  player.play(script.steps[kept.size..])
+  tasks.limit_waits(1s, () => recorder.follow())
+
+  recorded = recorder.into_script()
+  expect recorded.steps.all(step => step.origin is not :observed)
+  expect_same_end(recorded)
 }

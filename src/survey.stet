@@ -132,7 +132,10 @@ pub fn Survey.advance(edit self, looks: [Look], notices: [Notice]) -> Ending? {
     if @folders_by_watch.get(watch) is some(folder) { changed_places.add(Place { folder, name }) }
   }
 
+  has_overflowed = notices.any(notice => notice.change.kind is :events_lost)
   for look in looks {
+    // A lost event may have changed any name.
+    if has_overflowed and look.id != layout.top { continue }
     if @layout.any_place(look.id, place => changed_places.has(place)) { continue }
     match look.answer {
       :sighted(sighting) => @believe(look.id, sighting, edit sizes)
@@ -168,7 +171,7 @@ fn Node.measure(edit self, size: Size) {
 fn Survey.believe(edit self, id: Id, sighting: Sighting, edit sizes: List<(Id, Size)>) {
   _ = @in_question.swap_remove(id)
   if @nodes[id].sighting is none { @nodes[id].sighting = sighting }
-  if sighting.kind is :file { sizes.push((id, sighting.size)) }
+  if @nodes[id].kind() is :file and sighting.kind is :file { sizes.push((id, sighting.size)) }
 }
 
 fn Survey.add_node(edit self, place: Place, is_folder: Bool) -> Id {
@@ -239,6 +242,7 @@ fn Survey.follow(edit self, change: Change, edit round: Round) -> Event? {
       id = @vacate(place, change.is_folder, edit round)
       destination = round.destinations.get(change.move_id) else return :left(id)
       to = @place_of(destination) else return :left(id)
+      if to == place { fail Ending.confused }
       @check_replaceable(to, change.is_folder)
       round.finished_moves.add(change.move_id)
       @layout.put(id, to)

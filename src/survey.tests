@@ -81,6 +81,18 @@ fn ending_by(notice: Notice) -> Ending? {
   survey.advance([], [notice])
 }
 
+test "a rename of a name to itself is a contradiction" {
+  var survey = started_with([("a", file(7))])
+  expect survey.advance([], [on_file(:moved_away, "a"), on_file(:moved_here, "a")]) == :confused
+}
+
+test "a symbolic link gets no size from a file that took its name unseen" {
+  var survey = started_with([("a", Sighting { ..file(7), kind: :symlink("b") })])
+  _ = survey.advance([], [on_file(:closed_after_write, "a")])
+  _ = survey.advance([sighted(survey, "a", file(8, 10))], [])
+  expect survey.nodes[1].measures.is_empty()
+}
+
 test "how a survey ends" {
   expect ending_by(on_file(:events_lost, "", watch: -1)) == :overflowed
   expect ending_by(on_file(:watch_ended, "")) == :folder_gone

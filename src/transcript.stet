@@ -1,4 +1,6 @@
-// Turns what a survey saw into steps.
+// Turns what surveys saw into steps.
+part gaps
+
 import ./layout { Id, Layout, Place }
 import ./script { Script }
 import ./steps { Action, Location, Origin, Pause, Step }
@@ -7,8 +9,8 @@ import ./survey { Identity, Kind, Node, Record, Survey }
 // Linux doesn't say how much was written in place, so an overwrite is given this size at most.
 const overwrite_bytes = 4096
 
-// A name that the script has made.
-type Item { kind: Kind, identity: Identity? = none }
+// A name that the script has made, and the number of the last survey that knew of it.
+type Item { kind: Kind, identity: Identity? = none, survey: Size = 0 }
 
 // The first items are the scratch folder and the two folders in it.
 const watched: Id = 1
@@ -25,7 +27,9 @@ pub type Transcript {
   outside_names: Size = 0,
   now: Duration = 0s,
   last_step_time: Duration? = none,
-  // These are for the survey that's being added, and are keyed by its nodes.
+  surveys: Size = 0,
+  // These are for the survey that's being added.
+  identities_in_survey: Set<Identity> = Set(),
   items_by_node: Map<Id, Id> = Map(),
   writes_by_node: Map<Id, Size> = Map(),
 }
@@ -40,11 +44,15 @@ pub fn Transcript.new() -> Transcript {
   Transcript { layout: items, items: List.filled(3, Item { kind: :folder }) }
 }
 
+// What the first survey found at its start is setup. A later one begins after events were lost.
 pub fn Transcript.add(edit self, survey: Survey) {
+  @surveys += 1
   @now = survey.start
+  @identities_in_survey = Set.of(survey.nodes.filter_map(node => node.sighting?.identity))
   @items_by_node = Map.of_pairs([(layout.top, watched)])
   @writes_by_node = Map()
-  @fill_folder(survey.nodes, layout.top, :setup)
+  @fill_folder(survey.nodes, layout.top, if @surveys == 1 { :setup } else { :inferred })
+  @remove_leftovers(survey.nodes)
   for record in survey.records { @follow(survey.nodes, record) }
 }
 
@@ -92,7 +100,9 @@ fn Transcript.create(edit self, nodes: [Node], id: Id, place: Place) {
 // Builds something that no event saw being made.
 fn Transcript.build(edit self, nodes: [Node], id: Id, place: Place, origin: Origin) {
   node = nodes[id]
+  if @adopt(node, id, place) { return @fill_folder(nodes, id, origin) }
   if node.has_other_names() and @twin_of(node) is some(twin) {
+    if @is_left_over(twin) { @match_size(twin, node) }
     return @link(twin, id, place, origin)
   }
 
@@ -130,20 +140,25 @@ fn Transcript.make(edit self, node: Node, id: Id, place: Place, origin: Origin) 
     },
     origin,
   )
-  @add_item(Item { kind: node.kind(), identity: node.sighting?.identity }, id, place)
+  @add_item(node.kind(), node.sighting?.identity, id, place)
 }
 
 fn Transcript.link(edit self, source: Id, node: Id, place: Place, origin: Origin) {
   @emit(:link(@path(source), @path_of(place)), origin)
-  @add_item(@items[source], node, place)
+  @add_item(@items[source].kind, @items[source].identity, node, place)
 }
 
-fn Transcript.add_item(edit self, take item: Item, node: Id, place: Place) {
-  id = @layout.add()
-  @layout.put(id, place)
-  @items_by_node[node] = id
-  if item.identity is some(identity) { @items_by_identity.get_or_insert(identity, []).push(id) }
-  @items.push(item)
+fn Transcript.add_item(edit self, take kind: Kind, identity: Identity?, node: Id, place: Place) {
+  item = @layout.add()
+  @layout.put(item, place)
+  @items.push(Item { kind, survey: @surveys })
+  @items_by_node[node] = item
+  if identity is some(known) { @identify(item, known) }
+}
+
+fn Transcript.identify(edit self, item: Id, identity: Identity) {
+  @items[item].identity = identity
+  @items_by_identity.get_or_insert(identity, []).push(item)
 }
 
 // An event has no size, so a file's growth between two looks is shared among the writes between

@@ -1,3 +1,4 @@
+import unix
 import ./notation
 import ./notices { file, folder, listed, on_file, on_folder, sighted, started_with }
 import ./survey { Notice, Sighting }
@@ -92,4 +93,79 @@ test "a folder that's moved in is built outside first" {
     "rename ../outside/1 d",
     "rename d ../outside/2",
   ]
+}
+
+// Returns the steps between two surveys that saw no events.
+fn gap(before: List<(Text, Sighting)>, after: List<(Text, Sighting)>) -> List<Text> {
+  lines_of([started_with(before), started_with(after)])
+    .filter(line => not line.starts_with("setup"))
+}
+
+test "a gap in which nothing changed has no steps" {
+  entries: List<(Text, Sighting)> = [("a", file(7, 5, 2)), ("b", file(7, 5, 2)), ("d", folder(2))]
+  expect gap(entries, entries).is_empty()
+}
+
+test "what changed in a gap is inferred" {
+  before: List<(Text, Sighting)> = [("a", file(7, 5))]
+  expect gap(before, []) == ["inferred remove a"]
+  expect gap(before, [("b", file(7, 5))]) == ["inferred rename a b"]
+  expect gap(before, [("a", file(7, 8))]) == ["inferred append a 3", "inferred close a"]
+  expect gap(before, [("a", file(7, 2))]) == ["inferred truncate a 2", "inferred close a"]
+  expect gap(before, [("a", folder(7))]) == ["inferred rename a ../outside/1", "inferred mkdir a"]
+  expect gap(before, [("a", file(8))])
+    == ["inferred remove a", "inferred create a", "inferred close a"]
+  expect gap(before, [("0", file(7, 5, 2)), ("a", file(7, 5, 2))]) == ["inferred link a 0"]
+}
+
+test "two names that were swapped in a gap go by way of the outside" {
+  expect gap([("a", file(7)), ("b", file(8))], [("a", file(8)), ("b", file(7))])
+    == ["inferred rename a ../outside/1", "inferred rename b a", "inferred rename ../outside/1 b"]
+}
+
+test "a folder that wasn't listed after a gap keeps what it had" {
+  var first = started_with([("d", folder(2))])
+  _ = first.advance([listed(first, "d", 2, [("x", file(7))])], [])
+  var second = started_with([("d", folder(2))])
+  expect lines_of([first, second]) == lines_of([first])
+
+  _ = second.advance([], [on_folder(:removed, "d")])
+  expect lines_of([first, second]).last_items(2) == ["inferred remove d/x", "remove d"]
+}
+
+type Few = Int where 0 <= it < 4
+data Rumor { kind: unix.ChangeKind, watch: Few, name: Few, is_folder: Bool, move_id: Few }
+data Glimpse { inode: Few, size: Few, links: Few, kind: survey.Kind }
+data Turn { glimpses: List<(Glimpse, Few, List<(Few, Glimpse)>)>, rumors: List<Rumor> }
+
+fn Glimpse.sighting(self) -> Sighting { Sighting { ..file(@inode, @size, @links), kind: @kind } }
+
+// Each step goes through `Script.add`, and the transcript panics if one is refused.
+test "whatever the events and the looks say, the steps can be performed" (turns: List<Turn>) {
+  var transcript = Transcript.new(), current = started_with([])
+  for turn in turns {
+    var looks = List<survey.Look>()
+    for index, question in current.questions() {
+      (glimpse, watch, entries) = turn.glimpses.get(index) else break
+      if question.is_folder {
+        by_name = Map.of(entries, ((name, entry)) => ("{name}", entry.sighting()))
+        looks.push(listed(current, question.path, watch, by_name.map((name, seen) => (name, seen))))
+      } else if glimpse.kind is not :folder {
+        looks.push(sighted(current, question.path, glimpse.sighting()))
+      }
+    }
+
+    notices = turn.rumors.map(rumor => if rumor.is_folder {
+      on_folder(rumor.kind, "{rumor.name}", rumor.watch, rumor.move_id)
+    } else {
+      on_file(rumor.kind, "{rumor.name}", rumor.watch, rumor.move_id)
+    })
+
+    if current.advance(looks, notices) is not none {
+      transcript.add(current)
+      current = Survey.new(0s)
+    }
+  }
+
+  transcript.add(current)
 }
