@@ -94,8 +94,8 @@ fn record(folder: cli.File, options: Record) -> u8 {
     exit_code = trouble
   }
 
-  if not recorder.unreadable.is_empty() {
-    say("{recorder.unreadable.size.with_noun("path", "paths")} couldn't be followed")
+  if not recorder.problems.is_empty() {
+    say("{recorder.problems.size.with_noun("path", "paths")} couldn't be followed")
     exit_code = trouble
   }
 

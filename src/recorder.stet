@@ -34,8 +34,8 @@ pub type Recorder {
   notices: List<Notice> = [],
   // The first halves of renames whose second half hasn't been read.
   open_moves: Set<Int> = Set(),
-  // The paths that couldn't be watched or looked at.
-  pub readonly unreadable: Set<Text> = Set(),
+  // Why some names couldn't be watched or looked at.
+  pub readonly problems: Set<Text> = Set(),
 }
 
 fn open_watcher() -> unix.Watcher {
@@ -98,8 +98,16 @@ fn Recorder.round(edit self) {
 
   @read_events()
   @wait_for_second_halves()
-  is_stuck = not questions.is_empty() and looks.is_empty() and @notices.is_empty()
+  is_stuck = not questions.is_empty()
+    and @notices.is_empty()
+    and looks.all(look => look.answer is :unreadable(_))
+  known_problems = @survey.problems.size
   ending = @survey.advance(looks, replace(edit @notices, []))
+  for text in copy @survey.problems[known_problems..] {
+    if @problems.is_empty() { say("not all of the folder can be recorded: {text}") }
+    @problems.add(text)
+  }
+
   if ending is some(reason) { @handle(reason) }
   if problem is some(e) { fail e }
   if is_stuck { _ = @wait_for_events(retry_wait) }
@@ -163,7 +171,10 @@ fn Recorder.look_at_all(edit self, questions: [Question]) -> List<Look> {
   top = io.Folder.open_to_read(@top)
   for index, question in questions {
     if index % looks_between_reads == looks_between_reads - 1 { @read_events() }
-    answer = @look_at(top, question) catch io.Error(e) { @give_up_or_retry(question, e) }
+    answer = @look_at(top, question) catch io.Error(e) {
+      if e.reason is :missing | :not_folder | :link { none } else { :unreadable("{e}") }
+    }
+
     if answer is some(known) { looks.push(Look { id: question.id, answer: known }) }
   }
 
@@ -195,13 +206,6 @@ fn Recorder.look_at(self, top: io.Folder, question: Question) -> Answer? {
   }
 
   :listed(sighting, Listing { watch, entries })
-}
-
-fn Recorder.give_up_or_retry(edit self, question: Question, error: io.Error) -> Answer? {
-  if error.reason is :missing | :not_folder | :link { return none }
-  if @unreadable.is_empty() { say("not all of the folder can be recorded: {error}") }
-  @unreadable.add(question.path)
-  :unreadable
 }
 
 fn Recorder.sight(self, top: io.Folder, path: Str) -> Sighting? {

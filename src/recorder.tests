@@ -68,7 +68,7 @@ test "a folder that can't be watched is reported, and the rest is recorded" {
   io.make_folders("up/d/e")
   Fs.max_watches = 2
   recorder = Recorder.start("up")
-  expect recorder.unreadable.keys() == ["d/e"] and Log.lines.size == 1
+  expect recorder.problems.size == 1 and Log.lines.size == 1 and Log.lines[0].contains("d/e")
   expect notation.format(recorder.into_script()) == "setup mkdir d\nsetup mkdir d/e\n"
 }
 

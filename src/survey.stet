@@ -8,6 +8,9 @@ import system
 import unix { Change }
 import ./layout { Id, Layout, Place }
 
+// A look can fail because a name is changing, a moment before that event is queued.
+const max_failed_looks = 3
+
 pub type Kind = folder | file | symlink(target: Text)
 pub data Identity { device: Int, inode: Int }
 
@@ -24,7 +27,7 @@ pub data Sighting {
 pub data Listing { watch: Int, entries: List<(Text, Sighting)> }
 
 pub data Question { id: Id, path: Text, is_folder: Bool }
-pub type Answer = sighted(Sighting) | listed(Sighting, Listing) | unreadable
+pub type Answer = sighted(Sighting) | listed(Sighting, Listing) | unreadable(problem: Text)
 pub data Look { id: Id, answer: Answer }
 
 // The time is counted from the start of the recording.
@@ -43,6 +46,7 @@ pub data Node {
   writes: Size = 0,
   was_opened: Bool = false,
   measures: List<Measure> = [],
+  failed_looks: Size = 0,
 }
 
 // What was gone before any look is taken for a file, unless its events said that it's a folder.
@@ -84,6 +88,8 @@ pub type Survey {
   pub readonly start: Duration,
   pub readonly nodes: List<Node> = [Node { is_folder: true }],
   pub readonly records: List<Record> = [],
+  // Why each name that was given up on couldn't be watched or looked at.
+  pub readonly problems: List<Text> = [],
   layout: Layout = Layout.new(),
   folders_by_watch: Map<Int, Id> = Map(),
   in_question: Set<Id> = Set.of([layout.top]),
@@ -151,7 +157,13 @@ pub fn Survey.advance(edit self, looks: [Look], notices: [Notice]) -> Ending? {
           if entry.kind is :folder { @in_question.add(id) }
         }
       }
-      :unreadable => _ = @in_question.swap_remove(look.id)
+      :unreadable(problem) => {
+        @nodes[look.id].failed_looks += 1
+        if @nodes[look.id].failed_looks >= max_failed_looks {
+          _ = @in_question.swap_remove(look.id)
+          @problems.push(problem)
+        }
+      }
     }
   }
 

@@ -93,6 +93,19 @@ test "a symbolic link gets no size from a file that took its name unseen" {
   expect survey.nodes[1].measures.is_empty()
 }
 
+test "a name is given up on only after several failed looks that were believed" {
+  var survey = started_with([("d", folder(2))])
+  look = Look { id: asked(survey, "d"), answer: :unreadable("denied") }
+  for _ in 1..max_failed_looks { _ = survey.advance([look], []) }
+  _ = survey.advance(
+    [look],
+    [on_folder(:moved_away, "d", move_id: 5), on_folder(:moved_here, "e", move_id: 5)],
+  )
+  expect survey.problems.is_empty() and survey.asked_paths() == ["e"]
+  _ = survey.advance([look], [])
+  expect survey.problems == ["denied"] and not survey.has_questions()
+}
+
 test "how a survey ends" {
   expect ending_by(on_file(:events_lost, "", watch: -1)) == :overflowed
   expect ending_by(on_file(:watch_ended, "")) == :folder_gone

@@ -1,0 +1,213 @@
+#!/usr/bin/env python3
+"""Records real storms with real inotify, and checks that a replay ends as the folder did."""
+import ctypes
+import multiprocessing
+import os
+import random
+import shutil
+import signal
+import stat
+import subprocess
+import sys
+import time
+
+PROGRAM = os.environ["PROGRAM"]
+SECRET = b"student-secret "
+
+
+def contents(top):
+    """Maps each path to its kind, with a file's size or a link's target."""
+    found = {}
+    for folder, folders, files in os.walk(top):
+        for name in folders + files:
+            path = os.path.join(folder, name)
+            info = os.lstat(path)
+            if stat.S_ISDIR(info.st_mode):
+                detail = "folder"
+            elif stat.S_ISLNK(info.st_mode):
+                detail = "link to " + os.readlink(path)
+            else:
+                detail = info.st_size
+            found[os.path.relpath(path, top)] = detail
+    return found
+
+
+def record(activity, before=lambda: None, is_stalled=False):
+    """Returns the script's lines and the messages, after checking the script by replaying it."""
+    for folder in ["live", "elsewhere", "copy"]:
+        shutil.rmtree(folder, ignore_errors=True)
+    os.mkdir("live")
+    os.mkdir("elsewhere")
+    before()
+    command = [PROGRAM, "record", "live", "-o", "script", "--for", "5m"]
+    with subprocess.Popen(command, stderr=subprocess.PIPE, text=True) as recorder:
+        try:
+            assert "recording live" in recorder.stderr.readline()
+            if is_stalled:
+                recorder.send_signal(signal.SIGSTOP)
+                os.waitpid(recorder.pid, os.WUNTRACED)
+            activity()
+        finally:
+            recorder.send_signal(signal.SIGCONT)
+            recorder.send_signal(signal.SIGTERM)
+        messages = recorder.stderr.read()
+    assert recorder.returncode == 0, messages
+
+    # The check fails on purpose, so that there's one replay and its report is shown.
+    replay = subprocess.run(
+        [PROGRAM, "replay", "script", "--watcher", "echo up; sleep 300", "--ready", "up"]
+        + ["--settle", "0s", "--check", 'mv "$STORM_FOLDER" copy; exit 1'],
+        env={**os.environ, "TMPDIR": os.getcwd()}, capture_output=True, text=True)
+    assert replay.returncode == 1 and "blocked" not in replay.stderr, replay.stderr
+    live, copy = contents("live"), contents("copy")
+    assert live == copy, sorted(set(live.items()) ^ set(copy.items()), key=str)[:10]
+
+    with open("script", "rb") as file:
+        script = file.read()
+    assert SECRET.strip() not in script
+    lines = script.decode().splitlines()
+    return [line.split(" ", 1)[1] if line[0] == "+" else line for line in lines], messages
+
+
+def write(path, size, mode="wb"):
+    with open(path, mode) as file:
+        file.write((SECRET * size)[:size])
+
+
+def test_each_kind_of_step():
+    def activity():
+        os.mkdir("live/d")
+        write("live/d/Zoë's form", 100)
+        os.link("live/old", "live/hard")
+        os.symlink(os.path.realpath("live/old"), "live/absolute")
+        os.rename("live/d", "live/e")
+        os.rename("elsewhere/new", b"live/\xff")
+        os.rename("live/leaving", "elsewhere/left")
+        os.mkfifo("live/pipe")
+        os.remove("live/absolute")
+
+    def before():
+        for path in ["live/old", "live/leaving", "elsewhere/new"]:
+            write(path, 3)
+
+    # With the recorder stalled, what it can and can't see is the same in every run.
+    lines, _ = record(activity, before, is_stalled=True)
+    assert [line for line in lines if not line.startswith("setup")] == [
+        "mkdir d",
+        "inferred create d/Zoë's%20form",
+        "inferred append d/Zoë's%20form 100",
+        "inferred close d/Zoë's%20form",
+        "link old hard",
+        "inferred create absolute",
+        "rename d e",
+        "inferred create ../outside/1",
+        "inferred append ../outside/1 3",
+        "inferred close ../outside/1",
+        "inferred rename ../outside/1 %FF",
+        "inferred rename leaving ../outside/2",
+        "inferred create pipe",
+        "remove absolute",
+    ], lines
+
+
+def test_overflow():
+    with open("/proc/sys/fs/inotify/max_queued_events") as file:
+        queue_size = int(file.read())
+
+    def activity():
+        write("live/seen", 5)
+        with open("live/a", "ab", 0) as a, open("live/b", "ab", 0) as b:
+            for _ in range(queue_size):
+                a.write(b"a")
+                b.write(b"b")
+        write("live/unseen", 7)
+        os.rename("live/old", "live/new")
+
+    lines, messages = record(activity, lambda: write("live/old", 3), is_stalled=True)
+    assert "Linux dropped some events" in messages
+    assert "create seen" in lines and "inferred rename old new" in lines, lines[-10:]
+    assert [line for line in lines if "unseen" in line] == [
+        "inferred create unseen", "inferred append unseen 7", "inferred close unseen"]
+
+
+def exchange(first, second):
+    at_fdcwd, rename_exchange = -100, 2
+    ctypes.CDLL(None).renameat2(at_fdcwd, first.encode(), at_fdcwd, second.encode(), rename_exchange)
+
+
+def meddle(seed):
+    """Does random things to a few names, most of which other processes are using too."""
+    rng = random.Random(seed)
+
+    def path():
+        top = "elsewhere" if rng.random() < 0.1 else "live"
+        return "/".join([top] + rng.choices("abcd", k=rng.choice([1, 1, 2, 2, 3])))
+
+    actions = [
+        lambda: os.mkdir(path()),
+        lambda: os.mkdir(path()),
+        lambda: write(path(), rng.randrange(5000)),
+        lambda: write(path(), rng.randrange(5000), "ab"),
+        lambda: os.rename(path(), path()),
+        lambda: os.rename(path(), path()),
+        lambda: os.link(path(), path(), follow_symlinks=False),
+        lambda: os.symlink("no/where", path()),
+        lambda: os.remove(path()),
+        lambda: shutil.rmtree(path()),
+        lambda: exchange(path(), path()) if seed % 2 else None,
+    ]
+    for _ in range(3000):
+        try:
+            rng.choice(actions)()
+        except OSError:
+            pass  # Many of the random actions aren't possible.
+        if rng.random() < 0.02:
+            time.sleep(0.002)
+
+
+def in_parallel(work, arguments):
+    with multiprocessing.Pool(len(arguments)) as pool:
+        pool.map(work, arguments)
+
+
+def test_several_writers_at_once():
+    for seed in range(int(sys.argv[1]) if len(sys.argv) > 1 else 6):
+        record(lambda: in_parallel(meddle, [seed + 1000 * n for n in range(3)]))
+
+
+def upload_by_one_name(writer):
+    for n in range(1, 1001):
+        write(f"live/{writer}.tmp", n)
+        os.rename(f"live/{writer}.tmp", f"live/{writer}-{n}")
+        if n % 100 == 0:
+            time.sleep(0.01)
+
+
+def test_no_guessing_when_no_event_is_lost():
+    # That's 15,000 events, which fit in Linux's usual queue even if the recorder never gets to run.
+    lines, _ = record(lambda: in_parallel(upload_by_one_name, "xyz"))
+    for writer in "xyz":
+        tmp = writer + ".tmp"
+        assert [line for line in lines if tmp in line] == [
+            line for n in range(1, 1001) for line in
+            [f"create {tmp}", f"append {tmp} {n}", f"close {tmp}", f"rename {tmp} {writer}-{n}"]]
+    assert len(lines) == 12000
+
+
+def upload(students):
+    for student in students:
+        os.mkdir(f"live/{student}")
+        write(f"live/{student}/form.tmp", 2000)
+        os.rename(f"live/{student}/form.tmp", f"live/{student}/form.pdf")
+
+
+def test_a_large_rush():
+    lines, _ = record(lambda: in_parallel(upload, [range(n, 10000, 4) for n in range(4)]))
+    assert len(lines) >= 40000
+
+
+for name, test in list(globals().items()):
+    if name.startswith("test_"):
+        began = time.monotonic()
+        test()
+        print(f"{name}: {time.monotonic() - began:.1f} s")
