@@ -12,7 +12,7 @@ import ./survey {
 import ./transcript { Transcript }
 
 // The two halves of a rename aren't queued at once, so the second gets this long to come.
-const rename_wait = 10ms
+const rename_wait = 2ms
 
 // If a look finds nothing and no event says why, it's taken again after this long.
 const retry_wait = 10ms
@@ -32,8 +32,8 @@ pub type Recorder {
   transcript: Transcript = Transcript.new(),
   // The events that have been read in this round.
   notices: List<Notice> = [],
-  // The first halves of renames whose second half hasn't been read.
-  open_moves: Set<Int> = Set(),
+  // The renames whose second half hasn't been read, with the watch that reported the first.
+  open_moves: Map<Int, Int> = Map(),
   // Why some names couldn't be watched or looked at.
   pub readonly problems: Set<Text> = Set(),
 }
@@ -143,7 +143,7 @@ fn Recorder.wait_for_events(edit self, limit: Duration) -> Bool {
 
   time = Clock.monotonic() - @began
   for change in changes {
-    if change.kind is :moved_away { @open_moves.add(change.move_id) }
+    if change.kind is :moved_away { @open_moves[change.move_id] = change.id }
     if change.kind is :moved_here { _ = @open_moves.swap_remove(change.move_id) }
     @notices.push(Notice { time, change })
   }
@@ -161,7 +161,21 @@ fn Recorder.wait_for_second_halves(edit self) {
     _ = @wait_for_events(deadline - Clock.monotonic())
   }
 
+  if @open_moves.is_empty() { return }
+  for watch in Set.of(@open_moves.values()) { @wait_for_lock(watch) }
+  @read_events()
   @open_moves.clear()
+}
+
+// On a busy machine, a rename can stall between its halves for any time. But it holds its folder's
+// lock until both are queued, and reading the folder waits for that lock.
+fn Recorder.wait_for_lock(self, watch: Int) {
+  path = @survey.path_of_watch(watch) else return
+  {
+    top = io.Folder.open_to_read(@top)
+    folder = if path.is_empty() { top } else { top.subfolder(path) }
+    _ = FileInfo.read_names(folder.handle, true)
+  } catch io.Error(_) {}  // If the folder has moved too, the timed wait has to do.
 }
 
 // The top is opened anew in each round, since Linux doesn't report its removal while it's open.

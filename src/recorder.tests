@@ -116,3 +116,14 @@ test "whatever happened while events were lost is inferred" (before: List<Move>,
   expect recorded.steps.all(step => step.origin is not :observed)
   expect_same_end(recorded)
 }
+
+test "the halves of a rename are joined, even if they're read apart" {
+  io.make_folders("up")
+  io.save("up/a", "")
+  var recorder = Recorder.start("up")
+  Watch.read.answer_next(:ok([unix.Change { id: 1, kind: :moved_away, name: "a", move_id: 9 }]))
+  Watch.read.answer_next(:canceled)
+  Watch.read.answer_next(:ok([unix.Change { id: 1, kind: :moved_here, name: "b", move_id: 9 }]))
+  recorder.round()
+  expect notation.format(recorder.into_script()).ends_with("\nrename a b\n")
+}

@@ -121,6 +121,10 @@ pub fn Survey.questions(self) -> List<Question> {
   questions
 }
 
+pub fn Survey.path_of_watch(self, watch: Int) -> Text? {
+  (try @layout.path(try @folders_by_watch.get(watch))).join("/")
+}
+
 // Ends a round. The notices have to be all that came between the last round and the last look.
 pub fn Survey.advance(edit self, looks: [Look], notices: [Notice]) -> Ending? {
   var round = Round { has_blind_spot: @in_question.any(id => @nodes[id].is_folder) }
