@@ -39,6 +39,8 @@ pub data Measure { writes: Size, size: Size }
 // One name's life, through any renames.
 pub data Node {
   is_folder: Bool,
+  // The first record that came after it was made.
+  first_record: Size = 0,
   sighting: Sighting? = none,
   // What was in a folder before it was watched. No event says how these came to be there.
   found: List<(Text, Id)> = [],
@@ -92,6 +94,8 @@ pub type Survey {
   pub readonly problems: List<Text> = [],
   layout: Layout = Layout.new(),
   folders_by_watch: Map<Int, Id> = Map(),
+  // The files that may have left for a folder that had no watch yet, with the record of that.
+  strays: Map<Identity, (Id, Size)> = Map(),
   in_question: Set<Id> = Set.of([layout.top]),
 }
 
@@ -156,7 +160,8 @@ pub fn Survey.advance(edit self, looks: [Look], notices: [Notice]) -> Ending? {
         round.fresh_folders.add(look.id)
         for (name, entry) in listing.entries {
           if changed_names.has((listing.watch, name)) { continue }
-          id = @find(Place { folder: look.id, name }, entry.kind is :folder)
+          place = Place { folder: look.id, name }
+          id = @take_back(entry, place) else @find(place, entry.kind is :folder)
           @believe(id, entry, edit sizes)
           if entry.kind is :folder { @in_question.add(id) }
         }
@@ -192,7 +197,7 @@ fn Survey.believe(edit self, id: Id, sighting: Sighting, edit sizes: List<(Id, S
 
 fn Survey.add_node(edit self, place: Place, is_folder: Bool) -> Id {
   id = @layout.add()
-  @nodes.push(Node { is_folder })
+  @nodes.push(Node { is_folder, first_record: @records.size + 1 })
   @layout.put(id, place)
   @in_question.add(id)
   id
@@ -200,7 +205,18 @@ fn Survey.add_node(edit self, place: Place, is_folder: Bool) -> Id {
 
 fn Survey.find(edit self, place: Place, is_folder: Bool) -> Id {
   id = @add_node(place, is_folder)
+  @nodes[id].first_record = @nodes[place.folder].first_record
   @nodes[place.folder].found.push((place.name, id))
+  id
+}
+
+// If a file that seemed to leave turns up in a new folder, that's where it was moved to.
+fn Survey.take_back(edit self, entry: Sighting, place: Place) -> Id? {
+  (id, record) = try @strays.get(entry.identity)
+  if @nodes[id].kind() != entry.kind or record < @nodes[place.folder].first_record { return none }
+  _ = @strays.swap_remove(entry.identity)
+  @records[record].event = :moved(id, place)
+  @layout.put(id, place)
   id
 }
 
@@ -209,6 +225,10 @@ fn Survey.follow_all(edit self, notices: [Notice], edit round: Round) -> Ending?
     event = @follow(notice.change, edit round) catch ending { return ending }
     if event is some(known) {
       is_inferred = round.has_blind_spot and known is :arrived(_, _) | :left(_)
+      if is_inferred and known is :left(id) and @nodes[id].sighting is some(seen) {
+        if seen.kind is not :folder { @strays[seen.identity] = (id, @records.size) }
+      }
+
       @records.push(Record { time: notice.time, event: known, is_inferred })
       if notice.change.is_folder and known is :created(_, _) | :arrived(_, _) {
         round.has_blind_spot = true

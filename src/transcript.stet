@@ -111,7 +111,9 @@ fn Transcript.build(edit self, nodes: [Node], id: Id, place: Place, origin: Orig
   if node.kind() is not :file { return }
   path = @path(@items_by_node[id])
   if node.first_size() is some(size) and size > 0 { @emit(:append(path, size), origin) }
-  @emit(:close(path), origin)
+
+  // A file that went on to be written was probably still open, and its close has an event.
+  if origin is :setup or not node.was_opened { @emit(:close(path), origin) }
 }
 
 fn Transcript.fill_folder(edit self, nodes: [Node], id: Id, origin: Origin) {

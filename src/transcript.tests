@@ -81,6 +81,22 @@ test "what a new folder got before its watch is inferred, right after the folder
   expect lines_of([survey]) == ["mkdir d", "inferred create d/x", "inferred close d/x", "mkdir e"]
 }
 
+test "a file that's moved to a new folder before its watch is followed there" {
+  var survey = started_with([("a", file(7))])
+  _ = survey.advance([], [on_folder(:created, "d"), on_file(:moved_away, "a", move_id: 5)])
+  _ = survey.advance([listed(survey, "d", 2, [("x", file(7))])], [])
+  _ = survey.advance([], [on_file(:removed, "x", watch: 2)])
+  expect lines_of([survey])[2..] == ["mkdir d", "inferred rename a d/x", "remove d/x"]
+}
+
+test "a file that was found while it was open is closed only once" {
+  var survey = started_with([])
+  _ = survey.advance([], [on_folder(:created, "d")])
+  looks = [listed(survey, "d", 2, [("x", file(7))])]
+  _ = survey.advance(looks, [on_file(:closed_after_write, "x", watch: 2)])
+  expect lines_of([survey]) == ["mkdir d", "inferred create d/x", "close d/x"]
+}
+
 test "a folder that's moved in is built outside first" {
   var survey = started_with([])
   _ = survey.advance([], [on_folder(:moved_here, "d", move_id: 5)])
