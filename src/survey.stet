@@ -49,6 +49,7 @@ pub data Node {
   was_opened: Bool = false,
   measures: List<Measure> = [],
   failed_looks: Size = 0,
+  has_guessed_source: Bool = false,
 }
 
 // What was gone before any look is taken for a file, unless its events said that it's a folder.

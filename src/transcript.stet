@@ -2,6 +2,7 @@
 part gaps
 
 import ./layout { Id, Layout, Place }
+import ./links
 import ./script { Script }
 import ./steps { Action, Location, Origin, Pause, Step }
 import ./survey { Identity, Kind, Node, Record, Survey }
@@ -46,14 +47,15 @@ pub fn Transcript.new() -> Transcript {
 
 // What the first survey found at its start is setup. A later one begins after events were lost.
 pub fn Transcript.add(edit self, survey: Survey) {
+  nodes = links.with_sources(survey)
   @surveys += 1
   @now = survey.start
-  @identities_in_survey = Set.of(survey.nodes.filter_map(node => node.sighting?.identity))
+  @identities_in_survey = Set.of(nodes.filter_map(node => node.sighting?.identity))
   @items_by_node = Map.of_pairs([(layout.top, watched)])
   @writes_by_node = Map()
-  @fill_folder(survey.nodes, layout.top, if @surveys == 1 { :setup } else { :inferred })
-  @remove_leftovers(survey.nodes)
-  for record in survey.records { @follow(survey.nodes, record) }
+  @fill_folder(nodes, layout.top, if @surveys == 1 { :setup } else { :inferred })
+  @remove_leftovers(nodes)
+  for record in survey.records { @follow(nodes, record) }
 }
 
 fn Transcript.follow(edit self, nodes: [Node], record: Record) {
@@ -83,7 +85,7 @@ fn Transcript.follow(edit self, nodes: [Node], record: Record) {
 fn Transcript.create(edit self, nodes: [Node], id: Id, place: Place) {
   node = nodes[id]
   if not node.is_folder and @twin_of(node) is some(twin) {
-    @link(twin, id, place, :observed)
+    @link(twin, id, place, if node.has_guessed_source { :inferred } else { :observed })
   } else if node.is_hard_link() {
     @build(nodes, id, @new_outside_place(), :inferred)
     source = @items_by_node[id]

@@ -74,6 +74,21 @@ test "a hard link is told from a new file, even one that reuses an inode" {
   expect lines_after(before, [created], [("b", file(8, 5, 2))])[3] == "inferred link ../outside/1 b"
 }
 
+test "a link whose source was gone before any look is inferred" {
+  upload = [
+    on_file(:created, "tmp"),
+    on_file(:written, "tmp"),
+    on_file(:closed_after_write, "tmp"),
+    on_file(:created, "a"),
+    on_file(:removed, "tmp"),
+  ]
+
+  expect lines_after([], upload, [("a", file(7, 90))])
+    == ["create tmp", "append tmp 90", "close tmp", "inferred link tmp a", "remove tmp"]
+  expect lines_after([("tmp", file(7, 40))], upload[1..], [("a", file(7, 90))])
+    == ["append tmp 50", "close tmp", "link tmp a", "remove tmp"]
+}
+
 test "what a new folder got before its watch is inferred, right after the folder" {
   var survey = started_with([])
   _ = survey.advance([], [on_folder(:created, "d"), on_folder(:created, "e")])

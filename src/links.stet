@@ -1,0 +1,42 @@
+// Some programs rename a file by linking it and then removing the old name. Linux doesn't say what
+// a link was made from, and that name is usually gone before any look.
+import ./layout { Id }
+import ./survey { Measure, Node, Record, Survey }
+
+// The removal is looked for among this many records after the link.
+const records_to_search = 1000
+
+// Returns the survey's nodes, with what was seen of each such link passed on to its likely source.
+pub fn with_sources(survey: Survey) -> List<Node> {
+  var nodes = copy survey.nodes
+  for index, record in survey.records {
+    :created(id, _) = record.event else continue
+    link = survey.nodes[id]
+    if not link.is_hard_link() or link.has_other_names() { continue }
+    later = survey.records[index + 1..].first_items(records_to_search)
+    source_id = likely_source(nodes, link, later) else continue
+
+    edit source = nodes[source_id]
+    is_guess = source.sighting is none
+    source.sighting = link.sighting
+    if link.first_size() is some(size) and source.measures.last()?.writes != source.writes {
+      source.measures.push(Measure { writes: source.writes, size })
+    }
+
+    nodes[id].has_guessed_source = is_guess
+  }
+
+  nodes
+}
+
+// Prefers a file that was seen to be the same one, and otherwise takes the first that was never
+// seen.
+fn likely_source(nodes: [Node], link: Node, later: [Record]) -> Id? {
+  removed = later.filter_map(record => {
+    :removed(id) = record.event else return none
+    if nodes[id].kind() is :file and nodes[id].first_record < link.first_record { id } else { none }
+  })
+
+  removed.first_where(id => nodes[id].sighting?.identity == link.sighting?.identity)
+    else removed.first_where(id => nodes[id].sighting is none)
+}
