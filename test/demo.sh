@@ -1,0 +1,26 @@
+#!/bin/sh
+# Goes through the README's demo: record a rush, shrink it, and replay it against the mended watcher.
+set -eu
+. "$(dirname "$0")/helpers.sh"
+cp -r "$(dirname "$0")/../demo" demo
+
+mkdir inbox
+"$PROGRAM" record inbox -o rush.storm --for 60s 2> log &
+recorder=$!
+wait_for grep -qs recording log
+sh demo/rush.sh inbox
+kill -TERM $recorder
+wait $recorder
+
+watcher='python3 demo/watcher.py "$STORM_FOLDER" "$STORM_STATE"'
+options='--ready watching --settle 0s'
+expect_exit 0 "$PROGRAM" shrink rush.storm --watcher "$watcher" --check 'sh demo/check.sh' $options
+mv out short.storm
+
+# Which student and which file are left depends on timing.
+printf 'mkdir student\ncreate student/file\n' > expected
+sed -E 's/^inferred //; s/student[0-9]+/student/; s/form.pdf|photo.jpg/file/' short.storm | diff expected -
+
+expect_exit 1 "$PROGRAM" replay short.storm --watcher "$watcher" --check 'sh demo/check.sh' $options
+expect_text err 'check: Only in watched/student'
+expect_exit 0 "$PROGRAM" replay short.storm --watcher "$watcher --fixed" --check 'sh demo/check.sh' $options
