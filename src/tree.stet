@@ -1,5 +1,6 @@
 // The names that exist in the scratch folder at one point of a script.
-import ./steps { Location }
+import ./linux { AnyPath, is_at_or_below }
+import ./steps
 
 pub type Kind = folder | file | symlink
 
@@ -12,9 +13,25 @@ pub const given = Entry { kind: :folder, made_by: -1, inode: -1 }
 
 pub type Tree { entry: Entry, children: Map<Text, Tree> }
 
-pub fn Tree.leaf(entry: Entry) -> Tree { Tree { entry, children: Map() } }
+pub spec fn Tree.lookup(self, path: [Text]) -> Entry? {
+  if path.size == 0 { return @entry }
+  child = try @children.get(path[0])
+  child.lookup(path[1..])
+}
+
+pub fn Tree.leaf(entry: Entry) -> Tree {
+  claim every path: AnyPath {
+    result.lookup(path.names) == if path.names.size == 0 { entry } else { none }
+  }
+
+  Tree { entry, children: Map() }
+}
 
 pub fn Tree.scratch() -> Tree {
+  claim every path: AnyPath {
+    result.lookup(path.names) == if linux.given_thing(path.names) is none { none } else { given }
+  }
+
   var tree = Tree.leaf(given)
   tree.children[steps.watched] = Tree.leaf(given)
   tree.children[steps.outside] = Tree.leaf(given)
@@ -22,12 +39,16 @@ pub fn Tree.scratch() -> Tree {
 }
 
 pub fn Tree.at(self, path: [Text]) -> Entry? {
+  claim result == @lookup(path)
+
   [name, ..] = path else return @entry
   child = try @children.get(name)
   child.at(path[1..])
 }
 
 pub fn Tree.has_children(self, path: [Text]) -> Bool {
+  claim result == any name: Text { @lookup(path + [name]) is not none }
+
   [name, ..] = path else return not @children.is_empty()
   child = @children.get(name) else return false
   child.has_children(path[1..])
@@ -35,6 +56,15 @@ pub fn Tree.has_children(self, path: [Text]) -> Bool {
 
 // Puts a tree in a folder that exists, in place of anything that has its name.
 pub fn Tree.attach(edit self, path: [Text], take subtree: Tree) {
+  claim every other: AnyPath {
+    @lookup(other.names)
+      == if is_at_or_below(other.names, path) {
+        subtree.lookup(other.names[path.size..])
+      } else {
+        (old self).lookup(other.names)
+      }
+  }
+
   if path.size == 1 {
     @children[path[0]] = subtree
     return
@@ -46,10 +76,61 @@ pub fn Tree.attach(edit self, path: [Text], take subtree: Tree) {
 
 // Takes out a name that exists, with everything below it.
 pub fn Tree.detach(edit self, path: [Text]) -> Tree {
+  require path.size >= 1
+  claim every below: AnyPath {
+    result.lookup(below.names) == (old self).lookup(path + below.names)
+  }
+
+  claim every other: AnyPath {
+    @lookup(other.names)
+      == if is_at_or_below(other.names, path) { none } else { (old self).lookup(other.names) }
+  }
+
+  spec first = path[0]
+  prove every below: AnyPath {
+    (old self).lookup(path + below.names)
+      == if @children.get(first) is some(inner) {
+        inner.lookup(path[1..] + below.names)
+      } else {
+        none
+      }
+  } by {
+    prove (path + below.names)[0] == first
+    prove (path + below.names)[1..] == path[1..] + below.names
+  }
+
   if path.size == 1 {
-    return @children.swap_remove(path[0]) else panic("the name exists")
+    spec was = @children.get(first)
+    taken = @children.swap_remove(path[0]) else panic("the name exists")
+    prove was is some(inner) and identical(inner, taken)
+    prove every below: AnyPath { path[1..] + below.names == below.names }
+    return taken
   }
 
   edit child = @children.get(path[0]) else panic("the folder exists")
-  child.detach(path[1..])
+  spec was = child
+  taken = child.detach(path[1..])
+  prove every other: AnyPath {
+    if other.names.size > 0 {
+      child.lookup(other.names[1..])
+        == if is_at_or_below(other.names[1..], path[1..]) {
+          none
+        } else {
+          was.lookup(other.names[1..])
+        }
+    }
+  } by {
+    spec rest = AnyPath { names: other.names[1..] }
+    prove child.lookup(rest.names)
+      == if is_at_or_below(rest.names, path[1..]) { none } else { was.lookup(rest.names) }
+  }
+
+  prove every other: AnyPath {
+    is_at_or_below(other.names, path)
+      == (other.names.size > 0
+        and other.names[0] == first
+        and is_at_or_below(other.names[1..], path[1..]))
+  }
+
+  taken
 }
