@@ -1,7 +1,7 @@
 // A list of steps that can be performed. The only way to add a step is `Script.add`, which refuses
 // any that Linux would.
 import ./linux
-import ./steps { Action, Step }
+import ./steps { Action, Step, is_part_of }
 import ./tree { Entry, Kind, Tree }
 
 pub table Refusal | message: Str {
@@ -52,8 +52,15 @@ pub fn Script.new() -> Script { Script { steps: [], tree: Tree.scratch() } }
 
 // Keeps each step that's possible after those that were kept before it.
 pub fn Script.of_possible(steps: [Step]) -> Script {
+  claim is_part_of(result.steps, steps)
+
   var script = Script.new()
-  for step in steps { _ = script.add(step) }
+  for index, step in steps {
+    invariant is_part_of(script.steps, steps[..index])
+
+    _ = script.add(step)
+  }
+
   script
 }
 

@@ -4,8 +4,8 @@ import sha256
 import ./messages { Trouble }
 import ./notation
 import ./script { Script }
-import ./steps { Pause, Step }
-import ./trials { Failure }
+import ./steps { Pause, Step, is_part_of, part_of_a_part, pauses_do_not_matter }
+import ./trials { Bench, Failure }
 
 pub type Count = Int where it >= 1, "has to be at least 1"
 
@@ -22,16 +22,39 @@ pub type Shrinker {
   rng: random.Rng,
   // Digests of the scripts that didn't fail. Different cuts often leave the same steps.
   rejected: Set<[u8; 32]> = Set(),
+  pub readonly original: ProofOnly<List<Step>>,
+  pub readonly code: Int,
 }
+  // No step is invented, altered or reordered, and each keeps its mark.
+  claim is_part_of(@best.script.steps, @original)
+  // The check fails as it did at first.
+  claim @best.outcome.code == @code
 
 pub fn Shrinker.new(take first: Failure, effort: Effort, rng: random.Rng) -> Shrinker {
-  Shrinker { best: first, effort, rng }
+  claim result.original == first.script.steps and result.code == first.outcome.code
+
+  proof pauses_do_not_matter(first.script.steps, first.script.steps)
+  Shrinker {
+    original: proof_only(first.script.steps),
+    code: first.outcome.code,
+    best: first,
+    effort,
+    rng,
+  }
 }
 
 // Shrinks until no single step or pause can be removed. If it fails, `best` is still good.
 pub fn Shrinker.run(edit self, on_progress: fn(Script)) {
+  claim @original == old @original and @code == old @code
+
+  // A reduction is kept only after a replay of those very steps and pauses has failed the check.
+  claim @best.script.steps == (old @best).script.steps
+    or any Bench.replay(played) returned answer {
+      played.steps == @best.script.steps and answer is :checked(outcome) and outcome.code == @code
+    }
+
   // Otherwise every step would look unneeded.
-  if trials.attempt(Script.new())?.outcome.code == @best.outcome.code {
+  if trials.attempt(Script.new())?.outcome.code == @code {
     fail Trouble { message: "the check fails in the same way with no steps at all" }
   }
 
@@ -77,8 +100,12 @@ fn Shrinker.remove_runs(edit self, run_size: Size, on_progress: fn(Script)) -> B
 // Leaves out a run of steps, and the later ones that needed them. Their pauses pass to the next
 // step that stays, so that the rest keep their distance.
 fn without(script: Script, start: Size, end: Size) -> Script {
+  claim is_part_of(result.steps, script.steps)
+
   var shorter = Script.new(), owed: Pause = 0s
   for index, step in script.steps {
+    invariant is_part_of(shorter.steps, script.steps[..index])
+
     pause = step.pause + owed
     is_kept = not (start <= index < end) and shorter.add(Step { ..step, pause }) is none
     has_begun = shorter.steps.last() is some(last) and last.origin is not :setup
@@ -89,10 +116,15 @@ fn without(script: Script, start: Size, end: Size) -> Script {
 }
 
 fn Shrinker.consider(edit self, candidate: Script) -> Bool {
+  proved require is_part_of(candidate.steps, @best.script.steps)
+
   digest = sha256.sha256(notation.format(candidate))
   if candidate.steps.is_empty() or @rejected.has(digest) { return false }
   for try_number in 0..@effort.tries {
+    invariant identical(@best, old @best)
+
     paced = trials.paced(candidate, trials.pacing_of(try_number), edit @rng)
+    proof part_of_a_part(paced.steps, candidate.steps, @best.script.steps)
     if @keep_if_it_fails(paced) { return true }
   }
 
@@ -120,6 +152,9 @@ fn Shrinker.remove_pauses(edit self) -> Bool {
 
 // This is the only place where `best` changes.
 fn Shrinker.keep_if_it_fails(edit self, candidate: Script) -> Bool {
+  proved require is_part_of(candidate.steps, @best.script.steps)
+
+  proof part_of_a_part(candidate.steps, @best.script.steps, @original)
   for _ in 1..@effort.confirm {
     if @same_failure(candidate) is none { return false }
   }
@@ -130,5 +165,5 @@ fn Shrinker.keep_if_it_fails(edit self, candidate: Script) -> Bool {
 
 fn Shrinker.same_failure(self, candidate: Script) -> Failure? {
   failure = try trials.attempt(candidate)
-  if failure.outcome.code == @best.outcome.code { failure } else { none }
+  if failure.outcome.code == @code { failure } else { none }
 }

@@ -2,7 +2,7 @@
 import random
 import ./messages { Interrupted, Trouble }
 import ./script { Script }
-import ./steps { Pause, Step }
+import ./steps { Pause, Step, is_part_of, part_of_a_part, pauses_do_not_matter }
 
 // `code` is the check's exit code, and `report` has lines for the developer to read.
 pub data Outcome { code: Int, report: List<Text> = [] }
@@ -14,9 +14,17 @@ pub port Bench {
 
 // A script whose replay made the check fail. Only `attempt` makes one.
 pub type Failure { pub readonly script: Script, pub readonly outcome: Outcome }
+  claim @outcome.code != 0
 
 // Replays the script once, with the pauses that it has.
 pub fn attempt(take script: Script) -> Failure? {
+  claim if succeeds and result is some(failure) {
+    failure.script.steps == script.steps
+      and last Bench.replay(played) returned :checked(outcome)
+      and played.steps == script.steps
+      and outcome == failure.outcome
+  }
+
   match Bench.replay(script) {
     :checked(outcome) => if outcome.code == 0 { none } else { Failure { script, outcome } }
     :trouble(message) => fail Trouble { message }
@@ -39,6 +47,9 @@ pub table pacing_of(try_number: Size) -> Pacing {
 }
 
 pub fn paced(script: Script, pacing: Pacing, edit rng: random.Rng) -> Script {
+  claim is_part_of(result.steps, script.steps)
+
+  proof pauses_do_not_matter(script.steps, script.steps)
   match pacing {
     :written => script
     :rushed => with_pauses(script, script.steps.map(_ => 0s))
@@ -49,13 +60,17 @@ pub fn paced(script: Script, pacing: Pacing, edit rng: random.Rng) -> Script {
 // Setup is done before the watcher starts, so its pauses are left out.
 pub fn with_pauses(script: Script, pauses: [Pause]) -> Script {
   require pauses.size == script.steps.size
+  claim is_part_of(result.steps, script.steps)
 
-  var steps = copy script.steps
-  for index, edit step in steps {
-    step.pause = if step.origin is :setup { 0s } else { pauses[index] }
-  }
+  steps = List.filled_by(pauses.size, index => {
+    step = script.steps[index]
+    Step { ..step, pause: if step.origin is :setup { 0s } else { pauses[index] } }
+  })
 
-  Script.of_possible(steps)
+  repaced = Script.of_possible(steps)
+  proof pauses_do_not_matter(steps, script.steps)
+  proof part_of_a_part(repaced.steps, steps, script.steps)
+  repaced
 }
 
 // The whole script is sped up or slowed down, and each pause varies around that. Scaling can't part
