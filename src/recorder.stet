@@ -89,6 +89,19 @@ fn Recorder.catch_up(edit self) {
 }
 
 fn Recorder.round(edit self) {
+  // None of these changes the folder, or reads what's in a file.
+  claim never uses files except [
+    Watch.open,
+    Watch.add,
+    Watch.read,
+    io.Folder.open_to_read,
+    io.Folder.subfolder,
+    io.Folder.list_names,
+    FileInfo.read_names,
+    file_details.metadata_in,
+    file_details.link_target_in,
+  ]
+
   questions = @survey.questions()
   var problem: io.Error? = none
   looks = @look_at_all(questions) catch io.Error(e) {
