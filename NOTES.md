@@ -17,3 +17,26 @@
 5. Replaying a recording leaves the same names, kinds and sizes as the recorded folder ended with.
 6. Recording never changes the folder or reads what's in a file, so no student's form is in a script.
 7. A replay's steps touch nothing outside its scratch folder, and it leaves no watcher running.
+
+## Other rules
+- Linux doesn't report a write's size or position. A file's growth between two looks is shared among
+  the writes between them, and a write that keeps the size becomes an overwrite of up to 4,096
+  bytes. Those steps aren't marked, since the writes were seen. A write that was never measured is
+  an inferred append of 1 byte.
+- Pauses are measured as events are read, so events that were read together have none between them.
+- While events are lost, only changes to names, kinds and sizes can be inferred. A file that came
+  and went in that time is missed, and so is a write that kept the size.
+- A pipe, a socket or a device is recorded as an empty file.
+- A symbolic link keeps its target, even one that leads out of the folder. But an absolute target
+  inside the recorded folder is made relative, so that it leads to the scratch copy.
+- If part of the folder can't be watched, the rest is recorded. If the folder itself is removed or
+  moved, the recording ends. Either way the script is given, and the exit code is 2.
+- A script's path may have up to 4,085 bytes, and each name 255. One with more is refused when it's
+  read, even if it was recorded.
+- If the watcher moves or deletes a file and so blocks a step, the replay goes on without that step.
+  The check decides, and a failure's report says what was blocked. It's the same if the watcher dies
+  after the steps have begun.
+- These are trouble, and never count as the failure: a watcher that ends before the first step, and
+  a check that times out, is killed, or exits with 126 or 127.
+- `shrink` refuses a check that fails in the same way with no steps at all.
+- A script that can't be saved to `-o` is printed instead.
