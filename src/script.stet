@@ -133,10 +133,6 @@ fn Script.refusal_to_rename(self, from: [Text], to: [Text]) -> Refusal? {
 fn Script.is_empty(self, path: [Text]) -> Bool {
   claim result == linux.is_empty(@steps, path)
 
-  prove every name: Text {
-    linux.exists(@steps, path + [name]) == (@tree.lookup(path + [name]) is not none)
-  }
-
   not @tree.has_children(path)
 }
 

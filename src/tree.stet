@@ -94,17 +94,10 @@ pub fn Tree.detach(edit self, path: [Text]) -> Tree {
       } else {
         none
       }
-  } by {
-    prove (path + below.names)[0] == first
-    prove (path + below.names)[1..] == path[1..] + below.names
   }
 
   if path.size == 1 {
-    spec was = @children.get(first)
-    taken = @children.swap_remove(path[0]) else panic("the name exists")
-    prove was is some(inner) and identical(inner, taken)
-    prove every below: AnyPath { path[1..] + below.names == below.names }
-    return taken
+    return @children.swap_remove(path[0]) else panic("the name exists")
   }
 
   edit child = @children.get(path[0]) else panic("the folder exists")
@@ -123,13 +116,6 @@ pub fn Tree.detach(edit self, path: [Text]) -> Tree {
     spec rest = AnyPath { names: other.names[1..] }
     prove child.lookup(rest.names)
       == if is_at_or_below(rest.names, path[1..]) { none } else { was.lookup(rest.names) }
-  }
-
-  prove every other: AnyPath {
-    is_at_or_below(other.names, path)
-      == (other.names.size > 0
-        and other.names[0] == first
-        and is_at_or_below(other.names[1..], path[1..]))
   }
 
   taken

@@ -2,7 +2,7 @@
 import random
 import ./messages { Interrupted, Trouble }
 import ./script { Script }
-import ./steps { Pause, Step, is_part_of, part_of_a_part, pauses_do_not_matter }
+import ./steps { Pause, Step, is_part_of }
 
 // `code` is the check's exit code, and `report` has lines for the developer to read.
 pub data Outcome { code: Int, report: List<Text> = [] }
@@ -49,7 +49,6 @@ pub table pacing_of(try_number: Size) -> Pacing {
 pub fn paced(script: Script, pacing: Pacing, edit rng: random.Rng) -> Script {
   claim is_part_of(result.steps, script.steps)
 
-  proof pauses_do_not_matter(script.steps, script.steps)
   match pacing {
     :written => script
     :rushed => with_pauses(script, script.steps.map(_ => 0s))
@@ -67,10 +66,7 @@ pub fn with_pauses(script: Script, pauses: [Pause]) -> Script {
     Step { ..step, pause: if step.origin is :setup { 0s } else { pauses[index] } }
   })
 
-  repaced = Script.of_possible(steps)
-  proof pauses_do_not_matter(steps, script.steps)
-  proof part_of_a_part(repaced.steps, steps, script.steps)
-  repaced
+  Script.of_possible(steps)
 }
 
 // The whole script is sped up or slowed down, and each pause varies around that. Scaling can't part
