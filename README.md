@@ -63,21 +63,22 @@ new folder before it could be watched, or for a file that was gone before it cou
 ## How sure it is
 **Proved**
 - Every script, whether it's recorded, read or shortened, has only steps that are possible in their
-  order, and no possible step is refused. Whatever a step writes, closes, links, renames or removes
-  was made by an earlier step, and has that name at the time. "Possible" means the rules in
-  src/linux.stet, which leave out limits such as a name's length and the disk's space.
+  order. Whatever a step writes, closes, links, renames or removes was made by an earlier step, and
+  has that name at the time. "Possible" means the rules in src/linux.stet, which leave out limits
+  such as a name's length and the disk's space.
 - Shrinking keeps a script only after a replay of those very steps and pauses was reported to fail
   the check, with the same exit code as at first.
 - Shrinking only removes steps and changes pauses. The rest keep their order and their marks.
-- As it follows a folder, the recorder only watches, lists and examines names. It changes nothing
-  and reads no file's contents.
+- While it records, it only watches, lists and examines names. It changes nothing and reads no
+  file's contents. The script is saved afterward.
 
 **Only tested**
 - That Linux agrees with src/linux.stet, and that a script's text reads back as the same steps.
 - That the recorder marks the right steps as inferred, and that replaying a recording ends with the
   same names, kinds and sizes. The tests include several writers at once, a real queue overflow,
   and a rush of 10,000 students.
-- Performing the steps, running your commands, reporting the check's result, and cleaning up.
+- Performing the steps, running your commands, reporting the check's result, printing the script
+  that was kept, and cleaning up.
 - That a reduction fails `--confirm` times in a row, and that no single step of the result can be
   spared when the failure is a steady one.
 

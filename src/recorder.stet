@@ -47,6 +47,8 @@ fn open_watcher() -> unix.Watcher {
 
 // Returns once what's already in the folder is being watched.
 pub fn Recorder.start(top: Path) -> Recorder {
+  claim never uses files except [Recorder.round, Watch.open, io.Folder.open_to_read, io.real_path]
+
   _ = io.Folder.open_to_read(top)
   var recorder = Recorder {
     top,
@@ -61,6 +63,8 @@ pub fn Recorder.start(top: Path) -> Recorder {
 
 // Records until the task is canceled or reaches its time limit, and then takes its last looks.
 pub fn Recorder.follow(edit self) {
+  claim never uses files except [Recorder.round, Watch.open, Watch.read]
+
   while tasks.yield_now() {
     if not @survey.has_questions() { _ = @wait_for_events(forever) }
     tasks.uncanceled(forever, () => @round())

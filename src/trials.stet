@@ -91,6 +91,8 @@ pub fn find_failure(
   edit rng: random.Rng,
   on_result: fn(Size, Failure?),
 ) -> Failure? {
+  claim if succeeds and result is some(found) { is_part_of(found.script.steps, script.steps) }
+
   for try_number in 0..tries {
     failure = attempt(paced(script, pacing_of(try_number), edit rng))
     on_result(try_number, failure)
