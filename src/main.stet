@@ -10,6 +10,7 @@ import ./recorder { Recorder }
 import ./rig { Rig }
 import ./script { Script }
 import ./shrink { Count, Effort, Shrinker }
+import ./steps { is_part_of, part_of_a_part }
 import ./trials { Bench, Failure }
 
 // Records folder activity as a script, and shrinks it to the few steps that confuse a watcher.
@@ -132,6 +133,18 @@ fn replay(script: Script, options: Replay) -> u8 {
 }
 
 fn shrink_script(script: Script, options: Replay, extras: Shrink) -> u8 {
+  // Even if it's stopped early, the user only gets a part of their script, whose very steps and
+  // pauses have failed the check on a replay, in the way that it first failed.
+  claim before deliver(short, _) {
+    is_part_of(short.steps, script.steps) and any find_failure(_, _, _) returned some(first) {
+      trials.has_failed(short.steps, first.outcome.code)
+    }
+  }
+
+  claim never uses Stdout except [deliver]
+  claim never uses files except [deliver, Bench]
+  claim if succeeds { (result == 0) == deliver returned _ }
+
   var rng = random.new(options.seed)
   first = find_failure(script, options.tries, edit rng) else {
     say("the check never failed, so there's nothing to shrink")
@@ -140,6 +153,7 @@ fn shrink_script(script: Script, options: Replay, extras: Shrink) -> u8 {
 
   var shrinker = Shrinker.new(first, Effort { tries: options.tries, confirm: extras.confirm }, rng)
   shrinker.run(shorter => say("still fails with {summary(shorter)}")) catch e {
+    proof part_of_a_part(shrinker.best.script.steps, shrinker.original, script.steps)
     if shrinker.best.script.steps.size < script.steps.size {
       say("stopped early, so this script may not be the shortest")
       deliver(shrinker.best.script, extras.out)
@@ -148,6 +162,7 @@ fn shrink_script(script: Script, options: Replay, extras: Shrink) -> u8 {
     fail e
   }
 
+  proof part_of_a_part(shrinker.best.script.steps, shrinker.original, script.steps)
   for line in shrinker.best.outcome.report { say(line) }
   say("shrunk from {script.steps.size} to {summary(shrinker.best.script)}")
   deliver(shrinker.best.script, extras.out)

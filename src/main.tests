@@ -1,6 +1,9 @@
-// These tests run the real main on a simulated machine.
+// These tests run the real main on a simulated machine, or one of its commands on a fake bench.
+import system { FakeDisk, FakeEnv, FakeLog, FakeStdout }
 import tasks
 import server/scenarios { CommandResult, read_file, run_command, start_command }
+import ./benches { FakeBench, Fault, storm }
+import ./messages { Interrupted }
 
 const files: List<(Str, [u8])> = [
   ("good", "setup create a\ninferred close a\nrename a b\n"),
@@ -39,4 +42,46 @@ test "record needs a folder, and can stop by itself" with scenarios {
 
     expect run_command("record {each("up/a", "missing")}").exit_code == 2
   })
+}
+
+// What a command did on a fake bench. Being interrupted counts as trouble.
+data Session { exit_code: u8, printed: Text, replayed: List<Text> }
+
+// Runs `replay` or `shrink`, with any options, on the sample storm.
+fn session(line: Str, take bench: FakeBench) -> Session {
+  arguments = "{line} unread --watcher unused --check unused".words().map(word => copy word)
+  with Env = FakeEnv { arguments, trusts_arguments: true },
+      Stdout, Console = FakeStdout.new(),
+      Log = FakeLog.new(),
+      Fs, Disk, FileInfo, FileControl = FakeDisk.new(),
+      Bench = take bench {
+    exit_code = match cli.given<Command>() {
+      :replay(_, options) => replay(notation.parse(storm), options)
+      :shrink(_, options, extras) => shrink_script(notation.parse(storm), options, extras)
+      else => panic("the other commands have no bench")
+    } catch Interrupted(_) {
+      trouble
+    }
+
+    Session { exit_code, printed: Stdout.out.utf8_lossy(), replayed: Bench.replayed }
+  }
+}
+
+test "shrink prints the pause that the failure needs" {
+  shrunk = session("shrink", FakeBench { fault: :on_slow_close })
+  expect shrunk.exit_code == 0
+  expect shrunk.printed
+    == "setup mkdir forms\nmkdir forms/ann\ninferred create forms/ann/a.tmp\n+90ms close forms/ann/a.tmp\n"
+}
+
+test "wherever shrink is interrupted, it prints nothing, or else a script that has failed" {
+  whole = session("shrink", FakeBench { fault: :on_slow_close })
+  at = each(1..=whole.replayed.size)
+  stopped = session("shrink", FakeBench { fault: :on_slow_close, interrupted_at: at })
+  expect stopped.exit_code == trouble
+  if stopped.printed.is_empty() { return }
+  expect stopped.replayed.has(stopped.printed)
+  with Bench = FakeBench { fault: :on_slow_close } {
+    expect trials.attempt(notation.parse(stopped.printed)) is not none
+  }
 }

@@ -49,9 +49,7 @@ pub fn Shrinker.run(edit self, on_progress: fn(Script)) {
 
   // A reduction is kept only after a replay of those very steps and pauses has failed the check.
   claim @best.script.steps == (old @best).script.steps
-    or any Bench.replay(played) returned answer {
-      played.steps == @best.script.steps and answer is :checked(outcome) and outcome.code == @code
-    }
+    or trials.has_failed(@best.script.steps, @code)
 
   // Otherwise every step would look unneeded.
   if trials.attempt(Script.new())?.outcome.code == @code {

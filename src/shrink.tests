@@ -1,48 +1,7 @@
+import ./benches { FakeBench, storm }
 import ./messages { Interrupted }
 import ./samples { Move, step_of }
-import ./trials { Bench, Outcome }
-
-type Fault =
-  | on_rename      // Any rename confuses it.
-  | on_slow_close  // It fails if a file is closed 50 ms or more after the first step.
-  | on_many(Size)  // It fails if that many files are created.
-  | by_luck        // As on_rename, but every third replay fails whatever it has.
-  | in_two_ways    // As on_rename, but an append without a rename fails with another code.
-  | always
-
-type FakeBench { fault: Fault, replays: Size = 0, interrupted_at: Size? = none }
-
-FakeBench is Bench {
-  fn replay(edit self, script: Script) -> Bench.replay {
-    @replays += 1
-    if @replays == @interrupted_at { return :interrupted }
-    steps = script.steps
-    has_rename = steps.any(step => step.action is :rename(_, _))
-    is_failure = match @fault {
-      :on_rename | :in_two_ways => has_rename
-      :on_slow_close => steps.find_where(step => step.action is :close(_)) is some(at)
-        and steps[1..at + 1].sum(step => step.pause.ms()) >= 50
-      :on_many(count) => steps.count(step => step.action is :create(_)) >= count
-      :by_luck => has_rename or (@replays % 3 == 0 and not steps.is_empty())
-      :always => true
-    }
-
-    is_other = @fault is :in_two_ways and steps.any(step => step.action is :append(_, _))
-    :checked(Outcome { code: if is_failure { 1 } else if is_other { 2 } else { 0 } })
-  }
-}
-
-const storm = """
-  setup mkdir forms
-  setup create old
-  +30ms mkdir forms/ann
-  +30ms inferred create forms/ann/a.tmp
-  +30ms append forms/ann/a.tmp 100
-  +30ms create b
-  +30ms close forms/ann/a.tmp
-  +30ms rename forms/ann/a.tmp a
-  +30ms remove old
-  """
+import ./trials { Bench }
 
 const rename_alone = """
   setup mkdir forms
@@ -97,7 +56,7 @@ test "after an interruption, the best script is still one that failed"
 test "a thousand steps take few replays" with Bench = FakeBench { fault: :on_rename } {
   lines = List.filled_by(1000, n => if n == 700 { "rename f123 x" } else { "+1ms create f{n}" })
   expect notation.format(shrunk(notation.parse(lines.join("\n")))) == "create f123\nrename f123 x\n"
-  expect Bench.replays < 150
+  expect Bench.replayed.size < 150
 }
 
 test "the result is a part of the original that fails, and has nothing to spare" (

@@ -16,6 +16,14 @@ pub port Bench {
 pub type Failure { pub readonly script: Script, pub readonly outcome: Outcome }
   claim @outcome.code != 0
 
+// Whether a replay of those very steps and pauses has made the check fail with that exit code.
+pub spec fn has_failed(steps: [Step], code: Int) -> Bool {
+  code != 0
+    and any Bench.replay(played) returned answer {
+      played.steps == steps and answer is :checked(outcome) and outcome.code == code
+    }
+}
+
 // Replays the script once, with the pauses that it has.
 pub fn attempt(take script: Script) -> Failure? {
   claim if succeeds and result is some(failure) {
@@ -91,7 +99,10 @@ pub fn find_failure(
   edit rng: random.Rng,
   on_result: fn(Size, Failure?),
 ) -> Failure? {
-  claim if succeeds and result is some(found) { is_part_of(found.script.steps, script.steps) }
+  claim if succeeds and result is some(found) {
+    is_part_of(found.script.steps, script.steps)
+      and has_failed(found.script.steps, found.outcome.code)
+  }
 
   for try_number in 0..tries {
     failure = attempt(paced(script, pacing_of(try_number), edit rng))
