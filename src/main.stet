@@ -141,6 +141,12 @@ fn shrink_script(script: Script, options: Replay, extras: Shrink) -> u8 {
     }
   }
 
+  // If it isn't the script that first failed, it has failed --confirm times in a row.
+  claim before deliver(short, _) {
+    shrink.was_confirmed(short.steps, extras.confirm)
+      or any find_failure(_, _, _) returned some(first) { first.script.steps == short.steps }
+  }
+
   claim never uses Stdout except [deliver]
   claim never uses files except [deliver, Bench]
   claim if succeeds { (result == 0) == deliver returned _ }

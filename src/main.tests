@@ -4,6 +4,7 @@ import tasks
 import server/scenarios { CommandResult, read_file, run_command, start_command }
 import ./benches { FakeBench, Fault, storm }
 import ./messages { Interrupted }
+import ./steps { Step }
 
 const files: List<(Str, [u8])> = [
   ("good", "setup create a\ninferred close a\nrename a b\n"),
@@ -84,4 +85,50 @@ test "wherever shrink is interrupted, it prints nothing, or else a script that h
   with Bench = FakeBench { fault: :on_slow_close } {
     expect trials.attempt(notation.parse(stopped.printed)) is not none
   }
+}
+
+// The sample storm fails as it is, and still does with no pauses. So that's the first reduction.
+test "a reduction is replayed --confirm times before it's kept" {
+  (option, times) = each(("--confirm 1", 1), ("", 2), ("--confirm 5", 5))
+  replayed = session("shrink {option}", FakeBench { fault: :on_rename }).replayed
+  rushed = storm.replace("+30ms ", "") + "\n"
+  expect replayed.count(text => text == rushed) == times
+  expect replayed[2..2 + times].all(text => text == rushed)
+}
+
+test "a script that passes is paced in --tries ways" {
+  (option, tries) = each(("--tries 1", 1), ("", 4), ("--tries 9", 9))
+  for (command, exit_code) in [("replay", 0), ("shrink", 1)] {
+    passed = session("{command} {option}", FakeBench { fault: :on_many(99) })
+    expect passed.exit_code == exit_code and passed.printed.is_empty()
+    expect passed.replayed.size == tries
+  }
+
+  // So is each shorter script.
+  shorter = "setup mkdir forms\nmkdir forms/ann\ninferred create forms/ann/a.tmp\n"
+  replayed = session("shrink {option}", FakeBench { fault: :on_rename }).replayed
+  expect replayed.count(text => without_pauses(text) == shorter) == tries
+}
+
+test "a shorter script that has passed isn't tried again" {
+  replayed = session("shrink --tries 1", FakeBench { fault: :on_rename }).replayed
+  passed = replayed.filter(text => not text.contains("rename"))
+  expect passed.size > 5 and Set.of(passed).size == passed.size
+}
+
+fn without_pauses(text: Str) -> Text {
+  notation.parse(text).steps
+    .map(step => "{notation.format_step(Step { ..step, pause: 0s })}\n")
+    .join("")
+}
+
+// With the first fault, only the search for a failure varies the pauses. With the second, only the
+// shrinking does.
+test "--seed chooses the varied pauses" {
+  command = each("replay", "shrink")
+  fault: Fault = if command == "replay" { :on_many(99) } else { each(:on_many(99), :on_rename) }
+  replayed = ["", "--seed 1", "--seed 2"].map(
+    option => session("{command} {option}", FakeBench { fault }).replayed
+  )
+  expect replayed[0] == replayed[1] and replayed[1] != replayed[2]
 }

@@ -18,7 +18,7 @@ const long_pause = 1s
 
 pub type Shrinker {
   pub readonly best: Failure,
-  effort: Effort,
+  pub readonly effort: Effort,
   rng: random.Rng,
   // Digests of the scripts that didn't fail. Different cuts often leave the same steps.
   rejected: Set<[u8; 32]> = Set(),
@@ -32,6 +32,7 @@ pub type Shrinker {
 
 pub fn Shrinker.new(take first: Failure, effort: Effort, rng: random.Rng) -> Shrinker {
   claim result.original == first.script.steps and result.code == first.outcome.code
+  claim result.effort == effort
 
   proof pauses_do_not_matter(first.script.steps, first.script.steps)
   Shrinker {
@@ -43,13 +44,25 @@ pub fn Shrinker.new(take first: Failure, effort: Effort, rng: random.Rng) -> Shr
   }
 }
 
+// Whether those very steps and pauses have failed on that many replays in a row, as the claim on
+// `keep_if_it_fails` says.
+pub spec fn was_confirmed(steps: [Step], times: Int) -> Bool {
+  any Shrinker.keep_if_it_fails(shrinker, candidate) returned true {
+    candidate.steps == steps and shrinker.effort.confirm == times
+  }
+}
+
+spec fn Shrinker.is_same_or_confirmed(self, before: [Step]) -> Bool {
+  steps = @best.script.steps
+  steps == before or (trials.has_failed(steps, @code) and was_confirmed(steps, @effort.confirm))
+}
+
 // Shrinks until no single step or pause can be removed. If it fails, `best` is still good.
 pub fn Shrinker.run(edit self, on_progress: fn(Script)) {
-  claim @original == old @original and @code == old @code
+  claim @original == old @original and @code == old @code and @effort == old @effort
 
   // A reduction is kept only after a replay of those very steps and pauses has failed the check.
-  claim @best.script.steps == (old @best).script.steps
-    or trials.has_failed(@best.script.steps, @code)
+  claim @is_same_or_confirmed(old @best.script.steps)
 
   // Otherwise every step would look unneeded.
   if trials.attempt(Script.new())?.outcome.code == @code {
@@ -61,6 +74,8 @@ pub fn Shrinker.run(edit self, on_progress: fn(Script)) {
 
   var run_size = @best.script.steps.size
   while run_size > 2 {
+    invariant @is_same_or_confirmed(old @best.script.steps)
+
     run_size = min(run_size, @best.script.steps.size).ceil_div(2)
     _ = @remove_runs(run_size, on_progress)
   }
@@ -81,8 +96,12 @@ pub fn Shrinker.count_failures(self, replays: Size) -> Size {
 // Tries to remove each run of that many steps. It works backward, since removing a step only takes
 // later ones with it.
 fn Shrinker.remove_runs(edit self, run_size: Size, on_progress: fn(Script)) -> Bool {
+  claim @is_same_or_confirmed(old @best.script.steps)
+
   var end = @best.script.steps.size, is_shorter = false
   while end > 0 {
+    invariant @is_same_or_confirmed(old @best.script.steps)
+
     start = max(end - run_size, 0)
     if @consider(without(@best.script, start, end)) {
       is_shorter = true
@@ -115,6 +134,7 @@ fn without(script: Script, start: Size, end: Size) -> Script {
 
 fn Shrinker.consider(edit self, candidate: Script) -> Bool {
   proved require is_part_of(candidate.steps, @best.script.steps)
+  claim @is_same_or_confirmed(old @best.script.steps)
 
   digest = sha256.sha256(notation.format(candidate))
   if candidate.steps.is_empty() or @rejected.has(digest) { return false }
@@ -137,8 +157,12 @@ fn Shrinker.limit_pauses(edit self, limit: Pause) -> Bool {
 }
 
 fn Shrinker.remove_pauses(edit self) -> Bool {
+  claim @is_same_or_confirmed(old @best.script.steps)
+
   var is_quicker = false
   for index in 0..@best.script.steps.size {
+    invariant @is_same_or_confirmed(old @best.script.steps)
+
     var pauses = @best.script.steps.map(step => step.pause)
     if pauses[index] == 0s { continue }
     pauses[index] = 0s
@@ -151,6 +175,14 @@ fn Shrinker.remove_pauses(edit self) -> Bool {
 // This is the only place where `best` changes.
 fn Shrinker.keep_if_it_fails(edit self, candidate: Script) -> Bool {
   proved require is_part_of(candidate.steps, @best.script.steps)
+
+  // It's kept after `confirm` replays, every one of which has failed in the same way.
+  claim if succeeds and result {
+    Bench.replay.calls.size == @effort.confirm
+      and every Bench.replay(played) returned answer {
+        played.steps == candidate.steps and answer is :checked(outcome) and outcome.code == @code
+      }
+  }
 
   proof part_of_a_part(candidate.steps, @best.script.steps, @original)
   for _ in 1..@effort.confirm {
