@@ -37,6 +37,23 @@ pub Rig is Bench {
 }
 
 fn Rig.replay_in(self, scratch: Path, script: Script) -> Outcome {
+  // A slow watcher isn't blamed. It has its whole warmup before the steps that follow the setup,
+  // and its whole time to settle between the last step and the check.
+  claim before Player.play(_, _) { start never called or Rig.wait_until_ready returned _ }
+
+  claim before Rig.run_check(_, _, _) {
+    after Player.play(_, _) returned _ { sleep(@settle) returned _ }
+  }
+
+  // The outcome is what the check said after all of the script was played.
+  claim before Rig.run_check(_, _, _) {
+    any Player.play(_, setup) returned _ {
+      any Player.play(_, rest) returned _ { setup + rest == script.steps }
+    }
+  }
+
+  claim if succeeds { last Rig.run_check returned code and code == result.code }
+
   setup_size = script.steps.count(step => step.origin is :setup)
   var player = Player.new(scratch)
   player.play(script.steps[..setup_size])
@@ -84,6 +101,8 @@ fn start(line: cli.Setting, scratch: Path, log: Path) -> exec.Child {
 }
 
 fn Rig.wait_until_ready(self, watcher: exec.Child, log: Path) {
+  claim if succeeds and @readiness is :after(warmup) { sleep(warmup) returned _ }
+
   match @readiness {
     :after(time) => sleep(time)
     :printed(text) => {
@@ -104,6 +123,10 @@ fn Rig.wait_until_ready(self, watcher: exec.Child, log: Path) {
 // Only an answer from the check counts as a pass or a failure. The shell exits with 126 or 127 if
 // it can't run a command.
 fn Rig.run_check(self, scratch: Path, log: Path) -> Int {
+  claim if succeeds {
+    last exec.wait_for_end returned :exited(code) and result == code and code != 126 and code != 127
+  }
+
   check = start(@check, scratch, log)
   match tasks.limit_waits(@timeout, () => exec.wait_for_end(check)) {
     :exited(126 | 127) => fail trouble("the check can't be run", log)

@@ -1,0 +1,100 @@
+// These tests run the real main on a simulated machine, whose watcher and check are scripted.
+import server/scenarios { run_command, start_command }
+import ./main
+
+with scenarios
+
+const script_text = "setup create old\ncreate first\n+2000ms create last\n"
+const commands = "script --watcher watch --check check"
+
+fn with_commands(watcher: exec.Script, check: exec.Script, scene: fn()) {
+  scenarios.run(main.main, autostart: false, files: [("script", script_text)], () => {
+    Exec.register("sh", watcher, ["watch"])
+    Exec.register("sh", check, ["check"])
+    scene()
+  })
+}
+
+const quiet_watcher = exec.Script { steps: [:sleep(24h)] }
+const slow_check = exec.Script { steps: [:sleep(1s)] }
+
+fn has_made(name: Str) -> Bool {
+  io.list_names("/tmp").any(scratch => io.exists("/tmp/{scratch}/watched/{name}"))
+}
+
+// Returns how long it takes to become true, in whole tenths of a second.
+fn time_until(is_true: fn() -> Bool) -> Duration {
+  began = Clock.monotonic()
+  while not is_true() {
+    expect Clock.monotonic() - began < 1m
+    _ = tasks.sleep(10ms)
+  }
+
+  (Clock.monotonic() - began + 50ms).ms() / 100 * 100ms
+}
+
+// Follows a replay, and returns its waits before the first step and before the check.
+fn waits(line: Str) -> (Duration, Duration) {
+  storm = start_command("{line} {commands} --tries 1")
+  _ = time_until(() => Exec.calls.size == 1)
+  expect has_made("old")
+  warmup = time_until(() => has_made("first"))
+  expect time_until(() => has_made("last")) == 2s
+  settle = time_until(() => Exec.calls.size == 2)
+  expect storm.wait_for_exit(2s) is not none
+  (warmup, settle)
+}
+
+test "the watcher gets its --warmup before the steps, and its --settle after them" {
+  command = each("replay", "shrink")
+  (options, expected) = each(("", (500ms, 500ms)), ("--warmup 3s --settle 7s", (3s, 7s)))
+  with_commands(quiet_watcher, slow_check, () => {
+    expect waits("{command} {options}") == expected
+  })
+}
+
+test "with --ready, the steps wait for that text, and not for any other or for --warmup" {
+  watcher = exec.Script { steps: [:stdout("starting\n"), :sleep(4s), :stderr("up\n"), :sleep(24h)] }
+  with_commands(watcher, slow_check, () => {
+    expect waits("replay --ready up --warmup {each("1s", "9s")}") == (4s, 500ms)
+  })
+}
+
+test "a check may take until --timeout, which is a minute unless it's given" {
+  (option, limit) = each(("", 60s), ("--timeout 5s", 5s))
+  (time, exit_code) = each((limit - 100ms, 1), (limit + 100ms, 2))
+  with_commands(quiet_watcher, exec.Script { code: 1, steps: [:sleep(time)] }, () => {
+    expect run_command("replay {commands} {option}").exit_code == exit_code
+  })
+}
+
+test "any exit code but 0 is a failure, unless it says that the check can't be run" {
+  (code, exit_code) = each((0, 0), (1, 1), (125, 1), (126, 2), (127, 2), (128, 1), (255, 1))
+  with_commands(quiet_watcher, exec.Script { code }, () => {
+    expect run_command("replay {commands}").exit_code == exit_code
+  })
+}
+
+test "a watcher that ends is trouble before the steps, and is left to the check after them" {
+  (life, exit_code, message) = each(
+    (100ms, 2, "the watcher ended before the first step"),
+    (1s, 1, "the watcher had ended before the check did"),
+  )
+  with_commands(exec.Script { steps: [:sleep(life)] }, exec.Script { code: 1 }, () => {
+    replayed = run_command("replay {commands}")
+    expect replayed.exit_code == exit_code and replayed.stderr.contains(message)
+  })
+}
+
+// The times are in the warmup, a pause, the settling and the check.
+test "a signal at any point stops the replay with no verdict, and leaves nothing" {
+  with_commands(quiet_watcher, slow_check, () => {
+    storm = start_command("replay {commands}")
+    _ = tasks.sleep(each(250ms, 1500ms, 2750ms, 3500ms))
+    starts = Exec.calls.size
+    storm.signal(each(:int, :term, :hup))
+    expect storm.wait_for_exit(100ms) is not none
+    expect storm.stderr() == "storm: interrupted\n"
+    expect Exec.calls.size == starts and io.list_names("/tmp").is_empty()
+  })
+}
