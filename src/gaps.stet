@@ -7,6 +7,8 @@ fn Transcript.is_left_over(self, item: Id) -> Bool { @items[item].survey < @surv
 
 // Brings a leftover item to the place if one matches the node, and otherwise clears the place.
 fn Transcript.adopt(edit self, node: Node, id: Id, place: Place) -> Bool {
+  claim all_are_marked(old @script.steps, @script.steps)
+
   occupant = @layout.at(place)
   item = if occupant is some(there) and @items[there].could_be(node) {
     there
@@ -46,6 +48,8 @@ fn Transcript.clear_away(edit self, item: Id) {
 }
 
 fn Transcript.match_size(edit self, item: Id, node: Node) {
+  claim all_are_marked(old @script.steps, @script.steps)
+
   wanted = node.first_size() else return
   path = @path(item)
   size = @size(path)

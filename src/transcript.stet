@@ -1,6 +1,7 @@
 // Turns what surveys saw into steps.
 part gaps
 
+import ./evidence { Deed, all_are_marked, in_records, in_steps }
 import ./layout { Id, Layout, Place }
 import ./links
 import ./script { Script }
@@ -47,6 +48,15 @@ pub fn Transcript.new() -> Transcript {
 
 // What the first survey found at its start is setup. A later one begins after events were lost.
 pub fn Transcript.add(edit self, survey: Survey) {
+  // A step has a mark unless the survey has a record of that kind for it, which isn't a guess.
+  claim every deed: Deed {
+    in_steps(@script.steps, deed)
+      <= in_steps(old @script.steps, deed) + in_records(survey.records, deed)
+  }
+
+  // What's worked out after events were lost can't pass for setup.
+  claim before Script.add(_, step) { step.origin is not :setup or old @surveys == 0 }
+
   nodes = links.with_sources(survey)
   @surveys += 1
   @now = survey.start
@@ -55,14 +65,26 @@ pub fn Transcript.add(edit self, survey: Survey) {
   @writes_by_node = Map()
   @fill_folder(nodes, layout.top, if @surveys == 1 { :setup } else { :inferred })
   @remove_leftovers(nodes)
-  for record in survey.records { @follow(nodes, record) }
+  for index, record in survey.records {
+    invariant every deed: Deed {
+      in_steps(@script.steps, deed)
+        <= in_steps(old @script.steps, deed) + in_records(survey.records[..index], deed)
+    }
+
+    @follow(nodes, record)
+  }
 }
 
 fn Transcript.follow(edit self, nodes: [Node], record: Record) {
+  // One event vouches for one step at most. Any others that it takes are marked.
+  claim every deed: Deed {
+    in_steps(@script.steps, deed) <= in_steps(old @script.steps, deed) + in_records([record], deed)
+  }
+
   @now = record.time
   origin: Origin = if record.is_inferred { :inferred } else { :observed }
   match record.event {
-    :created(node, place) => @create(nodes, node, @translate(place))
+    :created(node, place) => @create(nodes, node, @translate(place), origin)
     :arrived(node, place) => {
       @build(nodes, node, @new_outside_place(), :inferred)
       @rename(@items_by_node[node], @translate(place), origin)
@@ -73,7 +95,7 @@ fn Transcript.follow(edit self, nodes: [Node], record: Record) {
       @layout.take_out(@items_by_node[node])
     }
     :removed(node) => @remove(@items_by_node[node], origin)
-    :written(node) => @write(nodes[node], node)
+    :written(node) => @write(nodes[node], node, origin)
     :closed(node) => {
       item = @items_by_node[node]
       if @items[item].kind is :file { @emit(:close(@path(item)), origin) }
@@ -82,10 +104,10 @@ fn Transcript.follow(edit self, nodes: [Node], record: Record) {
 }
 
 // Linux reports a new file, a hard link and a symbolic link in the same way.
-fn Transcript.create(edit self, nodes: [Node], id: Id, place: Place) {
+fn Transcript.create(edit self, nodes: [Node], id: Id, place: Place, origin: Origin) {
   node = nodes[id]
   if not node.is_folder and @twin_of(node) is some(twin) {
-    @link(twin, id, place, if node.has_guessed_source { :inferred } else { :observed })
+    @link(twin, id, place, if node.has_guessed_source { :inferred } else { origin })
   } else if node.is_hard_link() {
     @build(nodes, id, @new_outside_place(), :inferred)
     source = @items_by_node[id]
@@ -94,13 +116,17 @@ fn Transcript.create(edit self, nodes: [Node], id: Id, place: Place) {
   } else {
     is_known =
       node.is_folder or (node.sighting.map(seen => not seen.is_special) else node.was_opened)
-    @make(node, id, place, if is_known { :observed } else { :inferred })
+    @make(node, id, place, if is_known { origin } else { :inferred })
     @fill_folder(nodes, id, :inferred)
   }
 }
 
 // Builds something that no event saw being made.
 fn Transcript.build(edit self, nodes: [Node], id: Id, place: Place, origin: Origin) {
+  proved require origin is not :observed
+  claim all_are_marked(old @script.steps, @script.steps)
+  claim before Script.add(_, step) { step.origin is :inferred or step.origin == origin }
+
   node = nodes[id]
   if @adopt(node, id, place) { return @fill_folder(nodes, id, origin) }
   if node.has_other_names() and @twin_of(node) is some(twin) {
@@ -119,6 +145,10 @@ fn Transcript.build(edit self, nodes: [Node], id: Id, place: Place, origin: Orig
 }
 
 fn Transcript.fill_folder(edit self, nodes: [Node], id: Id, origin: Origin) {
+  proved require origin is not :observed
+  claim all_are_marked(old @script.steps, @script.steps)
+  claim before Script.add(_, step) { step.origin is :inferred or step.origin == origin }
+
   folder = @items_by_node[id]
   for (name, child) in nodes[id].found { @build(nodes, child, Place { folder, name }, origin) }
 }
@@ -167,7 +197,7 @@ fn Transcript.identify(edit self, item: Id, identity: Identity) {
 
 // An event has no size, so a file's growth between two looks is shared among the writes between
 // them. If the file was gone before any look, all that's known is that there was a write.
-fn Transcript.write(edit self, node: Node, id: Id) {
+fn Transcript.write(edit self, node: Node, id: Id, origin: Origin) {
   @writes_by_node.get_or_insert(id, 0) += 1
   number = @writes_by_node[id]
   if @items[@items_by_node[id]].kind is not :file { return }
@@ -185,7 +215,7 @@ fn Transcript.write(edit self, node: Node, id: Id) {
     :truncate(path, if writes_left == 1 { measure.size } else { 0 })
   }
 
-  @emit(action, :observed)
+  @emit(action, origin)
 }
 
 fn Transcript.rename(edit self, item: Id, to: Place, origin: Origin) {
@@ -200,12 +230,25 @@ fn Transcript.rename(edit self, item: Id, to: Place, origin: Origin) {
 }
 
 fn Transcript.remove(edit self, item: Id, origin: Origin) {
+  claim every deed: Deed {
+    in_steps(@script.steps, deed)
+      == in_steps(old @script.steps, deed)
+        + if origin is :observed and deed is :removed { 1 } else { 0 }
+  }
+
+  claim before Script.add(_, step) { step.origin is :inferred or step.origin == origin }
+
   for child in @layout.children(item) { @remove(child, :inferred) }
   @emit(:remove(@path(item)), origin)
   @layout.take_out(item)
 }
 
 fn Transcript.emit(edit self, action: Action, origin: Origin) {
+  claim @script.steps.last() is some(step)
+    and @script.steps == old @script.steps + [step]
+    and step.action == action
+    and step.origin == origin
+
   var pause: Pause = 0s
   if origin is not :setup {
     pause = @now - (@last_step_time else @now)

@@ -164,6 +164,22 @@ test "a folder that wasn't listed after a gap keeps what it had" {
   expect lines_of([first, second]).last_items(2) == ["inferred remove d/x", "remove d"]
 }
 
+test "what the script has in the way of a rename is removed by inferred steps" {
+  twins: List<(Text, Sighting)> = [("a", file(7, 0, 2)), ("b", file(7, 0, 2))]
+  halves = [on_file(:moved_away, "a", move_id: 5), on_file(:moved_here, "b", move_id: 5)]
+  expect lines_after(twins, halves, []) == ["inferred remove b", "rename a b"]
+
+  folders: List<(Text, Sighting)> = [("d", folder(2)), ("e", folder(3))]
+  var first = started_with(folders), second = started_with(folders)
+  _ = first.advance([listed(first, "d", 2, [("x", file(7))])], [])
+  _ = second.advance(
+    [],
+    [on_folder(:moved_away, "e", move_id: 5), on_folder(:moved_here, "d", move_id: 5)],
+  )
+  expect lines_of([first, second]).last_items(3)
+    == ["inferred remove d/x", "inferred remove d", "rename e d"]
+}
+
 type Few = Int where 0 <= it < 4
 data Rumor { kind: unix.ChangeKind, watch: Few, name: Few, is_folder: Bool, move_id: Few }
 data Glimpse { inode: Few, size: Few, links: Few, kind: survey.Kind }

@@ -1,0 +1,41 @@
+// What the proofs count, to show that each step without a mark had an event of its own.
+import ./steps { Action, Step }
+import ./survey { Event, Record }
+
+// The kinds of event that Linux tells apart.
+pub spec type Deed = made | written | closed | renamed | removed
+
+pub spec fn deed_of_action(action: Action) -> Deed {
+  match action {
+    :mkdir(_) | :create(_) | :link(_, _) | :symlink(_, _) => :made
+    :append(_, _) | :overwrite(_, _) | :truncate(_, _) => :written
+    :close(_) => :closed
+    :rename(_, _) => :renamed
+    :remove(_) => :removed
+  }
+}
+
+pub spec fn deed_of_event(event: Event) -> Deed {
+  match event {
+    :created(_, _) => :made
+    :written(_) => :written
+    :closed(_) => :closed
+    :arrived(_, _) | :moved(_, _) | :left(_) => :renamed
+    :removed(_) => :removed
+  }
+}
+
+// How many steps of that kind have no mark.
+pub spec fn in_steps(steps: [Step], deed: Deed) -> Int {
+  steps.count(step => step.origin is :observed and deed_of_action(step.action) == deed)
+}
+
+// How many records of that kind aren't guesses.
+pub spec fn in_records(records: [Record], deed: Deed) -> Int {
+  records.count(record => not record.is_inferred and deed_of_event(record.event) == deed)
+}
+
+// Whether all of the steps that were added have a mark.
+pub spec fn all_are_marked(before: [Step], now: [Step]) -> Bool {
+  every deed: Deed { in_steps(now, deed) == in_steps(before, deed) }
+}
