@@ -1,6 +1,7 @@
 // What the proofs count, to show that each step without a mark had an event of its own.
+import unix
 import ./steps { Action, Step }
-import ./survey { Event, Record }
+import ./survey { Event, Notice, Record }
 
 // The kinds of event that Linux tells apart.
 pub spec type Deed = made | written | closed | renamed | removed
@@ -25,6 +26,17 @@ pub spec fn deed_of_event(event: Event) -> Deed {
   }
 }
 
+pub spec fn deed_of_change(change: unix.Change) -> Deed? {
+  match change.kind {
+    :created => :made
+    :written => :written
+    :closed_after_write => :closed
+    :moved_away | :moved_here => :renamed
+    :removed => :removed
+    :metadata_changed | :watch_ended | :events_lost | :unreadable => none
+  }
+}
+
 // How many steps of that kind have no mark.
 pub spec fn in_steps(steps: [Step], deed: Deed) -> Int {
   steps.count(step => step.origin is :observed and deed_of_action(step.action) == deed)
@@ -33,6 +45,11 @@ pub spec fn in_steps(steps: [Step], deed: Deed) -> Int {
 // How many records of that kind aren't guesses.
 pub spec fn in_records(records: [Record], deed: Deed) -> Int {
   records.count(record => not record.is_inferred and deed_of_event(record.event) == deed)
+}
+
+// How many events of that kind were read.
+pub spec fn in_notices(notices: [Notice], deed: Deed) -> Int {
+  notices.count(notice => deed_of_change(notice.change) == deed)
 }
 
 // Whether all of the steps that were added have a mark.

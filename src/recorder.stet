@@ -4,6 +4,7 @@ import io
 import system
 import tasks
 import unix
+import ./evidence { Deed, in_notices, in_records, in_steps }
 import ./messages { Trouble, say }
 import ./script { Script }
 import ./survey {
@@ -36,7 +37,16 @@ pub type Recorder {
   open_moves: Map<Int, Int> = Map(),
   // Why some names couldn't be watched or looked at.
   pub readonly problems: Set<Text> = Set(),
+  // Every event that has been read.
+  pub readonly heard: ProofOnly<List<Notice>> = proof_only([]),
 }
+  // An event becomes a notice, then a record and then a step, and is never counted twice.
+  claim every deed: Deed {
+    in_notices(@notices, deed)
+        + in_records(@survey.records, deed)
+        + in_steps(@transcript.script.steps, deed)
+      <= in_notices(@heard, deed)
+  }
 
 fn open_watcher() -> unix.Watcher {
   match Watch.open() {
@@ -80,6 +90,11 @@ pub fn Recorder.follow(edit self) {
 
 // Returns what was recorded, even if `follow` failed.
 pub fn Recorder.into_script(take self) -> Script {
+  // Each step without a mark had an event of its own.
+  claim every deed: Deed {
+    in_steps(result.steps, deed) <= in_notices((old self).heard, deed)
+  }
+
   var transcript = take @transcript
   transcript.add(@survey)
   transcript.script
@@ -149,6 +164,12 @@ fn Recorder.start_new_survey(edit self) {
 
 // Returns false if the time ran out, or the task was canceled.
 fn Recorder.wait_for_events(edit self, limit: Duration) -> Bool {
+  // All that's heard comes from Linux.
+  claim @heard == old @heard
+    or any Watch.read(_) returned :ok(changes) {
+      @heard.map(notice => notice.change) == (old @heard).map(notice => notice.change) + changes
+    }
+
   // Unlike a time limit, a race tries the read even when the limit is 0s.
   (result, _) = tasks.race(() => Watch.read(@watcher), () => tasks.sleep(limit))
   changes = match result {
@@ -163,6 +184,7 @@ fn Recorder.wait_for_events(edit self, limit: Duration) -> Bool {
     if change.kind is :moved_away { @open_moves[change.move_id] = change.id }
     if change.kind is :moved_here { _ = @open_moves.swap_remove(change.move_id) }
     @notices.push(Notice { time, change })
+    @heard = proof_only(@heard + [Notice { time, change }])
   }
 
   true

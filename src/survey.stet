@@ -6,6 +6,7 @@
 // a name on its path. Otherwise it's taken again in the next round, wherever the file is by then.
 import system
 import unix { Change }
+import ./evidence { Deed, deed_of_change, deed_of_event, in_notices, in_records }
 import ./layout { Id, Layout, Place }
 
 // A look can fail because a name is changing, a moment before that event is queued.
@@ -99,6 +100,8 @@ pub type Survey {
   strays: Map<Identity, (Id, Size)> = Map(),
   in_question: Set<Id> = Set.of([layout.top]),
 }
+  // Only a guess can be changed later.
+  claim every _, stray in @strays { stray.1 < @records.size and @records[stray.1].is_inferred }
 
 // What's known only during one round.
 type Round {
@@ -132,6 +135,11 @@ pub fn Survey.path_of_watch(self, watch: Int) -> Text? {
 
 // Ends a round. The notices have to be all that came between the last round and the last look.
 pub fn Survey.advance(edit self, looks: [Look], notices: [Notice]) -> Ending? {
+  // A record that isn't a guess comes from a notice of that kind, and never from a look.
+  claim every deed: Deed {
+    in_records(@records, deed) <= in_records(old @records, deed) + in_notices(notices, deed)
+  }
+
   var round = Round { has_blind_spot: @in_question.any(id => @nodes[id].is_folder) }
   var changed_names = Set<(Int, Text)>()
   for notice in notices {
@@ -149,6 +157,8 @@ pub fn Survey.advance(edit self, looks: [Look], notices: [Notice]) -> Ending? {
 
   has_overflowed = notices.any(notice => notice.change.kind is :events_lost)
   for look in looks {
+    invariant every deed: Deed { in_records(@records, deed) == in_records(old @records, deed) }
+
     // A lost event may have changed any name.
     if has_overflowed and look.id != layout.top { continue }
     if @layout.any_place(look.id, place => changed_places.has(place)) { continue }
@@ -160,6 +170,10 @@ pub fn Survey.advance(edit self, looks: [Look], notices: [Notice]) -> Ending? {
         @nodes[look.id].is_listed = true
         round.fresh_folders.add(look.id)
         for (name, entry) in listing.entries {
+          invariant every deed: Deed {
+            in_records(@records, deed) == in_records(old @records, deed)
+          }
+
           if changed_names.has((listing.watch, name)) { continue }
           place = Place { folder: look.id, name }
           id = @take_back(entry, place) else @find(place, entry.kind is :folder)
@@ -213,6 +227,8 @@ fn Survey.find(edit self, place: Place, is_folder: Bool) -> Id {
 
 // If a file that seemed to leave turns up in a new folder, that's where it was moved to.
 fn Survey.take_back(edit self, entry: Sighting, place: Place) -> Id? {
+  claim every deed: Deed { in_records(@records, deed) == in_records(old @records, deed) }
+
   (id, record) = try @strays.get(entry.identity)
   if @nodes[id].kind() != entry.kind or record < @nodes[place.folder].first_record { return none }
   _ = @strays.swap_remove(entry.identity)
@@ -222,7 +238,16 @@ fn Survey.take_back(edit self, entry: Sighting, place: Place) -> Id? {
 }
 
 fn Survey.follow_all(edit self, notices: [Notice], edit round: Round) -> Ending? {
-  for notice in notices {
+  claim every deed: Deed {
+    in_records(@records, deed) <= in_records(old @records, deed) + in_notices(notices, deed)
+  }
+
+  for index, notice in notices {
+    invariant every deed: Deed {
+      in_records(@records, deed)
+        <= in_records(old @records, deed) + in_notices(notices[..index], deed)
+    }
+
     event = @follow(notice.change, edit round) catch ending { return ending }
     if event is some(known) {
       is_inferred = round.has_blind_spot and known is :arrived(_, _) | :left(_)
@@ -259,6 +284,8 @@ fn Survey.occupant(edit self, place: Place, is_folder: Bool, round: Round) -> Id
 }
 
 fn Survey.follow(edit self, change: Change, edit round: Round) -> Event? {
+  claim if succeeds and result is some(event) { deed_of_change(change) == deed_of_event(event) }
+
   if change.kind is :events_lost { fail Ending.overflowed }
   if change.kind is :watch_ended and @folders_by_watch.get(change.id) == layout.top {
     fail Ending.folder_gone
