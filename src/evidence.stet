@@ -56,3 +56,14 @@ pub spec fn in_notices(notices: [Notice], deed: Deed) -> Int {
 pub spec fn all_are_marked(before: [Step], now: [Step]) -> Bool {
   every deed: Deed { in_steps(now, deed) == in_steps(before, deed) }
 }
+
+// How many records say that something left the folder, and aren't guesses.
+pub spec fn sure_exits(records: [Record]) -> Int {
+  records.count(record => not record.is_inferred and record.event is :left(_))
+}
+
+// Whether all of the records that were added or changed are guesses.
+pub spec fn adds_nothing_sure(before: [Record], now: [Record]) -> Bool {
+  sure_exits(now) == sure_exits(before)
+    and every deed: Deed { in_records(now, deed) == in_records(before, deed) }
+}

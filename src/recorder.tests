@@ -1,3 +1,4 @@
+import sim
 import system { Disks, FakeDisk, FakeLog }
 import unix { FakeWatch }
 import ./notation
@@ -126,4 +127,72 @@ test "the halves of a rename are joined, even if they're read apart" {
   Watch.read.answer_next(:ok([unix.Change { id: 1, kind: :moved_here, name: "b", move_id: 9 }]))
   recorder.round()
   expect notation.format(recorder.into_script()).ends_with("\nrename a b\n")
+}
+
+// A turn changes the folder, gives the recorder a round, or loses all but the first few of the
+// events that are waiting.
+type Turn = act(Move) | round | overflow(kept: Few)
+type Few = Int where 0 <= it < 4
+
+const furnished = """
+  mkdir a
+  mkdir a/a
+  create a/b
+  append a/b 5
+  create c
+  mkdir ../outside/a
+  create ../outside/a/a
+  """
+
+// Says how a step changes the names in the watched folder, as far as an event can tell.
+fn change_of_names(step: Step) -> Text? {
+  match step.action {
+    :mkdir(path) => "made the folder {shown(path)}"
+    :create(path) | :link(_, path) | :symlink(_, path) => "made {shown(path)}"
+    :rename(from, to) => "moved {shown(from)} to {shown(to)}"
+    :remove(path) => "removed {shown(path)}"
+    :append(_, _) | :overwrite(_, _) | :truncate(_, _) | :close(_) => none
+  }
+}
+
+fn shown(path: [Text]) -> Text {
+  if path[0] == steps.outside { "outside" } else { path.join("/") }
+}
+
+test "however late the recorder is, a change of names that has no mark really happened" (
+  turns: List<Turn>,
+) {
+  // A read that's delayed says that no event is waiting when one is, which Linux never does.
+  sim.set_max_delay(0ms)
+
+  var truth = notation.parse(furnished), player = new_player("live")
+  player.play(truth.steps)
+  setup_size = truth.steps.size
+  var recorder = Recorder.start("live/watched")
+
+  // A move that isn't possible at first may be the next time around.
+  for turn in turns + turns + turns {
+    match turn {
+      :act(move) => if truth.add(step_of(move)) is none { player.play([step_of(move)]) }
+      :round => recorder.round()
+      :overflow(kept) => {
+        recorder.read_events()
+        recorder.notices.truncate(kept)
+        Watch.read.answer_next(:ok([unix.Change { id: -1, kind: :events_lost }]))
+        recorder.round()
+      }
+    }
+  }
+
+  tasks.limit_waits(1s, () => recorder.follow())
+  recorded = recorder.into_script()
+  var happened = truth.steps[setup_size..].filter_map(change_of_names)
+  for change in recorded.steps
+      .filter(step => step.origin is :observed)
+      .filter_map(change_of_names) {
+    expect happened.has(change)
+    if happened.find(change) is some(at) { happened.remove_range(0, at + 1) }
+  }
+
+  expect_same_end(recorded)
 }

@@ -6,7 +6,9 @@
 // a name on its path. Otherwise it's taken again in the next round, wherever the file is by then.
 import system
 import unix { Change }
-import ./evidence { Deed, deed_of_change, deed_of_event, in_notices, in_records }
+import ./evidence {
+  Deed, adds_nothing_sure, deed_of_change, deed_of_event, in_notices, in_records, sure_exits,
+}
 import ./layout { Id, Layout, Place }
 
 // A look can fail because a name is changing, a moment before that event is queued.
@@ -113,6 +115,17 @@ type Round {
   finished_moves: Set<Int> = Set(),
   // Whether some folder had no watch, so that a move to or from it would show only one half.
   has_blind_spot: Bool,
+  has_overflowed: Bool,
+}
+
+// Whether what looks like a move into or out of the folder may be half of a rename inside it.
+// Linux's queue can fill between the two halves, which loses only the second.
+fn Round.may_be_half(self, event: Event) -> Bool {
+  match event {
+    :arrived(_, _) => @has_blind_spot
+    :left(_) => @has_blind_spot or @has_overflowed
+    :created(_, _) | :moved(_, _) | :removed(_) | :written(_) | :closed(_) => false
+  }
 }
 
 pub fn Survey.new(start: Duration) -> Survey { Survey { start } }
@@ -140,7 +153,16 @@ pub fn Survey.advance(edit self, looks: [Look], notices: [Notice]) -> Ending? {
     in_records(@records, deed) <= in_records(old @records, deed) + in_notices(notices, deed)
   }
 
-  var round = Round { has_blind_spot: @in_question.any(id => @nodes[id].is_folder) }
+  // If events were lost, it's never sure that something left the folder.
+  claim if notices.any(notice => notice.change.kind is :events_lost) {
+    sure_exits(@records) == sure_exits(old @records)
+  }
+
+  var round = Round {
+    has_blind_spot: @in_question.any(id => @nodes[id].is_folder),
+    has_overflowed: notices.any(notice => notice.change.kind is :events_lost),
+  }
+
   var changed_names = Set<(Int, Text)>()
   for notice in notices {
     change = notice.change
@@ -155,12 +177,11 @@ pub fn Survey.advance(edit self, looks: [Look], notices: [Notice]) -> Ending? {
     if @folders_by_watch.get(watch) is some(folder) { changed_places.add(Place { folder, name }) }
   }
 
-  has_overflowed = notices.any(notice => notice.change.kind is :events_lost)
   for look in looks {
-    invariant every deed: Deed { in_records(@records, deed) == in_records(old @records, deed) }
+    invariant adds_nothing_sure(old @records, @records)
 
     // A lost event may have changed any name.
-    if has_overflowed and look.id != layout.top { continue }
+    if round.has_overflowed and look.id != layout.top { continue }
     if @layout.any_place(look.id, place => changed_places.has(place)) { continue }
     match look.answer {
       :sighted(sighting) => @believe(look.id, sighting, edit sizes)
@@ -170,9 +191,7 @@ pub fn Survey.advance(edit self, looks: [Look], notices: [Notice]) -> Ending? {
         @nodes[look.id].is_listed = true
         round.fresh_folders.add(look.id)
         for (name, entry) in listing.entries {
-          invariant every deed: Deed {
-            in_records(@records, deed) == in_records(old @records, deed)
-          }
+          invariant adds_nothing_sure(old @records, @records)
 
           if changed_names.has((listing.watch, name)) { continue }
           place = Place { folder: look.id, name }
@@ -227,7 +246,7 @@ fn Survey.find(edit self, place: Place, is_folder: Bool) -> Id {
 
 // If a file that seemed to leave turns up in a new folder, that's where it was moved to.
 fn Survey.take_back(edit self, entry: Sighting, place: Place) -> Id? {
-  claim every deed: Deed { in_records(@records, deed) == in_records(old @records, deed) }
+  claim adds_nothing_sure(old @records, @records)
 
   (id, record) = try @strays.get(entry.identity)
   if @nodes[id].kind() != entry.kind or record < @nodes[place.folder].first_record { return none }
@@ -242,6 +261,8 @@ fn Survey.follow_all(edit self, notices: [Notice], edit round: Round) -> Ending?
     in_records(@records, deed) <= in_records(old @records, deed) + in_notices(notices, deed)
   }
 
+  claim if old round.has_overflowed { sure_exits(@records) == sure_exits(old @records) }
+
   for index, notice in notices {
     invariant every deed: Deed {
       in_records(@records, deed)
@@ -250,7 +271,7 @@ fn Survey.follow_all(edit self, notices: [Notice], edit round: Round) -> Ending?
 
     event = @follow(notice.change, edit round) catch ending { return ending }
     if event is some(known) {
-      is_inferred = round.has_blind_spot and known is :arrived(_, _) | :left(_)
+      is_inferred = round.may_be_half(known)
       if is_inferred and known is :left(id) and @nodes[id].sighting is some(seen) {
         if seen.kind is not :folder { @strays[seen.identity] = (id, @records.size) }
       }

@@ -61,6 +61,20 @@ test "half of a move is a guess while some folder has no watch" {
   expect survey.records.map(record => record.is_inferred) == [false, false, true]
 }
 
+test "a move out is a guess if its second half may have been lost" {
+  var survey = started_with([("a", file(7)), ("b", file(8))])
+  notices = [
+    on_file(:moved_away, "a", move_id: 5),
+    on_file(:moved_here, "c", move_id: 5),
+    on_file(:moved_here, "d", move_id: 6),
+    on_file(:moved_away, "b", move_id: 7),
+    on_file(:events_lost, "", watch: -1),
+  ]
+
+  expect survey.advance([], notices) == :overflowed
+  expect survey.records.map(record => record.is_inferred) == [false, false, true]
+}
+
 test "a folder that has left is no longer followed" {
   var survey = started_with([("d", folder(2))])
   _ = survey.advance([listed(survey, "d", 2, [])], [])

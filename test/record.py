@@ -110,14 +110,16 @@ def test_each_kind_of_step():
     ], lines
 
 
-def test_overflow():
+def max_queued_events():
     with open("/proc/sys/fs/inotify/max_queued_events") as file:
-        queue_size = int(file.read())
+        return int(file.read())
 
+
+def test_overflow():
     def activity():
         write("live/seen", 5)
         with open("live/a", "ab", 0) as a, open("live/b", "ab", 0) as b:
-            for _ in range(queue_size):
+            for _ in range(max_queued_events()):
                 a.write(b"a")
                 b.write(b"b")
         write("live/unseen", 7)
@@ -128,6 +130,19 @@ def test_overflow():
     assert "create seen" in lines and "inferred rename old new" in lines, lines[-10:]
     assert [line for line in lines if "unseen" in line] == [
         "inferred create unseen", "inferred append unseen 7", "inferred close unseen"]
+
+
+def test_overflow_between_the_halves_of_a_rename():
+    def activity():
+        # Each rename has two events, so after this one event, the queue fills in the middle of one.
+        os.mkfifo("live/pipe")
+        for n in range(max_queued_events()):
+            os.rename(f"live/{n}", f"live/{n + 1}")
+
+    lines, _ = record(activity, lambda: write("live/0", 3), is_stalled=True)
+    unmarked = [line for line in lines if not line.startswith(("setup", "inferred"))]
+    assert unmarked == [
+        f"rename {n} {n + 1}" for n in range((max_queued_events() - 1) // 2)], unmarked[-3:]
 
 
 def exchange(first, second):
