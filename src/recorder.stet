@@ -160,6 +160,10 @@ fn Recorder.start_new_survey(edit self) {
   @watcher = open_watcher()
   @transcript.add(@survey)
   @survey = Survey.new(Clock.monotonic() - @began)
+
+  // These came from the old watcher, before this survey's start. It will find what they did.
+  @notices.clear()
+  @open_moves.clear()
 }
 
 // Returns false if the time ran out, or the task was canceled.

@@ -73,6 +73,51 @@ test "a folder that can't be watched is reported, and the rest is recorded" {
   expect notation.format(recorder.into_script()) == "setup mkdir d\nsetup mkdir d/e\n"
 }
 
+test "a move into a folder that can't be watched isn't taken for a sure move out" {
+  io.make_folders("up/d")
+  io.save("up/a", "")
+  Fs.max_watches = 1
+  var recorder = Recorder.start("up")
+  io.rename("up/a", "up/d/a")
+  tasks.limit_waits(1s, () => recorder.follow())
+  expect notation.format(recorder.into_script()).ends_with("\ninferred rename a ../outside/1\n")
+}
+
+// Time passes between two surveys, as it does on a real machine.
+type SlowToOpen {}
+
+SlowToOpen is Watch {
+  forward add, add_tree, remove, read, close
+
+  fn open(self) -> Watch.open {
+    Sim.delay(1)
+    Watch.open()
+  }
+}
+
+// The recorder is still trying to watch the folder as its time runs out.
+test "an event that comes as the recording ends is recorded once" {
+  sim.set_max_delay(0ms)
+  io.make_folders("up")
+  Fs.max_watches = 1
+  late = each(0..40) * 1ms
+  (recorded, _) = tasks.all(
+    () => with Watch = SlowToOpen {} {
+      var recorder = Recorder.start("up")
+      tasks.limit_waits(1s, () => recorder.follow())
+      recorder.into_script()
+    },
+    () => {
+      _ = tasks.sleep(995ms)
+      io.make_folders("up/d")
+      Fs.files["up/unreported"] = []
+      _ = tasks.sleep(late)
+      io.make_folders("up/late")
+    },
+  )
+  expect recorded.steps.count(step => step.action == :mkdir(["watched", "late"])) == 1
+}
+
 test "the recording stops if the folder is removed" {
   io.make_folders("up/d")
   var recorder = Recorder.start("up")

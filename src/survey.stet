@@ -113,7 +113,7 @@ type Round {
   // The second halves of renames, by the number that both halves have.
   destinations: Map<Int, Change> = Map(),
   finished_moves: Set<Int> = Set(),
-  // Whether some folder had no watch, so that a move to or from it would show only one half.
+  // Whether some folder may have no watch, so that a move to or from it would show only one half.
   has_blind_spot: Bool,
   has_overflowed: Bool,
 }
@@ -159,7 +159,7 @@ pub fn Survey.advance(edit self, looks: [Look], notices: [Notice]) -> Ending? {
   }
 
   var round = Round {
-    has_blind_spot: @in_question.any(id => @nodes[id].is_folder),
+    has_blind_spot: @in_question.any(id => @nodes[id].is_folder) or not @problems.is_empty(),
     has_overflowed: notices.any(notice => notice.change.kind is :events_lost),
   }
 
