@@ -87,6 +87,15 @@ fn summary(script: Script) -> Text {
 }
 
 fn record(folder: cli.File, options: Record) -> u8 {
+  // The user gets the steps just as they were recorded, even if the recording ended in trouble.
+  claim before deliver(given, _) {
+    last Recorder.into_script returned recorded and recorded.steps == given.steps
+  }
+
+  claim not Recorder.follow called or deliver called
+  claim never uses files except [Recorder.start, Recorder.follow, deliver]
+  claim never uses programs
+
   var recorder = tasks.uncanceled(forever, () => Recorder.start(folder.path()))
   say("recording {folder.text()}")
   var exit_code: u8 = 0

@@ -1,7 +1,8 @@
 // These tests run the real main on a simulated machine, or one of its commands on a fake bench.
+import sim
 import system { FakeDisk, FakeEnv, FakeLog, FakeStdout }
 import tasks
-import server/scenarios { CommandResult, read_file, run_command, start_command }
+import server/scenarios { CommandResult, main_host, read_file, run_command, start_command }
 import ./benches { FakeBench, Fault, storm }
 import ./messages { Interrupted }
 import ./steps { Step }
@@ -27,8 +28,8 @@ test "verify counts the steps, or names the first that isn't possible" with scen
 test "record runs until a signal, and then saves its script" with scenarios {
   scenarios.run(main, autostart: false, files: [("up/a", "abc")], () => {
     recorder = start_command("record up -o script")
-    _ = tasks.sleep(1h)
-    recorder.signal(each(:int, :term))
+    expect recorder.wait_for_exit(1000h) is none
+    recorder.signal(each(:int, :term, :hup))
     expect recorder.wait_for_exit(1s) == 0
     expect read_file("script") == "setup create a\nsetup append a 3\nsetup close a\n"
   })
@@ -42,6 +43,53 @@ test "record needs a folder, and can stop by itself" with scenarios {
     }
 
     expect run_command("record {each("up/a", "missing")}").exit_code == 2
+  })
+}
+
+test "record gives its script with the marks and the pauses" with scenarios {
+  sim.set_max_delay(0ms)
+  scenarios.run(main, autostart: false, files: [("up/a", ""), ("new", "")], () => {
+    recorder = start_command("record up --for 10s")
+    _ = tasks.sleep(1s)
+    io.remove("up/a", durable: false)
+    _ = tasks.sleep(3s)
+    io.rename("new", "up/b", durable: false)
+    expect recorder.wait_for_exit(10s) == 0
+    expect recorder.stdout() == """
+      setup create a
+      setup close a
+      remove a
+      +3000ms inferred create ../outside/1
+      inferred close ../outside/1
+      rename ../outside/1 b
+
+      """
+  })
+}
+
+test "if the folder is removed, record gives its script and exits with 2" with scenarios {
+  scenarios.run(main, autostart: false, files: [("up/a", "")], () => {
+    recorder = start_command("record up")
+    _ = tasks.sleep(1s)
+    io.remove_tree("up")
+    expect recorder.wait_for_exit(1s) == 2 and recorder.stderr().contains("was removed or moved")
+    expect recorder.stdout() == "setup create a\nsetup close a\nremove a\n"
+  })
+}
+
+test "if a folder can't be watched, record gives the rest and exits with 2" with scenarios {
+  scenarios.run(main, autostart: false, files: [("up/d/a", "")], () => {
+    main_host().edit_disk(disk => disk.max_watches = 1)
+    recorded = run_command("record up --for 1s")
+    expect recorded.exit_code == 2 and recorded.stdout == "setup mkdir d\n"
+    expect recorded.stderr.contains("1 path couldn't be followed")
+  })
+}
+
+test "a recording that can't be saved is printed" with scenarios {
+  scenarios.run(main, autostart: false, files: [("up/a", "")], () => {
+    recorded = run_command("record up --for 1s -o missing/script")
+    expect recorded.exit_code == 2 and recorded.stdout == "setup create a\nsetup close a\n"
   })
 }
 
