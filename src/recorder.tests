@@ -1,3 +1,4 @@
+import file_details
 import sim
 import system { Disks, FakeDisk, FakeLog }
 import unix { FakeWatch }
@@ -63,6 +64,39 @@ test "contents aren't recorded, and the folder isn't changed" {
   recorded = notation.format(Recorder.start("up").into_script())
   expect recorded == "setup create form\nsetup append form 6\nsetup close form\n"
   expect Fs.changes_tried == changes
+}
+
+test "all that's there at the start is setup, however deep it is" {
+  io.make_folders("up")
+  io.Folder.open_to_edit("up").make_folders(List.filled(40, "d").join("/"))
+  recorded = Recorder.start("up").into_script()
+  expect recorded.steps.size == 40 and recorded.steps.all(step => step.origin is :setup)
+}
+
+test "a link to a place inside the folder is made relative, and others keep their targets" {
+  io.make_folders("up/d")
+  file_details.make_symlink("/here/up/form", "up/d/inside")
+  file_details.make_symlink("/here/form", "up/d/outside")
+  lines = notation.format(Recorder.start("up").into_script()).lines().map(line => copy line)
+  expect lines.sorted()
+    == ["setup mkdir d", "setup symlink ../form d/inside", "setup symlink /here/form d/outside"]
+}
+
+test "a recording that meets a contradiction goes on, and infers what it missed" {
+  io.make_folders("up")
+  var recorder = Recorder.start("up")
+  Watch.read.answer_next(:ok([unix.Change { id: 1, kind: :removed, name: "unknown" }]))
+  Fs.files["up/missed"] = []
+  (_, _) = tasks.all(
+    () => tasks.limit_waits(2s, () => recorder.follow()),
+    () => {
+      _ = tasks.sleep(1s)
+      io.make_folders("up/later")
+    },
+  )
+
+  expect recorder.into_script().steps.map(step => notation.format_step(Step { ..step, pause: 0s }))
+    == ["inferred create missed", "inferred close missed", "mkdir later"]
 }
 
 test "a folder that can't be watched is reported, and the rest is recorded" {

@@ -61,6 +61,17 @@ test "half of a move is a guess while some folder has no watch" {
   expect survey.records.map(record => record.is_inferred) == [false, false, true]
 }
 
+test "a move in is a guess while some folder has no watch" {
+  var survey = started_with([])
+  notices = [
+    on_file(:moved_here, "a", move_id: 5),
+    on_folder(:created, "d"),
+    on_file(:moved_here, "b", move_id: 6),
+  ]
+  _ = survey.advance([], notices)
+  expect survey.records.map(record => record.is_inferred) == [false, false, true]
+}
+
 test "a move out is a guess if its second half may have been lost" {
   var survey = started_with([("a", file(7)), ("b", file(8))])
   notices = [
@@ -73,6 +84,27 @@ test "a move out is a guess if its second half may have been lost" {
 
   expect survey.advance([], notices) == :overflowed
   expect survey.records.map(record => record.is_inferred) == [false, false, true]
+}
+
+test "a look isn't believed if events were lost around it" {
+  var survey = started_with([])
+  _ = survey.advance([], [on_file(:created, "a"), on_file(:written, "a")])
+  id = asked(survey, "a")
+  _ = survey.advance([sighted(survey, "a", file(7, 999))], [on_file(:events_lost, "", watch: -1)])
+  expect survey.nodes[id].sighting is none and survey.nodes[id].measures.is_empty()
+}
+
+test "a file that left isn't taken for a newer one that has its inode" {
+  var survey = started_with([("a", file(7))])
+  _ = survey.advance(
+    [],
+    [on_folder(:created, "d"), on_file(:moved_away, "a", move_id: 5), on_folder(:created, "e")],
+  )
+
+  // The first is of another kind, and the second is in a folder that was made after the move.
+  (name, entry) = each(("d", Sighting { ..file(7), kind: :symlink("b") }), ("e", file(7)))
+  _ = survey.advance([listed(survey, name, 2, [("x", entry)])], [])
+  expect survey.records[1].event is :left(_)
 }
 
 test "a folder that has left is no longer followed" {

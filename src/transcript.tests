@@ -54,6 +54,8 @@ test "writes that don't add to a file" {
   write = on_file(:written, "a")
   before: List<(Text, Sighting)> = [("a", file(7, 50))]
   expect lines_after(before, [write], [("a", file(7, 50))]) == ["overwrite a 50"]
+  expect lines_after([("a", file(7, 9000))], [write], [("a", file(7, 9000))])
+    == ["overwrite a 4096"]
   expect lines_after(before, [write], [("a", file(7, 20))]) == ["truncate a 20"]
   expect lines_after(before, [write, write], [("a", file(7, 20))])
     == ["truncate a 0", "append a 20"]
@@ -87,6 +89,28 @@ test "a link whose source was gone before any look is inferred" {
     == ["create tmp", "append tmp 90", "close tmp", "inferred link tmp a", "remove tmp"]
   expect lines_after([("tmp", file(7, 40))], upload[1..], [("a", file(7, 90))])
     == ["append tmp 50", "close tmp", "link tmp a", "remove tmp"]
+}
+
+test "a link's source is never a file that was made after it" {
+  notices = [
+    on_file(:created, "a"),
+    on_file(:created, "tmp"),
+    on_file(:written, "tmp"),
+    on_file(:removed, "tmp"),
+  ]
+  expect lines_after([], notices, [("a", file(7, 90))]).last_items(3)
+    == ["create tmp", "inferred append tmp 1", "remove tmp"]
+}
+
+test "a file that's moved out and comes back is built again, since it may have changed" {
+  notices = [on_file(:moved_away, "a", move_id: 5), on_file(:moved_here, "b", move_id: 6)]
+  expect lines_after([("a", file(7, 5, 2))], notices, [("b", file(7, 8, 2))]) == [
+    "rename a ../outside/1",
+    "inferred create ../outside/2",
+    "inferred append ../outside/2 8",
+    "inferred close ../outside/2",
+    "rename ../outside/2 b",
+  ]
 }
 
 test "what a new folder got before its watch is inferred, right after the folder" {
@@ -147,6 +171,11 @@ test "what changed in a gap is inferred" {
   expect gap(before, [("a", file(8))])
     == ["inferred remove a", "inferred create a", "inferred close a"]
   expect gap(before, [("0", file(7, 5, 2)), ("a", file(7, 5, 2))]) == ["inferred link a 0"]
+}
+
+test "a file that has other names gets its new size, even if its old name went in the gap" {
+  expect gap([("a", file(7, 5, 2))], [("b", file(7, 8, 2))])
+    == ["inferred append a 3", "inferred close a", "inferred link a b", "inferred remove a"]
 }
 
 test "two names that were swapped in a gap go by way of the outside" {

@@ -110,6 +110,15 @@ def test_each_kind_of_step():
     ], lines
 
 
+def test_a_link_into_the_folder_leads_into_the_copy():
+    os.makedirs("real/d")
+    os.symlink("real", "alias")
+    os.symlink(os.path.realpath("real/form"), "real/d/link")
+    recorded = subprocess.run(
+        [PROGRAM, "record", "alias", "--for", "1ms"], capture_output=True, text=True, check=True)
+    assert recorded.stdout == "setup mkdir d\nsetup symlink ../form d/link\n", recorded
+
+
 def max_queued_events():
     with open("/proc/sys/fs/inotify/max_queued_events") as file:
         return int(file.read())
