@@ -31,6 +31,28 @@ pub fn Player.new(path: Path) -> Player {
 // Performs the next steps of a script, and then closes the files that they left open. Otherwise
 // shrinking could drop a `close`, and blame the watcher for ignoring an unfinished file.
 pub fn Player.play(edit self, next_steps: [Step]) {
+  // Each of these works below the scratch folder, or on a file that was opened there.
+  claim never uses files except [
+    io.Folder.make_folders,
+    io.Folder.create_new,
+    io.Folder.open_to_write,
+    io.Folder.rename,
+    io.Folder.remove,
+    file_details.make_hard_link_in,
+    io.Folder.with_parent,
+    FileControl.any_link_in,
+    io.File.size,
+    io.File.write_at,
+    io.File.resize,
+    io.File.close,
+  ]
+
+  // No step is skipped, or performed twice.
+  claim if succeeds { Player.perform.calls.size == next_steps.size }
+  claim before Player.perform(_, action) {
+    next_steps.get(Player.perform.calls.size)?.action == action
+  }
+
   var began = Clock.monotonic()
   for step in next_steps {
     // The time that the last step took counts toward the pause, as it did in the recording.

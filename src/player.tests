@@ -1,8 +1,9 @@
 import system { Disks, FakeDisk }
+import unix { FakeWatch }
 import ./notation
 import ./samples { Move, Spot, location, step_of }
 
-with Fs, Disk, Disks, FileInfo, FileControl = FakeDisk.new()
+with Fs, Disk, Disks, FileInfo, FileControl = FakeDisk.new(), Watch = FakeWatch.new()
 
 fn new_player() -> Player {
   io.make_folders("scratch")
@@ -19,6 +20,50 @@ test "writes are made with filler, and a file stays open through a rename" {
   _ = play_text("create a\nappend a 7\nrename a b\nappend b 16\noverwrite b 6\ntruncate b 22")
   expect io.read_text("scratch/watched/b") == "step 5 step 4 filler\ns"
   expect Fs.open_count() == 0
+}
+
+// Plays the text, and returns the events that a watcher gets.
+fn events_of(text: Str) -> List<Text> {
+  var player = new_player(), events = List<Text>()
+  :ok(watcher) = Watch.open() else panic("the fake has room")
+  _ = Watch.add(watcher, "scratch/watched")
+  player.play(notation.parse(text).steps)
+  while tasks.limit_waits(1s, () => Watch.read(watcher)) is :ok(changes) {
+    for change in changes { events.push("{change.kind} {change.name.utf8_lossy()}") }
+  }
+
+  events
+}
+
+test "a watcher gets an event for each step, and a close for a file that's left open" {
+  text = "create a\nappend a 1\nclose a\nlink a b\nrename b c\nremove c\nclose a\ntruncate a 0"
+  expect events_of(text) == [
+    "created a",
+    "written a",
+    "closed_after_write a",
+    "created b",
+    "moved_away b",
+    "moved_here c",
+    "removed c",
+    "closed_after_write a",
+    "written a",
+    "closed_after_write a",
+  ]
+}
+
+// Otherwise a long script would run out of descriptors.
+test "a file is closed once its name is removed or replaced" {
+  steps =
+    notation.parse("create a\n{each("remove a", "symlink x b\nrename b a")}\n+1000ms mkdir c").steps
+  var player = new_player()
+  before = Fs.open_count()
+  (_, _) = tasks.all(
+    () => player.play(steps),
+    () => {
+      _ = tasks.sleep(500ms)
+      expect Fs.open_count() == before
+    },
+  )
 }
 
 test "a large write has its whole size" {
@@ -42,6 +87,22 @@ test "a step that another program has made impossible is noted, and the rest go 
   expect player.blocked == steps[1..3] and io.list_names("scratch/watched") == ["c"]
 }
 
+test "whatever another program puts in the way blocks a step, and isn't trouble" {
+  (text, obstacle) = each(
+    ("mkdir d\nremove d", "scratch/watched/d/x"),
+    ("mkdir d\ncreate d/x", "scratch/watched/d/x"),
+    ("mkdir d\nsymlink a d/x", "scratch/watched/d/x"),
+    ("create a\nrename a d", "scratch/watched/d/x"),
+    ("mkdir a\nrename a d", "scratch/watched/d"),
+  )
+  steps = notation.parse(text).steps
+  var player = new_player()
+  player.play(steps[..1])
+  Fs.write_file(obstacle, "")
+  player.play(steps[1..])
+  expect player.blocked == steps[1..]
+}
+
 test "a link that's put in place of a folder isn't followed" {
   steps = notation.parse("mkdir a\ncreate a/x").steps
   var player = new_player()
@@ -51,6 +112,17 @@ test "a link that's put in place of a folder isn't followed" {
   file_details.make_symlink("../../precious", "scratch/watched/a")
   player.play(steps[1..])
   expect player.blocked == steps[1..] and io.list_names("precious").is_empty()
+}
+
+test "a link that's put in place of a file isn't written through" {
+  steps = notation.parse("create a\n{each("append a 1", "overwrite a 1", "truncate a 0")}").steps
+  var player = new_player()
+  player.play(steps[..1])
+  io.save("precious", "kept")
+  io.remove("scratch/watched/a")
+  file_details.make_symlink("../../precious", "scratch/watched/a")
+  player.play(steps[1..])
+  expect player.blocked == steps[1..] and io.read_text("precious") == "kept"
 }
 
 test "a full disk is a failure" {

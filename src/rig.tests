@@ -86,6 +86,24 @@ test "a watcher that ends is trouble before the steps, and is left to the check 
   })
 }
 
+test "the watcher is asked to stop, and is killed a second later if it doesn't" {
+  (ignores_signals, time) = each((false, 1s), (true, 2s))
+  with_commands(exec.Script { ..quiet_watcher, ignores_signals }, slow_check, () => {
+    storm = start_command("replay {commands} --tries 1")
+    _ = time_until(() => Exec.calls.size == 2)
+    expect time_until(() => storm.exit_code() is not none) == time
+    expect Exec.signals.first() == :term and io.list_names("/tmp").is_empty()
+  })
+}
+
+test "a report has the end of what the check printed" {
+  check = exec.Script { code: 1, steps: [:stdout("first\n{"x".repeat(5000)}\nlast\n")] }
+  with_commands(quiet_watcher, check, () => {
+    report = run_command("replay {commands}").stderr
+    expect report.contains("check: last") and not report.contains("first")
+  })
+}
+
 // The times are in the warmup, a pause, the settling and the check.
 test "a signal at any point stops the replay with no verdict, and leaves nothing" {
   with_commands(quiet_watcher, slow_check, () => {

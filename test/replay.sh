@@ -55,6 +55,23 @@ kill -TERM $storm
 expect_exit 143 wait $storm
 expect_clean
 
+# Neither the steps nor the cleaning up go through a link that leads out of the scratch folder.
+mkdir precious
+echo kept > precious/form
+cat > script <<END
+symlink ../../../precious folder
+symlink ../../../precious/form file
+link file again
+rename folder ../outside/folder
+symlink ../../../precious other
+create new
+rename new again
+remove file
+END
+expect_exit 0 replay --tries 1 --check 'test -f "$STORM_FOLDER/other/form"'
+test "$(cat precious/form) $(stat -c %h precious/form) $(ls precious)" = 'kept 1 form'
+expect_clean
+
 # A watcher that deletes what it finds can block a step.
 printf 'setup create a\nrename a b\n' > script
 watcher='rm "$STORM_FOLDER/a"; echo up; sleep 60'
