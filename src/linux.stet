@@ -112,3 +112,16 @@ pub proof fn given_folders_stay(done: [Step], path: [Text]) {
     given_folders_stay(before, from + path[to.size..])
   }
 }
+
+pub proof fn only_actions_matter(a: [Step], b: [Step], path: [Text]) {
+  require a.size == b.size and every index in 0..a.size { a[index].action == b[index].action }
+  claim thing_at(a, path) == thing_at(b, path)
+
+  last = a.last() else return
+  (a_before, b_before) = (a[..a.size - 1], b[..b.size - 1])
+  only_actions_matter(a_before, b_before, path)
+  if last.action is :link(from, _) { only_actions_matter(a_before, b_before, from) }
+  if last.action is :rename(from, to) and is_at_or_below(path, to) {
+    only_actions_matter(a_before, b_before, from + path[to.size..])
+  }
+}

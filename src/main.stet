@@ -135,6 +135,15 @@ fn find_failure(script: Script, tries: Count, edit rng: random.Rng) -> Failure? 
 }
 
 fn replay(script: Script, options: Replay) -> u8 {
+  // It exits with 1 if the check failed. It exits with 0 only if the check passed on every try.
+  claim if succeeds and result == 0 {
+    Bench.replay.calls.size == options.tries and trials.has_only_passed()
+  }
+
+  claim if succeeds and result != 0 {
+    result == 1 and last Bench.replay returned :checked(outcome) and outcome.code != 0
+  }
+
   var rng = random.new(options.seed)
   failure = find_failure(script, options.tries, edit rng) else return 0
   for line in failure.outcome.report { say(line) }

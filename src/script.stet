@@ -1,7 +1,7 @@
 // A list of steps that can be performed. The only way to add a step is `Script.add`, which refuses
 // any that Linux would.
 import ./linux
-import ./steps { Action, Step, is_part_of }
+import ./steps { Action, Step, differ_only_in_pause, is_part_of }
 import ./tree { Entry, Kind, Tree }
 
 pub table Refusal | message: Str {
@@ -22,6 +22,8 @@ pub type Script { pub readonly steps: List<Step>, tree: Tree }
   // Linux allows each step, after the ones before it.
   claim every index, step in @steps { linux.allows(@steps[..index], step.action) }
   claim describes(@tree, @steps)
+  // Setup comes first.
+  claim every index, step in @steps { not is_late_setup(@steps[..index], step) }
 
 spec fn describes(tree: Tree, done: [Step]) -> Bool {
   every path: linux.AnyPath {
@@ -48,15 +50,38 @@ pub proof fn nothing_is_used_before_it_exists(script: Script, index: Size, path:
   linux.given_folders_stay(script.steps[..index], path)
 }
 
+pub spec fn are_all_possible(steps: [Step]) -> Bool {
+  every index, step in steps {
+    linux.allows(steps[..index], step.action) and not is_late_setup(steps[..index], step)
+  }
+}
+
+pub proof fn nothing_needs_a_pause(script: Script, other: [Step]) {
+  require other.size == script.steps.size
+    and every index in 0..other.size { differ_only_in_pause(other[index], script.steps[index]) }
+  claim are_all_possible(other)
+
+  prove every index in 0..other.size { linux.allows(other[..index], other[index].action) } by {
+    prove every path: linux.AnyPath {
+      linux.thing_at(other[..index], path.names)
+        == linux.thing_at(script.steps[..index], path.names)
+    } by {
+      linux.only_actions_matter(other[..index], script.steps[..index], path.names)
+    }
+  }
+}
+
 pub fn Script.new() -> Script { Script { steps: [], tree: Tree.scratch() } }
 
 // Keeps each step that's possible after those that were kept before it.
 pub fn Script.of_possible(steps: [Step]) -> Script {
   claim is_part_of(result.steps, steps)
+  claim if are_all_possible(steps) { result.steps == steps }
 
   var script = Script.new()
   for index, step in steps {
     invariant is_part_of(script.steps, steps[..index])
+    invariant if are_all_possible(steps) { script.steps == steps[..index] }
 
     _ = script.add(step)
   }

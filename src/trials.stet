@@ -1,7 +1,7 @@
 // Replays a script against the watcher with different pauses, to see whether the check fails.
 import random
 import ./messages { Interrupted, Trouble }
-import ./script { Script }
+import ./script { Script, nothing_needs_a_pause }
 import ./steps { Pause, Step, is_part_of }
 
 // `code` is the check's exit code, and `report` has lines for the developer to read.
@@ -22,6 +22,11 @@ pub spec fn has_failed(steps: [Step], code: Int) -> Bool {
     and any Bench.replay(played) returned answer {
       played.steps == steps and answer is :checked(outcome) and outcome.code == code
     }
+}
+
+// Whether the check has passed on every replay so far.
+pub spec fn has_only_passed() -> Bool {
+  every Bench.replay(_) returned answer { answer is :checked(outcome) and outcome.code == 0 }
 }
 
 // Replays the script once, with the pauses that it has.
@@ -55,7 +60,7 @@ pub table pacing_of(try_number: Size) -> Pacing {
 }
 
 pub fn paced(script: Script, pacing: Pacing, edit rng: random.Rng) -> Script {
-  claim is_part_of(result.steps, script.steps)
+  claim is_part_of(result.steps, script.steps) and result.steps.size == script.steps.size
 
   match pacing {
     :written => script
@@ -67,13 +72,14 @@ pub fn paced(script: Script, pacing: Pacing, edit rng: random.Rng) -> Script {
 // Setup is done before the watcher starts, so its pauses are left out.
 pub fn with_pauses(script: Script, pauses: [Pause]) -> Script {
   require pauses.size == script.steps.size
-  claim is_part_of(result.steps, script.steps)
+  claim is_part_of(result.steps, script.steps) and result.steps.size == script.steps.size
 
   steps = List.filled_by(pauses.size, index => {
     step = script.steps[index]
     Step { ..step, pause: if step.origin is :setup { 0s } else { pauses[index] } }
   })
 
+  proof nothing_needs_a_pause(script, steps)
   Script.of_possible(steps)
 }
 
@@ -102,6 +108,15 @@ pub fn find_failure(
   claim if succeeds and result is some(found) {
     is_part_of(found.script.steps, script.steps)
       and has_failed(found.script.steps, found.outcome.code)
+  }
+
+  claim if succeeds and result is none {
+    Bench.replay.calls.size == max(tries, 0) and has_only_passed()
+  }
+
+  // Each try has all of the steps.
+  claim before Bench.replay(played) {
+    played.steps.size == script.steps.size and is_part_of(played.steps, script.steps)
   }
 
   for try_number in 0..tries {

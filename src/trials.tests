@@ -35,7 +35,9 @@ test "a replay that gives no answer isn't a failure of the watcher"
     with Bench = HastyBench { limit: 0s } {
   Bench.replay.answer_next(:trouble("the disk is full"))
   expect search(3) fails Trouble { message: "the disk is full" }
-  Bench.replay.answer_next(each(:interrupted, :canceled))
+  Bench.replay.answer_next(:malformed)
+  expect search(3) fails Trouble { .. }
+  Bench.replay.answer_next(each(:interrupted, :canceled, :timed_out))
   expect search(3) fails Interrupted {}
 }
 
