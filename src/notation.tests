@@ -47,6 +47,19 @@ test "a name is no longer than Linux allows" {
   expect parse("mkdir {"a".repeat(256)}") fails BadLine { .. }
 }
 
+test "a path is no longer than Linux allows" {
+  folders = List.filled_by(15, depth => "{"a".repeat(255)}/".repeat(depth + 1))
+  made = folders.map(folder => "mkdir {folder.trim_suffix("/")}\n").join("")
+  longest = folders[14] + "b".repeat(245)
+  expect longest.size == 4085 and parse("{made}create {longest}").steps.size == 16
+  expect parse("{made}create {longest}b") fails BadLine { line_number: 16, .. }
+}
+
+test "a link's target is one that Linux can store" {
+  expect parse("symlink {"a".repeat(4095)} a").steps.size == 1
+  expect parse("symlink {each("a".repeat(4096), "a%00", "%")} a") fails BadLine { .. }
+}
+
 test "any script reads back the same" (moves: List<(Move, steps.Origin, Pause)>) {
   script = Script.of_possible(moves.map(((move, origin, pause)) => {
     Step { ..step_of(move), origin, pause }

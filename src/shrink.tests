@@ -1,7 +1,7 @@
 import ./benches { FakeBench, storm }
 import ./messages { Interrupted }
 import ./samples { Move, step_of }
-import ./trials { Bench }
+import ./trials { Bench, Outcome }
 
 const rename_alone = """
   setup mkdir forms
@@ -44,6 +44,28 @@ test "a pause that's needed stays" with Bench = FakeBench { fault: :on_slow_clos
 
 test "a check that always fails is reported" with Bench = FakeBench { fault: :always } {
   expect shrunk_storm() fails Trouble { .. }
+}
+
+test "a long pause that's needed is cut to a second"
+    with Bench = FakeBench { fault: :on_slow_close } {
+  short = shrunk(notation.parse("create a\n+3600000ms close a"))
+  expect notation.format(short) == "create a\n+1000ms close a\n"
+}
+
+test "a check may fail in another way with no steps at all"
+    with Bench = FakeBench { fault: :on_rename } {
+  var shrinker = shrinker_of(notation.parse(storm))
+  Bench.replay.answer_next(:checked(Outcome { code: 2 }))
+  shrinker.run(_ => {})
+  expect notation.format(shrinker.best.script) == rename_alone
+}
+
+test "only the same failure counts toward how reliable a script is"
+    with Bench = FakeBench { fault: :on_rename } {
+  shrinker = shrinker_of(notation.parse(storm))
+  expect shrinker.count_failures(5) == 5
+  Bench.replay.answer_next(:checked(Outcome { code: each(0, 2) }))
+  expect shrinker.count_failures(5) == 4
 }
 
 test "after an interruption, the best script is still one that failed"

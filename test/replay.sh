@@ -77,3 +77,32 @@ printf 'setup create a\nrename a b\n' > script
 watcher='rm "$STORM_FOLDER/a"; echo up; sleep 60'
 expect_exit 1 replay --check false
 expect_text err 'blocked 1 step, from: rename a b'
+
+# Linux can perform each action on the longest path, name and target that a script may have.
+letters() { printf "%$2s" '' | tr ' ' "$1"; }
+folder=$(letters d 255)
+echo "mkdir $folder" > script
+for _ in $(seq 14); do
+  folder=$folder/$(letters d 255)
+  echo "mkdir $folder" >> script
+done
+sed 's|mkdir |mkdir ../outside/|' script > outside
+cat outside >> script
+a=$folder/$(letters a 245) b=$folder/$(letters b 245) c=$folder/$(letters c 245)
+cat >> script <<END
+create ../outside/$a
+rename ../outside/$a $a
+close $a
+append $a 10
+overwrite $a 5
+truncate $a 3
+link $a $b
+remove $a
+symlink $(letters t 4095) $c
+mkdir $a
+END
+watcher='echo $$ > pid; echo up; exec sleep 60'
+expect_exit 1 replay --check 'find "$STORM_FOLDER" -mindepth 16 -printf %y | fold -w 1 | sort | tr -d "\n"; exit 1'
+expect_text err 'check: dfl'
+if grep blocked err; then exit 1; fi
+expect_clean
