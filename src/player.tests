@@ -1,3 +1,4 @@
+import sim
 import system { Disks, FakeDisk }
 import unix { FakeWatch }
 import ./notation
@@ -71,11 +72,44 @@ test "a large write has its whole size" {
   expect io.stat("scratch/watched/a")?.size == 2_500_000
 }
 
+fn size_of_a() -> Size { io.stat("scratch/watched/a")?.size else 0 }
+
+fn wait_for_a_write() {
+  while size_of_a() == 0 { _ = tasks.yield_now() }
+}
+
+test "a large write can be interrupted" {
+  var player = new_player()
+  steps = notation.parse("create a\nappend a 20000000").steps
+  (is_whole, _) = tasks.race(
+    () => {
+      player.play(steps) catch Interrupted(_) { return false }
+      true
+    },
+    () => wait_for_a_write(),
+  )
+  expect not is_whole and size_of_a() < 20_000_000
+}
+
 test "pauses are kept" {
   var player = new_player()
   start = Clock.monotonic()
   player.play(notation.parse("+1500ms mkdir a\n+0.25ms mkdir b").steps)
   expect Clock.monotonic() - start == 1501ms  // A test's timer rounds up to a millisecond.
+}
+
+test "the time that a step takes counts toward the next pause" {
+  var player = new_player()
+  steps = notation.parse("create a\nappend a 20000000\n+1000ms close a").steps
+  start = Clock.monotonic()
+  (_, _) = tasks.all(
+    () => player.play(steps),
+    () => {
+      wait_for_a_write()
+      sim.block_core(400ms)
+    },
+  )
+  expect Clock.monotonic() - start == 1s
 }
 
 test "a step that another program has made impossible is noted, and the rest go on" {

@@ -23,6 +23,15 @@ test "a look at a name that has changed hands is taken again" {
   expect survey.records[2].event == :moved(first, Place { folder: layout.top, name: "a" })
 }
 
+// A write that races with the rename may have been reported under a name that the file didn't have.
+test "a file that's renamed is looked at again" {
+  var survey = started_with([("a", file(7))])
+  expect not survey.has_questions()
+  halves = [on_file(:moved_away, "a", move_id: 5), on_file(:moved_here, "b", move_id: 5)]
+  _ = survey.advance([], halves)
+  expect survey.asked_paths() == ["b"]
+}
+
 test "a watch that was put on the wrong folder isn't used" {
   var survey = started_with([])
   _ = survey.advance([], [on_folder(:created, "d")])

@@ -183,6 +183,14 @@ test "two names that were swapped in a gap go by way of the outside" {
     == ["inferred rename a ../outside/1", "inferred rename b a", "inferred rename ../outside/1 b"]
 }
 
+test "what was set aside in a gap, and didn't turn up, isn't taken for a newer file" {
+  var first = started_with([("d", folder(2))]), second = started_with([("d", file(8))])
+  _ = first.advance([listed(first, "d", 2, [("x", file(7))])], [])
+  _ = second.advance([], [on_file(:created, "new"), on_file(:closed_after_write, "new")])
+  _ = second.advance([sighted(second, "new", file(7))], [])
+  expect lines_of([first, second]).last_items(2) == ["create new", "close new"]
+}
+
 test "a folder that wasn't listed after a gap keeps what it had" {
   var first = started_with([("d", folder(2))])
   _ = first.advance([listed(first, "d", 2, [("x", file(7))])], [])
