@@ -39,6 +39,8 @@ fn Item.could_be(self, node: Node) -> Bool {
 
 // If the item or something in it may turn up elsewhere, it waits outside.
 fn Transcript.clear_away(edit self, item: Id) {
+  claim all_are_marked(old @script.steps, @script.steps)
+
   is_wanted = @items[item].identity is some(identity) and @identities_in_survey.has(identity)
   if is_wanted or not @layout.children(item).is_empty() {
     @rename(item, @new_outside_place(), :inferred)

@@ -81,6 +81,8 @@ pub fn Script.of_possible(steps: [Step]) -> Script {
   var script = Script.new()
   for index, step in steps {
     invariant is_part_of(script.steps, steps[..index])
+
+    // If all are possible, none has been refused so far.
     invariant if are_all_possible(steps) { script.steps == steps[..index] }
 
     _ = script.add(step)

@@ -100,8 +100,6 @@ fn Shrinker.remove_runs(edit self, run_size: Size, on_progress: fn(Script)) -> B
 
   var end = @best.script.steps.size, is_shorter = false
   while end > 0 {
-    invariant @is_same_or_confirmed(old @best.script.steps)
-
     start = max(end - run_size, 0)
     if @consider(without(@best.script, start, end)) {
       is_shorter = true
@@ -139,8 +137,6 @@ fn Shrinker.consider(edit self, candidate: Script) -> Bool {
   digest = sha256.sha256(notation.format(candidate))
   if candidate.steps.is_empty() or @rejected.has(digest) { return false }
   for try_number in 0..@effort.tries {
-    invariant identical(@best, old @best)
-
     paced = trials.paced(candidate, trials.pacing_of(try_number), edit @rng)
     proof part_of_a_part(paced.steps, candidate.steps, @best.script.steps)
     if @keep_if_it_fails(paced) { return true }

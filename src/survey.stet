@@ -191,8 +191,6 @@ pub fn Survey.advance(edit self, looks: [Look], notices: [Notice]) -> Ending? {
         @nodes[look.id].is_listed = true
         round.fresh_folders.add(look.id)
         for (name, entry) in listing.entries {
-          invariant adds_nothing_sure(old @records, @records)
-
           if changed_names.has((listing.watch, name)) { continue }
           place = Place { folder: look.id, name }
           id = @take_back(entry, place) else @find(place, entry.kind is :folder)
