@@ -144,6 +144,11 @@ fn replay(script: Script, options: Replay) -> u8 {
     result == 1 and last Bench.replay returned :checked(outcome) and outcome.code != 0
   }
 
+  // Each try has all of the user's steps.
+  claim before Bench.replay(played) {
+    played.steps.size == script.steps.size and is_part_of(played.steps, script.steps)
+  }
+
   var rng = random.new(options.seed)
   failure = find_failure(script, options.tries, edit rng) else return 0
   for line in failure.outcome.report { say(line) }
