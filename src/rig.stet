@@ -52,6 +52,17 @@ fn Rig.replay_in(self, scratch: Path, script: Script) -> Outcome {
     }
   }
 
+  // It's played once, in two parts, and the wait for the watcher comes right after the setup.
+  claim before Rig.run_check(_, _, _) {
+    Player.play.calls.size == 2 and Rig.wait_until_ready returned _
+  }
+
+  claim before Rig.wait_until_ready(_, _, _) {
+    Player.play.calls.size == 1
+      and last Player.play(_, setup) returned _
+      and setup == script.steps[..script.steps.count(step => step.origin is :setup)]
+  }
+
   claim if succeeds { last Rig.run_check returned code and code == result.code }
 
   setup_size = script.steps.count(step => step.origin is :setup)

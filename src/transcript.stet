@@ -56,6 +56,7 @@ pub fn Transcript.add(edit self, survey: Survey) {
 
   // What's worked out after events were lost can't pass for setup.
   claim before Script.add(_, step) { step.origin is not :setup or old @surveys == 0 }
+  claim @surveys == old @surveys + 1
 
   nodes = links.with_sources(survey)
   @surveys += 1
