@@ -14,9 +14,11 @@
 2. A shorter script is kept only after the failure has recurred on a replay of that very script.
 3. Shrinking only removes steps and changes pauses. It never invents, alters or reorders a step.
 4. A step that was worked out after events were lost is marked as inferred, and keeps its mark.
+   A step without a mark had an event of its own.
 5. Replaying a recording leaves the same names, kinds and sizes as the recorded folder ended with.
 6. Recording never changes the folder or reads what's in a file, so no student's form is in a script.
 7. A replay's steps touch nothing outside its scratch folder, and it leaves no watcher running.
+8. A watcher gets its whole `--warmup` (or its `--ready`) and `--settle`, so a slow one isn't blamed.
 
 ## Other rules
 - Linux doesn't report a write's size or position. A file's growth between two looks is shared among
@@ -26,6 +28,8 @@
 - Pauses are measured as events are read, so events that were read together have none between them.
 - While events are lost, only changes to names, kinds and sizes can be inferred. A file that came
   and went in that time is missed, and so is a write that kept the size.
+- A move into or out of the folder is inferred while some folder in it has no watch. A move out is
+  also inferred if it's read along with an overflow, which may have taken its second half.
 - A pipe, a socket or a device is recorded as an empty file.
 - A symbolic link keeps its target, even one that leads out of the folder. But an absolute target
   inside the recorded folder is made relative, so that it leads to the scratch copy.
@@ -38,5 +42,7 @@
   after the steps have begun.
 - These are trouble, and never count as the failure: a watcher that ends before the first step, and
   a check that times out, is killed, or exits with 126 or 127.
+- After the check, the watcher gets SIGTERM, and SIGKILL a second later.
+- If `shrink` is stopped before it has removed a step, it prints no script.
 - `shrink` refuses a check that fails in the same way with no steps at all.
 - A script that can't be saved to `-o` is printed instead.

@@ -58,7 +58,8 @@ Sizes are in bytes, and the contents are filler. A file stays open from `create`
 into or out of the folder. A space, a % or an odd byte in a name is written as %XX.
 
 A step is `inferred` if it was worked out from the disk: after Linux's event queue overflowed, in a
-new folder before it could be watched, or for a file that was gone before it could be examined.
+new folder before it could be watched, or for a file that was gone before it could be examined. So
+is a move into or out of the folder that may have been half of a rename inside it.
 
 ## How sure it is
 **Proved**
@@ -66,21 +67,37 @@ new folder before it could be watched, or for a file that was gone before it cou
   order. Whatever a step writes, closes, links, renames or removes was made by an earlier step, and
   has that name at the time. "Possible" means the rules in src/linux.stet, which leave out limits
   such as a name's length and the disk's space.
-- Shrinking keeps a script only after a replay of those very steps and pauses was reported to fail
-  the check, with the same exit code as at first.
-- Shrinking only removes steps and changes pauses. The rest keep their order and their marks.
+- The script that `shrink` gives, even after Ctrl-C, is yours with steps removed and pauses changed.
+  The rest keep their order and their marks.
+- Those very steps and pauses failed the check on a replay, with the same exit code as at first.
+  Unless it's the script that first failed, they did so `--confirm` times in a row.
+- `replay` answers 0 only if the check passed on all `--tries`, and 1 only if it failed. Each try is
+  given all of the steps.
+- A replay attempts each step once, in order. It waits for the watcher's start before the steps that
+  follow the setup, and waits to settle between the last step and the check. The verdict is the
+  check's exit code.
+- A recording has no more unmarked steps of a kind than Linux reported events of that kind. The
+  kinds are creations, writes, closes, renames and removals.
+- What a new look at the folder finds after an overflow is never called setup. A move out of the
+  folder that's read along with an overflow is taken for a guess.
 - While it records, it only watches, lists and examines names. It changes nothing and reads no
-  file's contents. The script is saved afterward.
+  file's contents. Afterward it gives the steps just as they were recorded.
+
+The proofs begin once the options are read. They end at the calls that format and write a script,
+perform a step, sleep, or run a command.
 
 **Only tested**
 - That Linux agrees with src/linux.stet, and that a script's text reads back as the same steps.
-- That the recorder marks the right steps as inferred, and that replaying a recording ends with the
-  same names, kinds and sizes. The tests include several writers at once, a real queue overflow,
-  and a rush of 10,000 students.
-- Performing the steps, running your commands, reporting the check's result, printing the script
-  that was kept, and cleaning up.
-- That a reduction fails `--confirm` times in a row, and that no single step of the result can be
-  spared when the failure is a steady one.
+- That an unmarked step has the right names and comes in the right place, since the proof only
+  counts. Also that no event is left out, that steps aren't marked needlessly, and that replaying a
+  recording ends with the same names, kinds and sizes. The tests include several writers at once,
+  real queue overflows, and a rush of 10,000 students.
+- That the waits last as long as `--warmup`, `--settle` and the script's pauses say, and that
+  `--ready`, `--timeout` and `--seed` are obeyed.
+- Performing the steps, running your commands, reporting the check's result, printing or saving a
+  script, exiting with the right code, and cleaning up.
+- That shrinking gets anywhere: no single step of the result can be spared when the failure is a
+  steady one.
 
 **Checked as it runs:** a step can't leave the scratch folder or follow a link, and the recorder
 panics sooner than write a step that isn't possible. Your watcher and check aren't confined.
