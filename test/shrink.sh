@@ -27,6 +27,12 @@ expect_exit 2 "$PROGRAM" shrink long --watcher "$watcher" $options --check false
 expect_text err 'with no steps at all'
 test ! -s out
 
+# This watcher can't start without a folder that the setup makes.
+printf 'setup mkdir in\ncreate in/a\ncreate in/b\ncreate in/c\n' > needy
+expect_exit 0 "$PROGRAM" shrink needy --watcher "cd \"\$STORM_FOLDER/in\" || exit; $watcher" $options \
+  --check 'test ! -e "$STORM_FOLDER/in/b"'
+printf 'setup mkdir in\ncreate in/b\n' | diff - out
+
 # A signal leaves the shortest script so far. The check stalls once there's been some progress.
 "$PROGRAM" shrink long --watcher "$watcher" $options -o short \
   --check "if grep -q 'still fails' log; then touch stalled; sleep 60; fi; $check" 2> log &
