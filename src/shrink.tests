@@ -108,3 +108,32 @@ test "the result is a part of the original that fails, and has nothing to spare"
     expect trials.attempt(Script.of_possible(rest)) is none
   }
 }
+
+// The check fails on a rename, but there's no verdict at all on a script that lacks certain steps.
+type FussyBench { needed: List<steps.Action> }
+
+FussyBench is Bench {
+  fn replay(self, script: Script) -> Bench.replay {
+    actions = script.steps.map(step => step.action)
+    if not @needed.all(action => actions.has(action)) { return :trouble("the watcher ended") }
+    :checked(Outcome { code: if actions.any(action => action is :rename(_, _)) { 1 } else { 0 } })
+  }
+}
+
+test "shrinking goes to the end, whichever shorter scripts get no verdict" (
+  moves: List<(Move, Bool)>,
+) {
+  drawn = moves.map(((move, _)) => step_of(move))
+  original = Script.of_possible(notation.parse("create x\nrename x y").steps + drawn)
+  needed = moves
+    .filter_map(((move, is_needed)) => if is_needed { step_of(move).action } else { none })
+    .filter(action => original.steps.any(step => step.action == action))
+  with Bench = FussyBench { needed } {
+    short = shrunk(original)
+    expect Bench.replay(short) is :checked(Outcome { code: 1, .. })
+    for index in 0..short.steps.size {
+      rest = Script.of_possible(short.steps[..index] + short.steps[index + 1..])
+      expect Bench.replay(rest) is not :checked(Outcome { code: 1, .. })
+    }
+  }
+}
