@@ -42,6 +42,8 @@
   after the steps have begun.
 - These are trouble, and never count as the failure: a watcher that ends before the first step, and
   a check that times out, is killed, or exits with 126 or 127.
+- `shrink` passes over a shorter script that has trouble, and says so. It only stops if the shortest
+  so far then has trouble too.
 - After the check, the watcher gets SIGTERM, and SIGKILL a second later.
 - If `shrink` is stopped before it has removed a step, it prints no script.
 - `shrink` refuses a check that fails in the same way with no steps at all.

@@ -1,7 +1,7 @@
 // Removes steps from a failing script for as long as the failure recurs.
 import random
 import sha256
-import ./messages { Trouble }
+import ./messages { Trouble, say }
 import ./notation
 import ./script { Script }
 import ./steps { Pause, Step, is_part_of, part_of_a_part, pauses_do_not_matter }
@@ -65,7 +65,7 @@ pub fn Shrinker.run(edit self, on_progress: fn(Script)) {
   claim @is_same_or_confirmed(old @best.script.steps)
 
   // Otherwise every step would look unneeded.
-  if trials.attempt(Script.new())?.outcome.code == @code {
+  if @same_failure(Script.new()) is not none {
     fail Trouble { message: "the check fails in the same way with no steps at all" }
   }
 
@@ -87,7 +87,7 @@ pub fn Shrinker.run(edit self, on_progress: fn(Script)) {
 pub fn Shrinker.count_failures(self, replays: Size) -> Size {
   var failures: Size = 0
   for _ in 0..replays {
-    if @same_failure(@best.script) is not none { failures += 1 }
+    if trials.attempt(copy @best.script)?.outcome.code == @code { failures += 1 }
   }
 
   failures
@@ -189,7 +189,15 @@ fn Shrinker.keep_if_it_fails(edit self, candidate: Script) -> Bool {
   true
 }
 
+// A watcher may not start, or a check not end, once a step that it needs is gone. Such trouble only
+// stops the shrinking if the best script has it too.
 fn Shrinker.same_failure(self, candidate: Script) -> Failure? {
-  failure = try trials.attempt(candidate)
+  found = trials.attempt(candidate) catch Trouble(trouble) {
+    _ = trials.attempt(@best.script)
+    say("a shorter script got no verdict: {trouble.message}")
+    none
+  }
+
+  failure = try found
   if failure.outcome.code == @code { failure } else { none }
 }

@@ -137,3 +137,11 @@ test "shrinking goes to the end, whichever shorter scripts get no verdict" (
     }
   }
 }
+
+test "trouble that the best script has too stops the shrinking"
+    with Bench = FakeBench { fault: :on_rename } {
+  var shrinker = shrinker_of(notation.parse(storm))
+  for _ in 0..2 { Bench.replay.answer_next(:trouble("the disk is full")) }
+  expect shrinker.run(_ => {}) fails Trouble { message: "the disk is full" }
+  expect notation.format(Bench.replay.calls[2].args.script) == storm + "\n"
+}
