@@ -121,6 +121,15 @@ test "a step that another program has made impossible is noted, and the rest go 
   expect player.blocked == steps[1..3] and io.list_names("scratch/watched") == ["c"]
 }
 
+test "a folder that another program has removed isn't made again" {
+  steps = notation.parse("mkdir a\nmkdir a/b\nremove a/b").steps
+  var player = new_player()
+  player.play(steps[..1])
+  io.remove("scratch/watched/a")
+  player.play(steps[1..])
+  expect player.blocked == steps[1..] and io.list_names("scratch/watched").is_empty()
+}
+
 test "whatever another program puts in the way blocks a step, and isn't trouble" {
   (text, obstacle) = each(
     ("mkdir d\nremove d", "scratch/watched/d/x"),
