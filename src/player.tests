@@ -178,7 +178,34 @@ test "whatever a script accepts can be performed, and leaves what it says" (move
   var player = new_player()
   player.play(script.steps)
   expect player.blocked.is_empty()
+  expect_names_of(script, player)
+}
 
+test "whatever another program does, a step is blocked just if it's no longer possible" (
+  moves: List<Move>,
+  meddling: List<Move>,
+) {
+  steps = Script.of_possible((moves + moves).map(step_of)).steps
+  half = steps.size / 2
+  var player = new_player(), truth = Script.of_possible(steps[..half])
+  player.play(steps[..half])
+  var meddler = Player { scratch: io.Folder.open_to_edit("scratch"), played: truth }
+  for step in meddling.map(step_of) {
+    if truth.add(step) is none { meddler.play([step]) }
+  }
+
+  for step in steps[half..] {
+    blocked = player.blocked.size
+    player.play([step])
+
+    // Linux accepts a rename between two links to one file, and does nothing.
+    is_possible = truth.add(step) is none | some(:same_file)
+    expect (player.blocked.size == blocked) == is_possible
+    expect_names_of(truth, player)
+  }
+}
+
+fn expect_names_of(script: Script, player: Player) {
   var kinds = Map<Text, system.FileKind>()
   for entry in player.scratch.walk("", _ => true) { kinds[entry.name] = entry.stat.kind }
   for spot in Spot.all {
