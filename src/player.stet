@@ -33,11 +33,12 @@ pub fn Player.new(path: Path) -> Player {
 pub fn Player.play(edit self, next_steps: [Step]) {
   // Each of these works below the scratch folder, or on a file that was opened there.
   claim never uses files except [
-    io.Folder.make_folders,
+    Fs.mkdir,
     io.Folder.create_new,
     io.Folder.open_to_write,
+    io.Folder.stat,
     io.Folder.rename,
-    io.Folder.remove,
+    FileControl.remove_in,
     file_details.make_hard_link_in,
     io.Folder.with_parent,
     FileControl.any_link_in,
@@ -82,7 +83,7 @@ fn is_interference(reason: system.FsError) -> Bool {
 
 fn Player.perform(edit self, action: Action) {
   match action {
-    :mkdir(path) => @scratch.make_folders(path.join("/"), durable: false)
+    :mkdir(path) => make_folder(@scratch, path.join("/"))
     :create(path) => @open_files[@played.steps.size] = @scratch.create_new(path.join("/"), none)
     :append(path, size) => {
       key = @open(path)
@@ -97,15 +98,16 @@ fn Player.perform(edit self, action: Action) {
       @open_files[key].resize(size)
     }
     :close(path) => @close(@open(path))
-    :link(from, to) => file_details.make_hard_link_in(@scratch, from.join("/"), to.join("/"))
+    :link(from, to) => make_hard_link(@scratch, from.join("/"), to.join("/"))
     :symlink(target, path) => make_symlink(@scratch, target, path.join("/"))
     :rename(from, to) => {
       @scratch.rename(from.join("/"), to.join("/"), durable: false)
       if @played.at(to) is some(replaced) { @close(replaced.made_by) }
     }
     :remove(path) => {
-      @scratch.remove(path.join("/"), durable: false)
-      @close(@key_of(path))
+      // If it's open, it's closed afterward, even if the step is blocked.
+      _file = @open_files.swap_remove(@key_of(path))
+      remove_name(@scratch, path.join("/"))
     }
   }
 }
@@ -136,6 +138,28 @@ fn Player.fill(self, file: io.File, start: Size, size: Size) {
     if done > 0 { pause_for(0s) }
     file.write_at(start + done, filler.bytes[..min(size - done, max_write_bytes)])
   }
+}
+
+// Unlike `io.Folder.make_folders`, this fails if the name is taken or the parent is gone.
+fn make_folder(scratch: io.Folder, path: Str) {
+  scratch.with_parent(path, (folder, name) => {
+    result = Fs.mkdir(:below(folder.handle.id(), system.raw_name_bytes(name)), :default)
+    if result is :failed(reason) { fail reason }
+  })
+}
+
+// Unlike `io.Folder.remove`, this fails if the name is gone.
+fn remove_name(scratch: io.Folder, path: Str) {
+  scratch.with_parent(path, (folder, name) => {
+    result = FileControl.remove_in(folder.handle, system.raw_name_bytes(name))
+    if result is :failed(reason) { fail reason }
+  })
+}
+
+// Linux only says "denied" if a folder has taken the file's name.
+fn make_hard_link(scratch: io.Folder, from: Str, to: Str) {
+  if scratch.stat(from)?.kind == :folder { fail scratch.error(from, :is_folder) }
+  file_details.make_hard_link_in(scratch, from, to)
 }
 
 // The target is kept as it was recorded, wherever it leads.

@@ -130,6 +130,16 @@ test "a folder that another program has removed isn't made again" {
   expect player.blocked == steps[1..] and io.list_names("scratch/watched").is_empty()
 }
 
+test "a folder that's put in place of a file blocks a link to it" {
+  steps = notation.parse("create a\nlink a b").steps
+  var player = new_player()
+  player.play(steps[..1])
+  io.remove("scratch/watched/a")
+  io.make_folders("scratch/watched/a")
+  player.play(steps[1..])
+  expect player.blocked == steps[1..]
+}
+
 test "whatever another program puts in the way blocks a step, and isn't trouble" {
   (text, obstacle) = each(
     ("mkdir d\nremove d", "scratch/watched/d/x"),
