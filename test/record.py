@@ -119,6 +119,17 @@ def test_a_link_into_the_folder_leads_into_the_copy():
     assert recorded.stdout == "setup mkdir d\nsetup symlink ../form d/link\n", recorded
 
 
+def test_a_path_too_long_for_one_call():
+    name = "d" * 255
+    os.makedirs("/".join(["long"] + [name] * 15))
+    folder = os.open("/".join(["long"] + [name] * 15), os.O_RDONLY)
+    os.close(os.open("f" * 250, os.O_CREAT, dir_fd=folder))
+    subprocess.run([PROGRAM, "record", "long", "--for", "1ms", "-o", "script"], check=True)
+    subprocess.run(
+        [PROGRAM, "replay", "script", "--watcher", "echo up; sleep 300", "--ready", "up", "--tries", "1"]
+        + ["--settle", "0s", "--check", 'find "$STORM_FOLDER" -type f | grep -q ff'], check=True)
+
+
 def max_queued_events():
     with open("/proc/sys/fs/inotify/max_queued_events") as file:
         return int(file.read())
