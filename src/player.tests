@@ -2,7 +2,7 @@ import sim
 import system { Disks, FakeDisk }
 import unix { FakeWatch }
 import ./notation
-import ./samples { Move, Spot, location, step_of }
+import ./samples { Move, Spot, location, step_below, step_of }
 
 with Fs, Disk, Disks, FileInfo, FileControl = FakeDisk.new(), Watch = FakeWatch.new()
 
@@ -189,6 +189,24 @@ test "whatever a script accepts can be performed, and leaves what it says" (move
   player.play(script.steps)
   expect player.blocked.is_empty()
   expect_names_of(script, player)
+}
+
+type Depth = Int where 0 <= it <= 40
+
+// The names are as long as Linux allows, so sixteen folders make a path too long for one call.
+test "at any depth, a script reads back and can be performed" (moves: List<Move>, depth: Depth) {
+  name = "d".repeat(255)
+  var script = Script.new()
+  for level in 1..=depth {
+    for top in [steps.watched, steps.outside] {
+      _ = script.add(Step { action: :mkdir([top] + List.filled(level, name)) })
+    }
+  }
+
+  for move in moves + moves { _ = script.add(step_below(List.filled(depth, name), move)) }
+  var player = new_player()
+  player.play(notation.parse(notation.format(script)).steps)
+  expect player.played.steps == script.steps and player.blocked.is_empty()
 }
 
 test "whatever another program does, a step is blocked just if it's no longer possible" (

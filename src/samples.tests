@@ -27,18 +27,26 @@ pub type Move =
 
 pub fn location(path: Str) -> Location { path.split('/').map(name => copy name) }
 
-pub fn step_of(move: Move) -> Step {
+pub fn step_of(move: Move) -> Step { step_below([], move) }
+
+fn Spot.below(self, folders: [Text]) -> Location {
+  path = location(@path)
+  path[..1] + folders + path[1..]
+}
+
+// Puts those folders at the start of each path, after the watched folder or the outside one.
+pub fn step_below(folders: [Text], move: Move) -> Step {
   action: Action = match move {
-    :mkdir(at) => :mkdir(location(at.path))
-    :create(at) => :create(location(at.path))
-    :append(at, size) => :append(location(at.path), size)
-    :overwrite(at, size) => :overwrite(location(at.path), size)
-    :truncate(at, size) => :truncate(location(at.path), size)
-    :close(at) => :close(location(at.path))
-    :link(from, to) => :link(location(from.path), location(to.path))
-    :symlink(at) => :symlink("b", location(at.path))
-    :rename(from, to) => :rename(location(from.path), location(to.path))
-    :remove(at) => :remove(location(at.path))
+    :mkdir(at) => :mkdir(at.below(folders))
+    :create(at) => :create(at.below(folders))
+    :append(at, size) => :append(at.below(folders), size)
+    :overwrite(at, size) => :overwrite(at.below(folders), size)
+    :truncate(at, size) => :truncate(at.below(folders), size)
+    :close(at) => :close(at.below(folders))
+    :link(from, to) => :link(from.below(folders), to.below(folders))
+    :symlink(at) => :symlink("b", at.below(folders))
+    :rename(from, to) => :rename(from.below(folders), to.below(folders))
+    :remove(at) => :remove(at.below(folders))
   }
 
   Step { action }
