@@ -35,8 +35,8 @@
   inside the recorded folder is made relative, so that it leads to the scratch copy.
 - If part of the folder can't be watched, the rest is recorded. If the folder itself is removed or
   moved, the recording ends. Either way the script is given, and the exit code is 2.
-- A script's path may have up to 4,085 bytes, and each name 255. One with more is refused when it's
-  read, even if it was recorded.
+- A script's path may have any length, and each name up to 255 bytes. But a folder whose path has
+  more than about 4,000 bytes can't be watched.
 - If the watcher moves or deletes a file and so blocks a step, the replay goes on without that step.
   The check decides, and a failure's report says what was blocked. It's the same if the watcher dies
   after the steps have begun.

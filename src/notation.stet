@@ -3,9 +3,8 @@ import system
 import ./script { Script }
 import ./steps { Action, Location, Pause, Step }
 
-// These limits are Linux's. A path has to fit with "watched/" before it.
+// These limits are Linux's.
 const max_name_bytes = 255
-const max_path_bytes = 4085
 const max_target_bytes = 4095
 
 const outside_prefix = "../{steps.outside}/"
@@ -143,7 +142,6 @@ fn parse_target(word: Str) -> Text {
 
 fn parse_path(word: Str) -> Location {
   bytes = word.trim_prefix(outside_prefix).bytes.percent_decode() else fail Mistake.bad_path
-  if bytes.size > max_path_bytes { fail Mistake.bad_path }
   var path: Location = [
     if word.starts_with(outside_prefix) { steps.outside } else { steps.watched },
   ]

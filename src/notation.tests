@@ -47,12 +47,11 @@ test "a name is no longer than Linux allows" {
   expect parse("mkdir {"a".repeat(256)}") fails BadLine { .. }
 }
 
-test "a path is no longer than Linux allows" {
+test "a path may be longer than Linux takes in one call" {
   folders = List.filled_by(15, depth => "{"a".repeat(255)}/".repeat(depth + 1))
   made = folders.map(folder => "mkdir {folder.trim_suffix("/")}\n").join("")
-  longest = folders[14] + "b".repeat(245)
-  expect longest.size == 4085 and parse("{made}create {longest}").steps.size == 16
-  expect parse("{made}create {longest}b") fails BadLine { line_number: 16, .. }
+  long = folders[14] + "b".repeat(255)
+  expect long.size == 4095 and parse("{made}mkdir {long}\ncreate {long}/c").steps.size == 17
 }
 
 test "a link's target is one that Linux can store" {

@@ -1,6 +1,5 @@
 // Performs steps in a scratch folder. Every call goes through an `io.Folder`, which can't leave the
 // folder and follows no link.
-import file_details
 import io
 import system
 import tasks
@@ -11,6 +10,9 @@ import ./steps { Action, Step }
 
 // A longer write is made in pieces of this size.
 const max_write_bytes = 1 << 20
+
+// Linux takes a path of up to 4,095 bytes in one call, and this many of its longest names fit.
+const names_per_call = 15
 
 pub type Player {
   scratch: io.Folder,
@@ -33,13 +35,14 @@ pub fn Player.new(path: Path) -> Player {
 pub fn Player.play(edit self, next_steps: [Step]) {
   // Each of these works below the scratch folder, or on a file that was opened there.
   claim never uses files except [
+    io.Folder.subfolder,
     Fs.mkdir,
     io.Folder.create_new,
     io.Folder.open_to_write,
     io.Folder.stat,
     io.Folder.rename,
     FileControl.remove_in,
-    file_details.make_hard_link_in,
+    FileControl.link_in,
     io.Folder.with_parent,
     FileControl.any_link_in,
     io.File.size,
@@ -83,8 +86,11 @@ fn is_interference(reason: system.FsError) -> Bool {
 
 fn Player.perform(edit self, action: Action) {
   match action {
-    :mkdir(path) => make_folder(@scratch, path.join("/"))
-    :create(path) => @open_files[@played.steps.size] = @scratch.create_new(path.join("/"), none)
+    :mkdir(path) => make_folder(@scratch, path)
+    :create(path) => {
+      file = reach(@scratch, path, (folder, rest) => folder.create_new(rest, none))
+      @open_files[@played.steps.size] = file
+    }
     :append(path, size) => {
       key = @open(path)
       @fill(@open_files[key], @open_files[key].size(), size)
@@ -98,16 +104,16 @@ fn Player.perform(edit self, action: Action) {
       @open_files[key].resize(size)
     }
     :close(path) => @close(@open(path))
-    :link(from, to) => make_hard_link(@scratch, from.join("/"), to.join("/"))
-    :symlink(target, path) => make_symlink(@scratch, target, path.join("/"))
+    :link(from, to) => make_hard_link(@scratch, from, to)
+    :symlink(target, path) => make_symlink(@scratch, target, path)
     :rename(from, to) => {
-      @scratch.rename(from.join("/"), to.join("/"), durable: false)
+      rename(@scratch, from, to)
       if @played.at(to) is some(replaced) { @close(replaced.made_by) }
     }
     :remove(path) => {
       // If it's open, it's closed afterward, even if the step is blocked.
       _file = @open_files.swap_remove(@key_of(path))
-      remove_name(@scratch, path.join("/"))
+      remove_name(@scratch, path)
     }
   }
 }
@@ -120,7 +126,9 @@ fn Player.key_of(self, path: [Text]) -> Int {
 fn Player.open(edit self, path: [Text]) -> Int {
   key = @key_of(path)
   if not @open_files.has(key) {
-    @open_files[key] = @scratch.open_to_write(path.join("/"), create: false, durable: false)
+    @open_files[key] = reach(@scratch, path, (folder, rest) => {
+      folder.open_to_write(rest, create: false, durable: false)
+    })
   }
 
   key
@@ -140,36 +148,58 @@ fn Player.fill(self, file: io.File, start: Size, size: Size) {
   }
 }
 
+// Calls `f` with a folder on the path and the rest of the path, which is short enough for one call.
+fn reach<T: Owned>(top: io.Folder, path: [Text], f: fn(io.Folder, Str) -> T fails io.Error) -> T {
+  if path.size <= names_per_call { return f(top, path.join("/")) }
+  reach(top.subfolder(path[..names_per_call].join("/")), path[names_per_call..], f)
+}
+
+// Calls `f` with the folder that holds the path's last name, and with that name.
+fn in_parent(
+  scratch: io.Folder,
+  path: [Text],
+  f: fn(system.OpenFile, [u8]) fails system.FsError | io.Error,
+) {
+  reach(scratch, path, (near, rest) => {
+    near.with_parent(rest, (parent, name) => f(parent.handle, system.raw_name_bytes(name)))
+  })
+}
+
 // Unlike `io.Folder.make_folders`, this fails if the name is taken or the parent is gone.
-fn make_folder(scratch: io.Folder, path: Str) {
-  scratch.with_parent(path, (folder, name) => {
-    result = Fs.mkdir(:below(folder.handle.id(), system.raw_name_bytes(name)), :default)
-    if result is :failed(reason) { fail reason }
+fn make_folder(scratch: io.Folder, path: [Text]) {
+  in_parent(scratch, path, (parent, name) => {
+    if Fs.mkdir(:below(parent.id(), name), :default) is :failed(reason) { fail reason }
   })
 }
 
 // Unlike `io.Folder.remove`, this fails if the name is gone.
-fn remove_name(scratch: io.Folder, path: Str) {
-  scratch.with_parent(path, (folder, name) => {
-    result = FileControl.remove_in(folder.handle, system.raw_name_bytes(name))
-    if result is :failed(reason) { fail reason }
+fn remove_name(scratch: io.Folder, path: [Text]) {
+  in_parent(scratch, path, (parent, name) => {
+    if FileControl.remove_in(parent, name) is :failed(reason) { fail reason }
   })
 }
 
-// Linux only says "denied" if a folder has taken the file's name.
-fn make_hard_link(scratch: io.Folder, from: Str, to: Str) {
-  if scratch.stat(from)?.kind == :folder { fail scratch.error(from, :is_folder) }
-  file_details.make_hard_link_in(scratch, from, to)
+fn rename(scratch: io.Folder, from: [Text], to: [Text]) {
+  reach(scratch, from, (source, old_path) => reach(scratch, to, (destination, new_path) => {
+    source.rename(old_path, new_path, durable: false, into: destination)
+  }))
+}
+
+fn make_hard_link(scratch: io.Folder, from: [Text], to: [Text]) {
+  // Linux only says "denied" if a folder has taken the file's name.
+  reach(scratch, from, (folder, rest) => {
+    if folder.stat(rest)?.kind == :folder { fail folder.error(rest, :is_folder) }
+  })
+
+  in_parent(scratch, from, (source, old_name) => in_parent(scratch, to, (parent, name) => {
+    if FileControl.link_in(source, old_name, parent, name) is :failed(reason) { fail reason }
+  }))
 }
 
 // The target is kept as it was recorded, wherever it leads.
-fn make_symlink(scratch: io.Folder, target: Str, path: Str) {
-  scratch.with_parent(path, (folder, name) => {
-    result = FileControl.any_link_in(
-      system.raw_name_bytes(target),
-      folder.handle,
-      system.raw_name_bytes(name),
-    )
+fn make_symlink(scratch: io.Folder, target: Str, path: [Text]) {
+  in_parent(scratch, path, (parent, name) => {
+    result = FileControl.any_link_in(system.raw_name_bytes(target), parent, name)
     if result is :failed(reason) { fail reason }
   })
 }

@@ -1,3 +1,4 @@
+import file_details
 import sim
 import system { Disks, FakeDisk }
 import unix { FakeWatch }

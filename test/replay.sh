@@ -78,17 +78,17 @@ watcher='rm "$STORM_FOLDER/a"; echo up; sleep 60'
 expect_exit 1 replay --check false
 expect_text err 'blocked 1 step, from: rename a b'
 
-# Linux can perform each action on the longest path, name and target that a script may have.
+# Each action works on the longest name and target, and on a path that's too long for one call.
 letters() { printf "%$2s" '' | tr ' ' "$1"; }
 folder=$(letters d 255)
 echo "mkdir $folder" > script
-for _ in $(seq 14); do
+for _ in $(seq 34); do
   folder=$folder/$(letters d 255)
   echo "mkdir $folder" >> script
 done
 sed 's|mkdir |mkdir ../outside/|' script > outside
 cat outside >> script
-a=$folder/$(letters a 245) b=$folder/$(letters b 245) c=$folder/$(letters c 245)
+a=$folder/$(letters a 255) b=$folder/$(letters b 255) c=$folder/$(letters c 255)
 cat >> script <<END
 create ../outside/$a
 rename ../outside/$a $a
@@ -102,7 +102,7 @@ symlink $(letters t 4095) $c
 mkdir $a
 END
 watcher='echo $$ > pid; echo up; exec sleep 60'
-expect_exit 1 replay --check 'find "$STORM_FOLDER" -mindepth 16 -printf %y | fold -w 1 | sort | tr -d "\n"; exit 1'
+expect_exit 1 replay --check 'find "$STORM_FOLDER" -mindepth 36 -printf %y | fold -w 1 | sort | tr -d "\n"; exit 1'
 expect_text err 'check: dfl'
 if grep blocked err; then exit 1; fi
 expect_clean
