@@ -61,6 +61,24 @@ test "writes that don't add to a file" {
     == ["truncate a 0", "append a 20"]
 }
 
+test "a look that came before a write isn't taken for the size after it" {
+  var survey = started_with([])
+  _ = survey.advance([], [on_file(:created, "a")])
+  _ = survey.advance([sighted(survey, "a", file(7, 0))], [on_file(:written, "a")])
+  _ = survey.advance([], [on_file(:removed, "a")])
+  expect lines_of([survey]) == ["create a", "inferred append a 1", "remove a"]
+}
+
+test "a write through one link doesn't change the size that another had before it" {
+  var survey = started_with([("a", file(7, 3, 2)), ("b", file(7, 3, 2))])
+  _ = survey.advance([], [on_file(:written, "b")])
+  halves = [on_file(:moved_away, "a", move_id: 5), on_file(:moved_here, "c", move_id: 5)]
+  _ = survey.advance([sighted(survey, "b", file(7, 103, 2))], halves)
+  _ = survey.advance([sighted(survey, "c", file(7, 103, 2))], [])
+  lines = lines_of([survey])
+  expect lines[1] == "setup append a 3" and lines[4..] == ["append b 100", "rename a c"]
+}
+
 test "what was gone before any look is inferred" {
   notices = [on_file(:created, "a"), on_file(:written, "a"), on_file(:removed, "a")]
   expect lines_after([], notices, []) == ["create a", "inferred append a 1", "remove a"]
