@@ -236,6 +236,49 @@ test "what the script has in the way of a rename is removed by inferred steps" {
 }
 
 type Few = Int where 0 <= it < 4
+
+// In each round, some writes come before the look, and some between the look and the events' read.
+test "a file that only grows is recorded with appends, however the looks race with its writes" (
+  rounds: List<(Few, Few)>,
+  is_removed: Bool,
+) {
+  var survey = started_with([("a", file(7))]), size = 0
+  quiet: List<(Few, Few)> = if is_removed { [] } else { [(0, 0), (0, 0)] }
+  for (early, late) in rounds + quiet {
+    size += early * 1000
+    looks = survey.questions().map(_ => sighted(survey, "a", file(7, size)))
+    size += late * 1000
+    _ = survey.advance(looks, List.filled(early + late, on_file(:written, "a")))
+  }
+
+  if is_removed { _ = survey.advance([], [on_file(:removed, "a")]) }
+  writes = lines_of([survey])[2..2 + size / 1000]
+  expect writes.all(
+    line => line.starts_with("append ") or (is_removed and line.contains("append "))
+  )
+}
+
+test "with time between them, writes through a file's several names keep their own sizes" (
+  turns: List<(Bool, Few)>,
+) {
+  var survey = started_with([("a", file(7, 0, 2)), ("b", file(7, 0, 2))])
+  var size = 0, expected: List<Text> = ["setup create a", "setup close a", "setup link a b"]
+  for (is_first, bytes) in turns {
+    name = if is_first { "a" } else { "b" }
+    size += bytes
+    if bytes > 0 {
+      _ = survey.advance([], [on_file(:written, name)])
+      expected.push("append {name} {bytes}")
+    }
+
+    _ = survey.advance([], [on_file(:closed_after_write, name)])
+    _ = survey.advance([sighted(survey, name, file(7, size, 2))], [])
+    expected.push("close {name}")
+  }
+
+  expect lines_of([survey]) == expected
+}
+
 data Rumor { kind: unix.ChangeKind, watch: Few, name: Few, is_folder: Bool, move_id: Few }
 data Glimpse { inode: Few, size: Few, links: Few, kind: survey.Kind }
 data Turn { glimpses: List<(Glimpse, Few, List<(Few, Glimpse)>)>, rumors: List<Rumor> }
