@@ -25,6 +25,9 @@
   the writes between them, and a write that keeps the size becomes an overwrite of up to 4,096
   bytes. Those steps aren't marked, since the writes were seen. A write that was never measured is
   an inferred append of 1 byte.
+- An append can still pass for an overwrite, if a look sees its bytes before Linux has queued its
+  event, or if the file is being written through two names at once.
+- Linux merges writes to one file that come in a row before they're read, so they're one step.
 - Pauses are measured as events are read, so events that were read together have none between them.
 - While events are lost, only changes to names, kinds and sizes can be inferred. A file that came
   and went in that time is missed, and so is a write that kept the size.

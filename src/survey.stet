@@ -36,8 +36,8 @@ pub data Look { id: Id, answer: Answer }
 // The time is counted from the start of the recording.
 pub data Notice { time: Duration, change: Change }
 
-// A file's size after that many writes.
-pub data Measure { writes: Size, size: Size }
+// A file's size after that many writes. It's early if the look may have come before some of them.
+pub data Measure { writes: Size, size: Size, is_early: Bool = false }
 
 // One name's life, through any renames.
 pub data Node {
@@ -50,6 +50,8 @@ pub data Node {
   is_listed: Bool = false,
   writes: Size = 0,
   was_opened: Bool = false,
+  // Whether it has been written since it was last closed.
+  is_open: Bool = false,
   measures: List<Measure> = [],
   failed_looks: Size = 0,
   has_guessed_source: Bool = false,
@@ -172,7 +174,7 @@ pub fn Survey.advance(edit self, looks: [Look], notices: [Notice]) -> Ending? {
     }
   }
 
-  var changed_places = Set<Place>(), sizes = List<(Id, Size)>()
+  var changed_places = Set<Place>(), sizes = List<(Id, Measure)>()
   for (watch, name) in changed_names {
     if @folders_by_watch.get(watch) is some(folder) { changed_places.add(Place { folder, name }) }
   }
@@ -209,22 +211,32 @@ pub fn Survey.advance(edit self, looks: [Look], notices: [Notice]) -> Ending? {
   }
 
   ending = @follow_all(notices, edit round)
-
-  // A size may include this round's writes. If it misses some, the next look will correct it.
-  for (id, size) in sizes { @nodes[id].measure(size) }
+  for (id, seen) in sizes { @nodes[id].measure(seen) }
   @in_question = Set.of(@in_question.keys().filter(id => @layout.is_within(id, layout.top)))
   ending
 }
 
-fn Node.measure(edit self, size: Size) {
-  if @measures.last()?.writes == @writes { _ = @measures.pop() }
-  @measures.push(Measure { writes: @writes, size })
+// `seen` counts the writes that were known before the look. Its size may include this round's too.
+fn Node.measure(edit self, seen: Measure) {
+  is_early = seen.writes < @writes
+
+  // It may have missed them all, and then an append would pass for an overwrite.
+  if is_early and seen.size <= (@measures.last()?.size else 0) { return }
+  if @measures.last() is some(last) and last.writes == @writes {
+    // What a closed file gains later comes from writes to another of its names.
+    if not last.is_early and not @is_open { return }
+    _ = @measures.pop()
+  }
+
+  @measures.push(Measure { writes: @writes, size: seen.size, is_early })
 }
 
-fn Survey.believe(edit self, id: Id, sighting: Sighting, edit sizes: List<(Id, Size)>) {
+fn Survey.believe(edit self, id: Id, sighting: Sighting, edit sizes: List<(Id, Measure)>) {
   _ = @in_question.swap_remove(id)
   if @nodes[id].sighting is none { @nodes[id].sighting = sighting }
-  if @nodes[id].kind() is :file and sighting.kind is :file { sizes.push((id, sighting.size)) }
+  if @nodes[id].kind() is :file and sighting.kind is :file {
+    sizes.push((id, Measure { writes: @nodes[id].writes, size: sighting.size }))
+  }
 }
 
 fn Survey.add_node(edit self, place: Place, is_folder: Bool) -> Id {
@@ -340,6 +352,7 @@ fn Survey.follow(edit self, change: Change, edit round: Round) -> Event? {
       id = try @occupant(place, false, round)
       @in_question.add(id)
       @nodes[id].was_opened = true
+      @nodes[id].is_open = change.kind is :written
       if change.kind is :closed_after_write { return :closed(id) }
       @nodes[id].writes += 1
       :written(id)

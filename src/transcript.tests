@@ -79,6 +79,16 @@ test "a write through one link doesn't change the size that another had before i
   expect lines[1] == "setup append a 3" and lines[4..] == ["append b 100", "rename a c"]
 }
 
+test "a write that a rename hid is found if the file is still open" {
+  var survey = started_with([("a", file(7))])
+  _ = survey.advance([], [on_file(:written, "a")])
+  halves = [on_file(:moved_away, "a", move_id: 5), on_file(:moved_here, "b", move_id: 5)]
+  _ = survey.advance([sighted(survey, "a", file(7, 10))], [])
+  _ = survey.advance([], halves)
+  _ = survey.advance([sighted(survey, "b", file(7, 20))], [])
+  expect lines_of([survey])[2..] == ["append a 20", "rename a b"]
+}
+
 test "what was gone before any look is inferred" {
   notices = [on_file(:created, "a"), on_file(:written, "a"), on_file(:removed, "a")]
   expect lines_after([], notices, []) == ["create a", "inferred append a 1", "remove a"]
