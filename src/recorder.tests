@@ -208,6 +208,34 @@ test "the halves of a rename are joined, even if they're read apart" {
   expect notation.format(recorder.into_script()).ends_with("\nrename a b\n")
 }
 
+// While the recorder waits to be sure of a real move out, it reads the first half of a rename.
+test "a rename whose halves are read in two rounds doesn't pass for a move out and a move in" {
+  sim.set_max_delay(0ms)
+  io.make_folders("up")
+  for name in ["a", "c"] { io.save("up/{name}", "") }
+  var recorder = Recorder.start("up")
+  io.rename("up/c", "elsewhere")
+  io.rename("up/a", "up/b")
+  recorder.round_with_a_stalled_rename()
+  recorder.round()
+  unmarked = recorder.into_script().steps.filter(step => step.origin is :observed)
+  expect unmarked.map(notation.format_step) == ["rename c ../outside/1"]
+}
+
+// If the last change was a rename, its second half only comes after the round's last read.
+fn Recorder.round_with_a_stalled_rename(edit self) {
+  @read_events()
+  last = @notices.find_last_where(notice => notice.change.kind is not :watch_ended)
+  late = if last is some(at) and @notices[at].change.kind is :moved_here {
+    @notices.split_off(at)
+  } else {
+    []
+  }
+
+  @round()
+  @notices.append(late)
+}
+
 // A turn changes the folder, gives the recorder a round, or loses all but the first few of the
 // events that are waiting.
 type Turn = act(Move) | round | overflow(kept: Few)
