@@ -236,9 +236,9 @@ fn Recorder.round_with_a_stalled_rename(edit self) {
   @notices.append(late)
 }
 
-// A turn changes the folder, gives the recorder a round, or loses all but the first few of the
-// events that are waiting.
-type Turn = act(Move) | round | overflow(kept: Few)
+// A turn changes the folder, gives the recorder a round, parts a rename between two rounds, or
+// loses all but the first few of the events that are waiting.
+type Turn = act(Move) | round | stall | overflow(kept: Few)
 type Few = Int where 0 <= it < 4
 
 const furnished = """
@@ -282,6 +282,10 @@ test "however late the recorder is, a change of names that has no mark really ha
     match turn {
       :act(move) => if truth.add(step_of(move)) is none { player.play([step_of(move)]) }
       :round => recorder.round()
+      :stall => {
+        recorder.round_with_a_stalled_rename()
+        recorder.round()
+      }
       :overflow(kept) => {
         recorder.read_events()
         recorder.notices.truncate(kept)
