@@ -33,6 +33,8 @@
   and went in that time is missed, and so is a write that kept the size.
 - A move into or out of the folder is inferred while some folder in it has no watch. A move out is
   also inferred if it's read along with an overflow, which may have taken its second half.
+- A rename whose halves are read far apart becomes an inferred move out and an inferred move in. If
+  the recording ends or events are lost at that very moment, the move out has no mark.
 - A pipe, a socket or a device is recorded as an empty file.
 - A symbolic link keeps its target, even one that leads out of the folder. But an absolute target
   inside the recorded folder is made relative, so that it leads to the scratch copy.

@@ -57,13 +57,15 @@ pub spec fn all_are_marked(before: [Step], now: [Step]) -> Bool {
   every deed: Deed { in_steps(now, deed) == in_steps(before, deed) }
 }
 
-// How many records say that something left the folder, and aren't guesses.
-pub spec fn sure_exits(records: [Record]) -> Int {
-  records.count(record => not record.is_inferred and record.event is :left(_))
+// Whether each record that says that something left the folder is a guess, or was there before.
+pub spec fn has_no_new_sure_exit(before: [Record], now: [Record]) -> Bool {
+  every index, record in now {
+    record.is_inferred or record.event is not :left(_) or before.get(index) == record
+  }
 }
 
 // Whether all of the records that were added or changed are guesses.
 pub spec fn adds_nothing_sure(before: [Record], now: [Record]) -> Bool {
-  sure_exits(now) == sure_exits(before)
+  has_no_new_sure_exit(before, now)
     and every deed: Deed { in_records(now, deed) == in_records(before, deed) }
 }

@@ -7,7 +7,8 @@
 import system
 import unix { Change }
 import ./evidence {
-  Deed, adds_nothing_sure, deed_of_change, deed_of_event, in_notices, in_records, sure_exits,
+  Deed, adds_nothing_sure, deed_of_change, deed_of_event, has_no_new_sure_exit, in_notices,
+  in_records,
 }
 import ./layout { Id, Layout, Place }
 
@@ -102,9 +103,11 @@ pub type Survey {
   folders_by_watch: Map<Int, Id> = Map(),
   // The files that may have left for a folder that had no watch yet, with the record of that.
   strays: Map<Identity, (Id, Size)> = Map(),
+  // The record of each move out, by the number that a second half would have.
+  exits: Map<Int, Size> = Map(),
   in_question: Set<Id> = Set.of([layout.top]),
 }
-  // Only a guess can be changed later.
+  // Only a guess can be given another event later.
   claim every _, stray in @strays { stray.1 < @records.size and @records[stray.1].is_inferred }
 
 // What's known only during one round.
@@ -157,7 +160,7 @@ pub fn Survey.advance(edit self, looks: [Look], notices: [Notice]) -> Ending? {
 
   // If events were lost, it's never sure that something left the folder.
   claim if notices.any(notice => notice.change.kind is :events_lost) {
-    sure_exits(@records) == sure_exits(old @records)
+    has_no_new_sure_exit(old @records, @records)
   }
 
   var round = Round {
@@ -271,7 +274,7 @@ fn Survey.follow_all(edit self, notices: [Notice], edit round: Round) -> Ending?
     in_records(@records, deed) <= in_records(old @records, deed) + in_notices(notices, deed)
   }
 
-  claim if old round.has_overflowed { sure_exits(@records) == sure_exits(old @records) }
+  claim if old round.has_overflowed { has_no_new_sure_exit(old @records, @records) }
 
   for index, notice in notices {
     invariant every deed: Deed {
@@ -279,9 +282,11 @@ fn Survey.follow_all(edit self, notices: [Notice], edit round: Round) -> Ending?
         <= in_records(old @records, deed) + in_notices(notices[..index], deed)
     }
 
+    is_late_half = @doubt_first_half(notice.change)
     event = @follow(notice.change, edit round) catch ending { return ending }
     if event is some(known) {
-      is_inferred = round.may_be_half(known)
+      is_inferred = is_late_half or round.may_be_half(known)
+      if known is :left(_) { @exits[notice.change.move_id] = @records.size }
       if is_inferred and known is :left(id) and @nodes[id].sighting is some(seen) {
         if seen.kind is not :folder { @strays[seen.identity] = (id, @records.size) }
       }
@@ -294,6 +299,18 @@ fn Survey.follow_all(edit self, notices: [Notice], edit round: Round) -> Ending?
   }
 
   none
+}
+
+// A round's last read can come between the halves of a rename. Returns true if this is the second
+// half of what was taken for a move out, which then becomes a guess.
+fn Survey.doubt_first_half(edit self, change: Change) -> Bool {
+  claim has_no_new_sure_exit(old @records, @records)
+  claim every deed: Deed { in_records(@records, deed) <= in_records(old @records, deed) }
+
+  if change.kind is not :moved_here or @place_of(change) is none { return false }
+  record = @exits.swap_remove(change.move_id) else return false
+  @records[record].is_inferred = true
+  true
 }
 
 // Returns none for a folder that has left, or whose look wasn't believed. The next look at that one
