@@ -170,6 +170,19 @@ def exchange(first, second):
     ctypes.CDLL(None).renameat2(at_fdcwd, first.encode(), at_fdcwd, second.encode(), rename_exchange)
 
 
+def test_an_exchange_of_two_folders():
+    def before():
+        os.mkdir("live/a")
+        os.mkdir("live/b")
+
+    def activity():
+        exchange("live/a", "live/b")
+        write("live/b/form", 3)
+
+    lines, _ = record(activity, before, is_stalled=True)
+    assert not [line for line in lines if "a/form" in line], lines
+
+
 def meddle(seed):
     """Does random things to a few names, most of which other processes are using too."""
     rng = random.Random(seed)
