@@ -208,6 +208,30 @@ test "the halves of a rename are joined, even if they're read apart" {
   expect notation.format(recorder.into_script()).ends_with("\nrename a b\n")
 }
 
+test "whatever two names are exchanged, what happens next is recorded under the right name" {
+  sim.set_max_delay(0ms)
+  made = ["a", "d/b"].map(name => {
+    each("create {name}", "mkdir {name}", "mkdir {name}\ncreate {name}/x")
+  })
+
+  var player = new_player("live")
+  player.play(notation.parse("mkdir d\n{made.join("\n")}").steps)
+  var recorder = Recorder.start("live/watched")
+  top = io.Folder.open_to_edit("live/watched")
+  expect top.swap("a", "d/b", durable: false)
+  recorder.catch_up()
+
+  paths =
+    ["a", "d/b"].map(name => if top.stat(name)?.kind == :folder { "{name}/y" } else { copy name })
+  for path in paths { top.open_to_write(path, durable: false).close() }
+  recorder.catch_up()
+  closes = recorder.into_script().steps
+    .filter(step => { step.origin is :observed and step.action is :close(_) })
+
+  expect closes.map(step => notation.format_step(Step { ..step, pause: 0s }))
+    == paths.map(path => "close {path}")
+}
+
 // While the recorder waits to be sure of a real move out, it reads the first half of a rename.
 test "a rename whose halves are read in two rounds doesn't pass for a move out and a move in" {
   sim.set_max_delay(0ms)
