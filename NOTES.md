@@ -35,6 +35,8 @@
   also inferred if it's read along with an overflow, which may have taken its second half.
 - A rename whose halves are read far apart becomes an inferred move out and an inferred move in. If
   the recording ends or events are lost at that very moment, the move out has no mark.
+- An exchange of two names is a rename, and then inferred steps for the rest. If one name is outside
+  the folder, those steps may only come at the end.
 - A pipe, a socket or a device is recorded as an empty file.
 - A symbolic link keeps its target, even one that leads out of the folder. But an absolute target
   inside the recorded folder is made relative, so that it leads to the scratch copy.

@@ -118,6 +118,8 @@ type Round {
   // The second halves of renames, by the number that both halves have.
   destinations: Map<Int, Change> = Map(),
   finished_moves: Set<Int> = Set(),
+  // Each rename that replaced something, as what it moved and where from.
+  replacements: Set<(Id, Place)> = Set(),
   // Whether some folder may have no watch, so that a move to or from it would show only one half.
   has_blind_spot: Bool,
   has_overflowed: Bool,
@@ -354,8 +356,11 @@ fn Survey.follow(edit self, change: Change, edit round: Round) -> Event? {
       id = @vacate(place, change.is_folder, edit round)
       destination = round.destinations.get(change.move_id) else return :left(id)
       to = @place_of(destination) else return :left(id)
-      if to == place { fail Ending.confused }
+
+      // Going straight back is how an exchange looks, and then what seemed replaced is still there.
+      if to == place or round.replacements.has((id, to)) { fail Ending.confused }
       @check_replaceable(to, change.is_folder)
+      if @layout.at(to) is not none { round.replacements.add((id, place)) }
       round.finished_moves.add(change.move_id)
       @layout.put(id, to)
       if not change.is_folder { @in_question.add(id) }
