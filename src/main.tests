@@ -77,6 +77,17 @@ test "if the folder is removed, record gives its script and exits with 2" with s
   })
 }
 
+test "if another folder takes the path, record doesn't make up the difference" with scenarios {
+  scenarios.run(main, autostart: false, files: [("site/up/a", "")], () => {
+    recorder = start_command("record site/up --for 5s")
+    _ = tasks.sleep(1s)
+    io.rename("site", "old")
+    io.make_folders("site/up")
+    expect recorder.wait_for_exit(10s) == 2 and recorder.stderr().contains("was removed or moved")
+    expect recorder.stdout() == "setup create a\nsetup close a\n"
+  })
+}
+
 test "if a folder can't be watched, record gives the rest and exits with 2" with scenarios {
   scenarios.run(main, autostart: false, files: [("up/d/a", "")], () => {
     main_host().edit_disk(disk => disk.max_watches = 1)
