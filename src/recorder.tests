@@ -160,6 +160,23 @@ test "the recording stops if the folder is removed" {
   expect notation.format(recorder.into_script()) == "setup mkdir d\nremove d\n"
 }
 
+test "however its path comes to lead elsewhere, the recording stops with only what happened" {
+  sim.set_max_delay(0ms)
+  for site in ["real", "other"] { io.make_folders("./{site}/up") }
+  io.save("other/up/stranger", "")
+  file_details.make_symlink("real", "site")
+  var recorder = Recorder.start("site/up")
+  io.make_folders("real/up/d")
+  if each(true, false) { recorder.catch_up() }
+
+  here = io.Folder.open_to_edit(".")
+  (moved, replacement) = each(("real/up", "other/up"), ("real", "other"), ("site", "other"))
+  here.rename(moved, "away")
+  if each(true, false) { here.rename(replacement, moved) }
+  expect tasks.limit_waits(1s, () => recorder.follow()) fails _
+  expect notation.format(recorder.into_script()) == "mkdir d\n"
+}
+
 fn contents(scratch: Path) -> List<(Text, system.FileKind, Int)> {
   io.walk("{scratch}/watched", _ => true).map(entry => {
     (entry.name, entry.stat.kind, if entry.stat.kind is :folder { 0 } else { entry.stat.size })
