@@ -41,7 +41,8 @@
 - A symbolic link keeps its target, even one that leads out of the folder. But an absolute target
   inside the recorded folder is made relative, so that it leads to the scratch copy.
 - If part of the folder can't be watched, the rest is recorded. If the folder itself is removed or
-  moved, the recording ends. Either way the script is given, and the exit code is 2.
+  moved, or its path leads to another, the recording ends. Either way the script is given, and the
+  exit code is 2.
 - A script's path may have any length, and each name up to 255 bytes. But a folder whose path has
   more than about 4,000 bytes can't be watched.
 - If the watcher moves or deletes a file and so blocks a step, the replay goes on without that step.

@@ -27,6 +27,7 @@ const max_catch_up_rounds = 100
 pub type Recorder {
   top: Path,
   real_top: Text,
+  top_identity: Identity,
   began: MonotonicTime,
   watcher: unix.Watcher,
   survey: Survey = Survey.new(0s),
@@ -57,12 +58,19 @@ fn open_watcher() -> unix.Watcher {
 
 // Returns once what's already in the folder is being watched.
 pub fn Recorder.start(top: Path) -> Recorder {
-  claim never uses files except [Recorder.round, Watch.open, io.Folder.open_to_read, io.real_path]
+  claim never uses files except [
+    Recorder.round,
+    Watch.open,
+    io.Folder.open_to_read,
+    io.real_path,
+    file_details.metadata_of,
+  ]
 
-  _ = io.Folder.open_to_read(top)
+  top_identity = identity_of(file_details.metadata_of(io.Folder.open_to_read(top)))
   var recorder = Recorder {
     top,
     real_top: io.real_path(top),
+    top_identity,
     began: Clock.monotonic(),
     watcher: open_watcher(),
   }
@@ -117,14 +125,15 @@ fn Recorder.round(edit self) {
     io.Folder.subfolder,
     io.Folder.list_names,
     FileInfo.read_names,
+    file_details.metadata_of,
     file_details.metadata_in,
     file_details.link_target_in,
   ]
 
   questions = @survey.questions()
-  var problem: io.Error? = none
-  looks = @look_at_all(questions) catch io.Error(e) {
-    problem = e  // It waits until the last events have been followed.
+  var problem: Trouble? = none
+  looks = @look_at_all(questions) catch e {
+    problem = Trouble { message: "{e}" }  // It waits until the last events have been followed.
     []
   }
 
@@ -152,9 +161,11 @@ fn Recorder.handle(edit self, ending: Ending) {
       @start_new_survey()
     }
     :confused => @start_new_survey()
-    :folder_gone => fail Trouble { message: "{@top.display()} was removed or moved" }
+    :folder_gone => fail @gone()
   }
 }
+
+fn Recorder.gone(self) -> Trouble { Trouble { message: "{@top.display()} was removed or moved" } }
 
 fn Recorder.start_new_survey(edit self) {
   @watcher = open_watcher()
@@ -226,6 +237,9 @@ fn Recorder.look_at_all(edit self, questions: [Question]) -> List<Look> {
   var looks = List<Look>()
   if questions.is_empty() { return looks }
   top = io.Folder.open_to_read(@top)
+
+  // There's no event if a folder or a link above it is replaced.
+  if identity_of(file_details.metadata_of(top)) != @top_identity { fail @gone() }
   for index, question in questions {
     if index % looks_between_reads == looks_between_reads - 1 { @read_events() }
     answer = @look_at(top, question) catch io.Error(e) {
@@ -285,11 +299,15 @@ fn Recorder.sight(self, top: io.Folder, path: Str) -> Sighting? {
 
   Sighting {
     kind,
-    identity: Identity { device: metadata.device, inode: metadata.inode },
+    identity: identity_of(metadata),
     size: if metadata.kind is :file { metadata.size } else { 0 },
     links: metadata.links,
     is_special: metadata.kind is not :file | :folder | :link,
   }
+}
+
+fn identity_of(metadata: unix.Metadata) -> Identity {
+  Identity { device: metadata.device, inode: metadata.inode }
 }
 
 // An absolute link into the recorded folder would still lead there from the scratch folder.
