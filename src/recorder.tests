@@ -68,9 +68,9 @@ test "contents aren't recorded, and the folder isn't changed" {
 
 test "all that's there at the start is setup, however deep it is" {
   io.make_folders("up")
-  io.Folder.open_to_edit("up").make_folders(List.filled(40, "d").join("/"))
+  io.Folder.open_to_edit("up").make_folders(List.filled(150, "d").join("/"))
   recorded = Recorder.start("up").into_script()
-  expect recorded.steps.size == 40 and recorded.steps.all(step => step.origin is :setup)
+  expect recorded.steps.size == 150 and recorded.steps.all(step => step.origin is :setup)
 }
 
 test "a link to a place inside the folder is made relative, and others keep their targets" {
