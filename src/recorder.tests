@@ -73,6 +73,15 @@ test "all that's there at the start is setup, however deep it is" {
   expect recorded.steps.size == 150 and recorded.steps.all(step => step.origin is :setup)
 }
 
+test "the last survey finds a change that had no event, at any depth" {
+  io.make_folders("up")
+  var recorder = Recorder.start("up")
+  depth = each(1, 99, 100, 101, 250)
+  Fs.write_file("up/{"d/".repeat(depth)}form", "")
+  tasks.limit_waits(1s, () => recorder.follow())
+  expect recorder.into_script().steps.size == depth + 2
+}
+
 test "a link to a place inside the folder is made relative, and others keep their targets" {
   io.make_folders("up/d")
   file_details.make_symlink("/here/up/form", "up/d/inside")
