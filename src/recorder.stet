@@ -21,7 +21,7 @@ const retry_wait = 10ms
 // Events are read after this many looks, so that a long round doesn't let the kernel's queue fill.
 const looks_between_reads = 64
 
-// Each round lists one more level of folders, but while a storm goes on there's always more to ask.
+// While a storm goes on, there's always more to ask.
 const max_catch_up_rounds = 100
 
 pub type Recorder {
@@ -108,10 +108,14 @@ pub fn Recorder.into_script(take self) -> Script {
   transcript.script
 }
 
+// Each round lists one more level of folders, so one that gets deeper doesn't count toward the
+// limit.
 fn Recorder.catch_up(edit self) {
-  for _ in 0..max_catch_up_rounds {
+  var rounds = 0, deepest = 0
+  while rounds < max_catch_up_rounds {
     @round()
-    if not @survey.has_questions() { return }
+    depth = @survey.questions().map(question => question.path.count("/")).max() else return
+    if depth > deepest { deepest = depth } else { rounds += 1 }
   }
 }
 
