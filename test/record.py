@@ -3,6 +3,7 @@
 import ctypes
 import multiprocessing
 import os
+import pathlib
 import random
 import shutil
 import signal
@@ -128,6 +129,26 @@ def test_a_path_too_long_for_one_call():
     subprocess.run(
         [PROGRAM, "replay", "script", "--watcher", "echo up; sleep 300", "--ready", "up", "--tries", "1"]
         + ["--settle", "0s", "--check", 'find "$STORM_FOLDER" -type f | grep -q ff'], check=True)
+
+
+def test_a_folder_that_has_left_is_not_watched():
+    os.makedirs("inbox/student/forms")
+    command = [PROGRAM, "record", "inbox", "-o", "script", "--for", "5m"]
+    with subprocess.Popen(command, stderr=subprocess.PIPE, text=True) as recorder:
+        def watches():
+            infos = pathlib.Path(f"/proc/{recorder.pid}/fdinfo").iterdir()
+            found = subprocess.run(["grep", "-sh", "^inotify", *infos], capture_output=True)
+            return len(found.stdout.splitlines())
+
+        try:
+            assert "recording inbox" in recorder.stderr.readline() and watches() == 3
+            os.rename("inbox/student", "uploaded")
+            deadline = time.monotonic() + 20
+            while watches() != 1:
+                assert time.monotonic() < deadline, watches()
+                time.sleep(0.01)
+        finally:
+            recorder.terminate()
 
 
 def max_queued_events():
