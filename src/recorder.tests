@@ -258,6 +258,25 @@ test "whatever two names are exchanged, what happens next is recorded under the 
     == paths.map(path => "close {path}")
 }
 
+test "however folders come and go, the recorder keeps a watch on just those that are there" (
+  turns: List<(Move, Bool)>,
+) {
+  sim.set_max_delay(0ms)
+  var truth = notation.parse("mkdir a\nmkdir a/a\nmkdir b"), player = new_player("live")
+  player.play(truth.steps)
+  var recorder = Recorder.start("live/watched")
+  leaving: List<(Move, Bool)> = [(:rename(each(:a, :a_a, :b), :out), each(true, false))]
+  for (move, has_round) in turns + leaving + turns {
+    if truth.add(step_of(move)) is none { player.play([step_of(move)]) }
+    if has_round { recorder.round() }
+  }
+
+  recorder.catch_up()
+  expect Fs.watch_count_() == 1 + contents("live").count(((_, kind, _)) => kind is :folder)
+  tasks.limit_waits(1s, () => recorder.follow())
+  expect_same_end(recorder.into_script())
+}
+
 // While the recorder waits to be sure of a real move out, it reads the first half of a rename.
 test "a rename whose halves are read in two rounds doesn't pass for a move out and a move in" {
   sim.set_max_delay(0ms)
