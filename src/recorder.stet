@@ -30,6 +30,8 @@ pub type Recorder {
   top_identity: Identity,
   began: MonotonicTime,
   watcher: unix.Watcher,
+  // Every watch that this watcher has been given, and may still have.
+  watches: Set<Int> = Set(),
   survey: Survey = Survey.new(0s),
   transcript: Transcript = Transcript.new(),
   // The events that have been read in this round.
@@ -124,6 +126,7 @@ fn Recorder.round(edit self) {
   claim never uses files except [
     Watch.open,
     Watch.add,
+    Watch.remove,
     Watch.read,
     io.Folder.open_to_read,
     io.Folder.subfolder,
@@ -147,15 +150,29 @@ fn Recorder.round(edit self) {
     and @notices.is_empty()
     and looks.all(look => look.answer is :unreadable(_))
   known_problems = @survey.problems.size
+  known_records = @survey.records.size
   ending = @survey.advance(looks, replace(edit @notices, []))
   for text in copy @survey.problems[known_problems..] {
     if @problems.is_empty() { say("not all of the folder can be recorded: {text}") }
     @problems.add(text)
   }
 
+  has_lost_a_folder = @survey.records[known_records..].any(record => {
+    record.event is :left(id) and @survey.nodes[id].is_folder
+  })
+
+  if has_lost_a_folder { @remove_stray_watches() }
   if ending is some(reason) { @handle(reason) }
   if problem is some(e) { fail e }
   if is_stuck { _ = @wait_for_events(retry_wait) }
+}
+
+// A watch goes wherever its folder does, and counts toward a limit that other programs share.
+fn Recorder.remove_stray_watches(edit self) {
+  for watch in @watches.filter(each => not @survey.is_following(each)) {
+    _ = Watch.remove(@watcher, watch)  // This fails if it went when its folder was removed.
+    _ = @watches.swap_remove(watch)
+  }
 }
 
 fn Recorder.handle(edit self, ending: Ending) {
@@ -173,6 +190,7 @@ fn Recorder.gone(self) -> Trouble { Trouble { message: "{@top.display()} was rem
 
 fn Recorder.start_new_survey(edit self) {
   @watcher = open_watcher()
+  @watches.clear()
   @transcript.add(@survey)
   @survey = Survey.new(Clock.monotonic() - @began)
 
@@ -257,7 +275,7 @@ fn Recorder.look_at_all(edit self, questions: [Question]) -> List<Look> {
 }
 
 // Returns none if the name has changed, which an event will explain.
-fn Recorder.look_at(self, top: io.Folder, question: Question) -> Answer? {
+fn Recorder.look_at(edit self, top: io.Folder, question: Question) -> Answer? {
   sighting = try @sight(top, question.path)
   if (sighting.kind is :folder) != question.is_folder { return none }
   if not question.is_folder { return :sighted(sighting) }
@@ -274,6 +292,7 @@ fn Recorder.look_at(self, top: io.Folder, question: Question) -> Answer? {
     :failed(reason) => fail top.error(question.path, reason)
   }
 
+  @watches.add(watch)
   var entries = List<(Text, Sighting)>()
   for name in top.list_names(question.path) {
     below = if question.path.is_empty() { name } else { "{question.path}/{name}" }

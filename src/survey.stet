@@ -149,6 +149,10 @@ pub fn Survey.questions(self) -> List<Question> {
   questions
 }
 
+pub fn Survey.is_following(self, watch: Int) -> Bool {
+  @folders_by_watch.get(watch) is some(folder) and @layout.is_within(folder, layout.top)
+}
+
 pub fn Survey.path_of_watch(self, watch: Int) -> Text? {
   (try @layout.path(try @folders_by_watch.get(watch))).join("/")
 }
