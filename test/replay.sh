@@ -13,6 +13,8 @@ link forms/a%20b again
 symlink /nowhere/./x dangling
 END
 
+expect_exit 2 sh -c '"$PROGRAM" verify script > /dev/full'
+
 # The watcher lists what it starts with, and leaves a process outside its own group.
 watcher='ls "$STORM_FOLDER" > "$STORM_STATE/first"; setsid sleep 60 & echo $! > pid; echo up; wait'
 replay() { "$PROGRAM" replay script --watcher "$watcher" --ready up --settle 0s "$@"; }
