@@ -203,7 +203,7 @@ fn run(command: Command) -> u8 {
   match command {
     :record(folder, options) => record(folder, options)
     :verify(file) => {
-      Console.print("{summary(load(file))}, all possible")
+      io.write_stdout("{summary(load(file))}, all possible\n")
       0
     }
     :replay(file, options) => with Bench = options.rig() { replay(load(file), options) }
