@@ -234,6 +234,49 @@ test "the halves of a rename are joined, even if they're read apart" {
   expect notation.format(recorder.into_script()).ends_with("\nrename a b\n")
 }
 
+test "a rename that stalls between its halves is waited for, by reading its folder" {
+  sim.set_max_delay(0ms)
+  io.make_folders("up")
+  io.save("up/a", "")
+  var recorder = Recorder.start("up")
+  Watch.emit(1, :moved_away, false, 9, "a")
+  with FileInfo = EndsRenameOnRead {} { recorder.round() }
+  expect notation.format(recorder.into_script()).ends_with("\nrename a b\n")
+}
+
+// Reading a folder waits for its lock, and by then the rename's second half has been queued.
+type EndsRenameOnRead {}
+
+EndsRenameOnRead is FileInfo {
+  forward stat,
+    stat_of,
+    id_of,
+    open_parent,
+    read_folder,
+    read_link_in,
+    disk_space,
+    get_attribute,
+    read_attributes,
+    check_access,
+    has_writer_in,
+    real_path_of,
+    take_cause,
+    forget_causes,
+    are_new_files_private
+
+  fn read_names(self, folder: system.OpenFile, start: Bool) -> FileInfo.read_names {
+    Watch.emit(1, :moved_here, false, 9, "b")
+    FileInfo.read_names(folder, start)
+  }
+}
+
+test "files on two disks aren't the same file, even if they have the same inode" {
+  io.save("a", "")
+  metadata = file_details.metadata("a", follow: false) else panic("it was saved")
+  expect identity_of(metadata)
+    != identity_of(unix.Metadata { ..metadata, device: metadata.device + 1 })
+}
+
 test "whatever two names are exchanged, what happens next is recorded under the right name" {
   sim.set_max_delay(0ms)
   made = ["a", "d/b"].map(name => {
