@@ -51,6 +51,8 @@ pub fn Player.play(edit self, next_steps: [Step]) {
     io.File.close,
   ]
 
+  claim before Fs.mkdir(at, _) { at is :below(_, _) }
+
   // No step is skipped, or performed twice.
   claim if succeeds { Player.perform.calls.size == next_steps.size }
   claim before Player.perform(_, action) {

@@ -30,6 +30,14 @@ const shown_bytes = 2000
 
 pub Rig is Bench {
   fn replay(self, script: Script) -> Bench.replay {
+    // A verdict comes from one replay of that very script.
+    claim if result is :checked(verdict) {
+      Rig.replay_in.calls.size == 1
+        and last Rig.replay_in(_, _, played) returned outcome
+        and played.steps == script.steps
+        and outcome == verdict
+    }
+
     :checked(io.with_temp_folder(scratch => @replay_in(scratch, script)) catch e {
       return if tasks.is_canceled() { :interrupted } else { :trouble("{e}") }
     })
