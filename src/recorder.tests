@@ -334,11 +334,12 @@ test "a rename whose halves are read in two rounds doesn't pass for a move out a
   expect unmarked.map(notation.format_step) == ["rename c ../outside/1"]
 }
 
-// If the last change was a rename, its second half only comes after the round's last read.
+// If the last change was a rename, its second half only comes after the round's last read. That
+// takes a first half, since a source with no watch gets listed, which waits for the rename to end.
 fn Recorder.round_with_a_stalled_rename(edit self) {
   @read_events()
   last = @notices.find_last_where(notice => notice.change.kind is not :watch_ended)
-  late = if last is some(at) and @notices[at].change.kind is :moved_here {
+  late = if last is some(at) and at > 0 and are_halves(@notices[at - 1], @notices[at]) {
     @notices.split_off(at)
   } else {
     []
@@ -346,6 +347,10 @@ fn Recorder.round_with_a_stalled_rename(edit self) {
 
   @round()
   @notices.append(late)
+}
+
+fn are_halves(first: Notice, second: Notice) -> Bool {
+  second.change.kind is :moved_here and first.change.move_id == second.change.move_id
 }
 
 // A turn changes the folder, gives the recorder a round, parts a rename between two rounds, or
