@@ -8,6 +8,15 @@
 - **Are removals recorded?** The spec lists creations, writes, links and renames. Removals, closes
   and moves into and out of the folder are recorded too, since watchers act on them. Changes of
   mode, owner and time aren't.
+- **Should a link to a place inside the folder stay absolute?** It's made relative, so in a replay it
+  dangles once it's renamed to another depth, until inferred steps mend it at the end. And a target
+  that reaches the folder through another link is kept, so it leads to the real folder. A mark in
+  the target that stands for the scratch folder would mend the first, but changes the scripts' format.
+- **Should a replay keep to the recording's clock?** Each pause is at least as long as it's written,
+  and about 0.05 ms longer, so 10,000 pauses of 0.1 ms take about 1.5 s. Keeping to the clock would
+  cut some pauses short to catch up.
+- **Should a large file be filled?** Every byte is written on every replay, even for a sparse file
+  or one in the setup. Leaving holes would be quicker, but a check couldn't tell a stale copy.
 
 ## Rules that must always hold
 1. Every script can be performed: nothing is renamed, written, linked or removed before it exists.
@@ -29,6 +38,8 @@
   event, or if the file is being written through two names at once.
 - Linux merges writes to one file that come in a row before they're read, so they're one step.
 - Pauses are measured as events are read, so events that were read together have none between them.
+- A change that has no event, such as a write through a hard link outside the folder, is counted with
+  the file's next write, or else inferred at the end.
 - While events are lost, only changes to names, kinds and sizes can be inferred. A file that came
   and went in that time is missed, and so is a write that kept the size.
 - A move into or out of the folder is inferred while some folder in it has no watch. A move out is
@@ -47,7 +58,7 @@
   more than about 4,000 bytes can't be watched.
 - If the watcher moves or deletes a file and so blocks a step, the replay goes on without that step.
   The check decides, and a failure's report says what was blocked. It's the same if the watcher dies
-  after the steps have begun.
+  after the steps have begun. But a file that's open is still written, wherever the watcher moved it.
 - These are trouble, and never count as the failure: a watcher that ends before the first step, and
   a check that times out, is killed, or exits with 126 or 127.
 - `shrink` passes over a shorter script that has trouble, and says so. It only stops if the shortest
@@ -55,4 +66,5 @@
 - After the check, the watcher gets SIGTERM, and SIGKILL a second later.
 - If `shrink` is stopped before it has removed a step, it prints no script.
 - `shrink` refuses a check that fails in the same way with no steps at all.
+- A second Ctrl-C ends the program at once, even if it hasn't given its script yet.
 - A script that can't be saved to `-o` is printed instead.

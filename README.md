@@ -91,16 +91,18 @@ perform a step, sleep, or run a command.
 - That an unmarked step has the right names and comes in the right place, since the proof only
   counts. Also that no event is left out, that steps aren't marked needlessly, and that replaying a
   recording ends with the same names, kinds and sizes. The tests include several writers at once,
-  real queue overflows, and a rush of 10,000 students.
+  real queue overflows, and a rush of 10,000 students. NOTES.md has the rare exceptions.
+- That an append is recorded as one. The proof counts every kind of write together.
 - That the waits last as long as `--warmup`, `--settle` and the script's pauses say, and that
   `--ready`, `--timeout` and `--seed` are obeyed.
 - Performing the steps, running your commands, reporting the check's result, printing or saving a
   script, exiting with the right code, and cleaning up.
 - That shrinking gets anywhere: no single step of the result can be spared when the failure is a
-  steady one.
+  steady one, even if some shorter scripts get no verdict.
 
-**Checked as it runs:** a step can't leave the scratch folder or follow a link, and the recorder
-panics sooner than write a step that isn't possible. Your watcher and check aren't confined.
+**Checked as it runs:** a step can't open anything outside the scratch folder or follow a link, and
+the recorder panics sooner than write a step that isn't possible. Your watcher and check aren't
+confined.
 
 A recording is kept in memory until it ends, at about 600 bytes a step. On four cores it kept up
 with three writers that made 2.7 million steps in eight seconds.
