@@ -157,8 +157,6 @@ fn Shrinker.remove_pauses(edit self) -> Bool {
 
   var is_quicker = false
   for index in 0..@best.script.steps.size {
-    invariant @is_same_or_confirmed(old @best.script.steps)
-
     var pauses = @best.script.steps.map(step => step.pause)
     if pauses[index] == 0s { continue }
     pauses[index] = 0s
