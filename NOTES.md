@@ -3,15 +3,16 @@
 ## Open questions about the spec
 - **What is "the failure"?** Here it's the check exiting with a code other than 0. A shorter script
   shows the same failure only if the check exits with the same code.
-- **How often must a failure recur?** A race can fail once by luck, so a reduction has to fail on two
-  replays in a row with the same pauses. `--confirm 1` gives the spec's bare minimum.
+- **How often must a failure recur?** A race can fail once by luck, so a reduction has to fail on
+  two replays in a row with the same pauses. `--confirm 1` gives the spec's bare minimum.
 - **Are removals recorded?** The spec lists creations, writes, links and renames. Removals, closes
   and moves into and out of the folder are recorded too, since watchers act on them. Changes of
   mode, owner and time aren't.
-- **Should a link to a place inside the folder stay absolute?** It's made relative, so in a replay it
-  dangles once it's renamed to another depth, until inferred steps mend it at the end. And a target
-  that reaches the folder through another link is kept, so it leads to the real folder. A mark in
-  the target that stands for the scratch folder would mend the first, but changes the scripts' format.
+- **Should a link to a place inside the folder stay absolute?** It's made relative, so in a replay
+  it dangles once it's renamed to another depth, until inferred steps mend it at the end. And a
+  target that reaches the folder through another link is kept, so it leads to the real folder. A
+  mark in the target that stands for the scratch folder would mend the first, but changes the
+  scripts' format.
 - **Should a replay keep to the recording's clock?** Each pause is at least as long as it's written,
   and about 0.05 ms longer, so 10,000 pauses of 0.1 ms take about 1.5 s. Keeping to the clock would
   cut some pauses short to catch up.
@@ -38,8 +39,8 @@
   event, or if the file is being written through two names at once.
 - Linux merges writes to one file that come in a row before they're read, so they're one step.
 - Pauses are measured as events are read, so events that were read together have none between them.
-- A change that has no event, such as a write through a hard link outside the folder, is counted with
-  the file's next write, or else inferred at the end.
+- A change that has no event, such as a write through a hard link outside the folder, is counted
+  with the file's next write, or else inferred at the end.
 - While events are lost, only changes to names, kinds and sizes can be inferred. A file that came
   and went in that time is missed, and so is a write that kept the size.
 - A move into or out of the folder is inferred while some folder in it has no watch. A move out is
@@ -58,7 +59,8 @@
   more than about 4,000 bytes can't be watched.
 - If the watcher moves or deletes a file and so blocks a step, the replay goes on without that step.
   The check decides, and a failure's report says what was blocked. It's the same if the watcher dies
-  after the steps have begun. But a file that's open is still written, wherever the watcher moved it.
+  after the steps have begun. But a file that's open is still written, wherever the watcher moved
+  it.
 - These are trouble, and never count as the failure: a watcher that ends before the first step, and
   a check that times out, is killed, or exits with 126 or 127.
 - `shrink` passes over a shorter script that has trouble, and says so. It only stops if the shortest
