@@ -1,23 +1,7 @@
 # Notes
 
 ## Open questions about the spec
-- **What is "the failure"?** Here it's the check exiting with a code other than 0. A shorter script
-  shows the same failure only if the check exits with the same code.
-- **How often must a failure recur?** A race can fail once by luck, so a reduction has to fail on
-  two replays in a row with the same pauses. `--confirm 1` gives the spec's bare minimum.
-- **Are removals recorded?** The spec lists creations, writes, links and renames. Removals, closes
-  and moves into and out of the folder are recorded too, since watchers act on them. Changes of
-  mode, owner and time aren't.
-- **Should a link to a place inside the folder stay absolute?** It's made relative, so in a replay
-  it dangles once it's renamed to another depth, until inferred steps mend it at the end. And a
-  target that reaches the folder through another link is kept, so it leads to the real folder. A
-  mark in the target that stands for the scratch folder would mend the first, but changes the
-  scripts' format.
-- **Should a replay keep to the recording's clock?** Each pause is at least as long as it's written,
-  and about 0.05 ms longer, so 10,000 pauses of 0.1 ms take about 1.5 s. Keeping to the clock would
-  cut some pauses short to catch up.
-- **Should a large file be filled?** Every byte is written on every replay, even for a sparse file
-  or one in the setup. Leaving holes would be quicker, but a check couldn't tell a stale copy.
+None.
 
 ## Rules that must always hold
 1. Every script can be performed: nothing is renamed, written, linked or removed before it exists.
@@ -27,10 +11,36 @@
    A step without a mark had an event of its own.
 5. Replaying a recording leaves the same names, kinds and sizes as the recorded folder ended with.
 6. Recording never changes the folder or reads what's in a file, so no student's form is in a script.
-7. A replay's steps touch nothing outside its scratch folder, and it leaves no watcher running.
+7. A replay's steps touch nothing outside its scratch folder, and it leaves no watcher running. But a
+   file that's open is still written wherever the watcher moved it, as a real upload is.
 8. A watcher gets its whole `--warmup` (or its `--ready`) and `--settle`, so a slow one isn't blamed.
+9. Any script that `shrink` gives, even after Ctrl-C, has with those very steps and pauses failed the
+   check under the watcher, with the `--expect` text if it's given, and passed it under the
+   `--control` if there is one.
+10. `replay` exits with 0 only if the check passed on every try, and with 1 only if a try showed the
+    failure.
+11. The control is run only after the watcher has failed, with the text if that's given. The two
+    never run at once.
 
 ## Other rules
+- The failure is the check's exit code, narrowed by `--expect` and `--control`. A shorter script
+  has to fail with the first failure's code, on `--confirm` replays in a row, which is 2 by default.
+- `--expect` matches bytes exactly, anywhere in the check's standard output or error. What a watcher
+  prints doesn't count, and exit code 0 is a pass whatever was printed. An empty text is refused.
+- The control has a replay of its own, with the same options. One pass is enough, and `--confirm`
+  and `--tries` count only the watcher's replays. A failure's report is from the watcher's replay.
+- Trouble in the control's replay is never a pass. It's handled as the watcher's is, and its message
+  says "control".
+- A check that fails without the text, or under the control too, has failed "in another way". The
+  try's line says which, and the next try follows. If no try shows the failure and some failed in
+  another way, both commands report the last of those, print no script, and exit with 2.
+- The five closing replays of `shrink` count those with the same exit code and text, and don't run
+  the control.
+- Removals, closes and moves into and out of the folder are recorded too. Changes of mode, owner and
+  time aren't.
+- A pause is a minimum. Each is about 0.05 ms longer than it's written, and a replay never cuts one
+  short to catch up.
+- Files are filled in full on every replay, even a sparse file or one in the setup.
 - Linux doesn't report a write's size or position. A file's growth between two looks is shared among
   the writes between them, and a write that keeps the size becomes an overwrite of up to 4,096
   bytes. Those steps aren't marked, since the writes were seen. A write that was never measured is
@@ -59,14 +69,13 @@
   more than about 4,000 bytes can't be watched.
 - If the watcher moves or deletes a file and so blocks a step, the replay goes on without that step.
   The check decides, and a failure's report says what was blocked. It's the same if the watcher dies
-  after the steps have begun. But a file that's open is still written, wherever the watcher moved
-  it.
+  after the steps have begun.
 - These are trouble, and never count as the failure: a watcher that ends before the first step, and
   a check that times out, is killed, or exits with 126 or 127.
 - `shrink` passes over a shorter script that has trouble, and says so. It only stops if the shortest
   so far then has trouble too.
 - After the check, the watcher gets SIGTERM, and SIGKILL a second later.
 - If `shrink` is stopped before it has removed a step, it prints no script.
-- `shrink` refuses a check that fails in the same way with no steps at all.
+- `shrink` refuses a check that shows the failure with no steps at all. It may fail in another way.
 - A second Ctrl-C ends the program at once, even if it hasn't given its script yet.
 - A script that can't be saved to `-o` is printed instead.
