@@ -9,6 +9,7 @@ pub type Fault =
   | on_many(Size)  // It fails if that many files are created.
   | by_luck        // As on_rename, but every third replay fails whatever it has.
   | in_two_ways    // As on_rename, but an append without a rename fails with another code.
+  | without_text   // The same, but the append fails with the same code, and without the text.
   | always
 
 // `replayed` has the text of each script that was replayed to its end.
@@ -21,7 +22,7 @@ pub FakeBench is Bench {
     steps = script.steps
     has_rename = steps.any(step => step.action is :rename(_, _))
     is_failure = match @fault {
-      :on_rename | :in_two_ways => has_rename
+      :on_rename | :in_two_ways | :without_text => has_rename
       :on_slow_close => steps.find_where(step => step.action is :close(_)) is some(at)
         and steps[1..at + 1].sum(step => step.pause.ms()) >= 50
       :on_many(count) => steps.count(step => step.action is :create(_)) >= count
@@ -29,8 +30,13 @@ pub FakeBench is Bench {
       :always => true
     }
 
-    is_other = @fault is :in_two_ways and steps.any(step => step.action is :append(_, _))
-    :checked(Outcome { code: if is_failure { 1 } else if is_other { 2 } else { 0 } })
+    has_append = steps.any(step => step.action is :append(_, _))
+    :checked(match @fault {
+      _ if is_failure => Outcome { code: 1 }
+      :in_two_ways if has_append => Outcome { code: 2 }
+      :without_text if has_append => Outcome { code: 1, lacks_text: true }
+      else => Outcome { code: 0 }
+    })
   }
 }
 

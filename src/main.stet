@@ -3,6 +3,7 @@ import cli
 import io
 import random
 import sockets
+import system
 import tasks
 import ./notation
 import ./messages { Trouble, say }
@@ -28,14 +29,15 @@ data Record {
 data Replay {
   // a shell line that watches $STORM_FOLDER, and keeps its files in $STORM_STATE
   watcher: cli.Setting,
-  check: cli.Setting,    // a shell line that exits with 0 if the watcher did its job
-  ready: Text?,          // begin once the watcher has printed this, and not after --warmup
-  warmup: Wait = 500ms,  // how long the watcher needs to start
-  settle: Wait = 500ms,  // how long it gets between the last step and the check
-  timeout: Limit = 60s,  // the limit for the check, and for --ready
-  tries: Count = 4,      // how many ways to pace a script
-  seed: Int = 1,         // chooses the varied pauses
-}
+  check: cli.Setting,      // a shell line that exits with 0 if the watcher did its job
+  expected: cli.AnyText?,  // count a failure only if the check printed this
+  ready: Text?,            // begin once the watcher has printed this, and not after --warmup
+  warmup: Wait = 500ms,    // how long the watcher needs to start
+  settle: Wait = 500ms,    // how long it gets between the last step and the check
+  timeout: Limit = 60s,    // the limit for the check, and for --ready
+  tries: Count = 4,        // how many ways to pace a script
+  seed: Int = 1,           // chooses the varied pauses
+} where expected?.text() != "", "--expect can't be empty"
 
 data Shrink {
   confirm: Count = 2,  // keep a shorter script only if it fails this many times in a row
@@ -51,6 +53,7 @@ Record is cli.Cli { time as "--for TIME", out as "-o --out SCRIPT" }
 Replay is cli.Cli {
   watcher as "--watcher COMMAND"
   check as "--check COMMAND"
+  expected as "--expect TEXT"
   ready as "--ready TEXT"
 }
 
@@ -119,6 +122,7 @@ fn Replay.rig(self) -> Rig {
   Rig {
     watcher: @watcher,
     check: @check,
+    expected: @expected.map(expected => system.raw_name_bytes(expected.text())),
     readiness: if @ready is some(text) { :printed(text) } else { :after(@warmup) },
     settle: @settle,
     timeout: @timeout,
@@ -126,22 +130,33 @@ fn Replay.rig(self) -> Rig {
 }
 
 fn find_failure(script: Script, tries: Count, edit rng: random.Rng) -> Failure? {
-  trials.find_failure(script, tries, edit rng, (try_number, failure) => {
-    verdict = failure.map(found => "failed with exit code {found.outcome.code}") else "passed"
-    say(
-      "try {try_number + 1}, with {trials.pacing_of(try_number).description}: the check {verdict}"
-    )
-  })
+  trials.find_failure(script, tries, edit rng, (try_number, failure, other_way) => {
+    pacing = trials.pacing_of(try_number)
+    say("try {try_number + 1}, with {pacing.description}: the check {verdict(failure, other_way)}")
+  }) catch trials.OnlyOtherWays(last) {
+    for line in last.report { say(line) }
+    fail Trouble { message: "no try showed the failure" }
+  }
+}
+
+fn verdict(failure: Failure?, other_way: trials.OtherWay?) -> Text {
+  code = failure?.outcome.code else return "passed"
+  way = other_way else return "failed with exit code {code}"
+  "failed with exit code {code}, but in another way: {way.description}"
 }
 
 fn replay(script: Script, options: Replay) -> u8 {
-  // It exits with 1 if the check failed. It exits with 0 only if the check passed on every try.
+  // It exits with 0 only if the check passed on every try, and with 1 only if the last try showed
+  // the failure.
   claim if succeeds and result == 0 {
     Bench.replay.calls.size == options.tries and trials.has_only_passed()
   }
 
   claim if succeeds and result != 0 {
-    result == 1 and last Bench.replay returned :checked(outcome) and outcome.code != 0
+    result == 1
+      and last Bench.replay returned :checked(outcome)
+      and outcome.code != 0
+      and not outcome.lacks_text
   }
 
   // Each try has all of the user's steps.

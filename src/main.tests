@@ -119,7 +119,7 @@ fn session(line: Str, take bench: FakeBench) -> Session {
       :replay(_, options) => replay(notation.parse(storm), options)
       :shrink(_, options, extras) => shrink_script(notation.parse(storm), options, extras)
       else => panic("the other commands have no bench")
-    } catch Interrupted(_) {
+    } catch Interrupted(_) | Trouble(_) {
       trouble
     }
 

@@ -2,21 +2,25 @@
 import cli
 import exec
 import io
+import net
 import tasks
 import ./messages { Interrupted, Trouble }
 import ./notation
 import ./player { Player }
 import ./script { Script }
+import ./search { Search }
 import ./steps
 import ./trials { Bench, Outcome }
 
 // When the steps may begin: after some time, or once the watcher has printed some text.
 pub type Readiness = after(Duration) | printed(Text)
 
-// `timeout` limits the check, and the wait for the watcher's text.
+// `expected` is what the check prints when it fails as the user means. `timeout` limits the check,
+// and the wait for the watcher's text.
 pub data Rig {
   watcher: cli.Setting,
   check: cli.Setting,
+  expected: List<u8>?,
   readiness: Readiness,
   settle: Duration,
   timeout: Duration,
@@ -25,8 +29,13 @@ pub data Rig {
 // How long the watcher has to clean up, between SIGTERM and SIGKILL.
 const grace = 1s
 
-// How much of the end of each command's output is shown.
+// How much of the end of each command's output is shown. One more byte is kept, to tell whether
+// any were left out.
 const shown_bytes = 2000
+const kept_bytes = shown_bytes + 1
+
+// As much as a pipe holds.
+const piece_bytes = 1 << 16
 
 pub Rig is Bench {
   fn replay(self, script: Script) -> Bench.replay {
@@ -49,19 +58,19 @@ fn Rig.replay_in(self, scratch: Path, script: Script) -> Outcome {
   // and its whole time to settle between the last step and the check.
   claim before Player.play(_, _) { start never called or Rig.wait_until_ready returned _ }
 
-  claim before Rig.run_check(_, _, _) {
+  claim before Rig.run_check(_, _) {
     after Player.play(_, _) returned _ { sleep(@settle) returned _ }
   }
 
   // The outcome is what the check said after all of the script was played.
-  claim before Rig.run_check(_, _, _) {
+  claim before Rig.run_check(_, _) {
     any Player.play(_, setup) returned _ {
       any Player.play(_, rest) returned _ { setup + rest == script.steps }
     }
   }
 
   // It's played once, in two parts, and the wait for the watcher comes right after the setup.
-  claim before Rig.run_check(_, _, _) {
+  claim before Rig.run_check(_, _) {
     Player.play.calls.size == 2 and Rig.wait_until_ready returned _
   }
 
@@ -71,7 +80,11 @@ fn Rig.replay_in(self, scratch: Path, script: Script) -> Outcome {
       and setup == script.steps[..script.steps.count(step => step.origin is :setup)]
   }
 
-  claim if succeeds { last Rig.run_check returned code and code == result.code }
+  claim if succeeds {
+    last Rig.run_check returned checked
+      and checked.code == result.code
+      and checked.lacks_text == result.lacks_text
+  }
 
   setup_size = script.steps.count(step => step.origin is :setup)
   var player = Player.new(scratch)
@@ -79,14 +92,13 @@ fn Rig.replay_in(self, scratch: Path, script: Script) -> Outcome {
   io.make_folders("{scratch}/state", durable: false)
 
   watcher_log: Path = "{scratch}/watcher.log"
-  watcher = start(@watcher, scratch, watcher_log)
+  watcher = start(@watcher, scratch, :file(watcher_log, :append), :same_as_output)
   @wait_until_ready(watcher, watcher_log)
   player.play(script.steps[setup_size..])
   sleep(@settle)
 
-  check_log: Path = "{scratch}/check.log"
-  code = @run_check(scratch, check_log)
-  var report = output_lines("check", check_log) + output_lines("watcher", watcher_log)
+  checked = @run_check(scratch)
+  var report = checked.report + labeled("watcher", end_of(watcher_log))
   if Exec.has_ended(watcher) { report.push("the watcher had ended before the check did") }
   if player.blocked.first() is some(step) {
     report.push(
@@ -96,15 +108,15 @@ fn Rig.replay_in(self, scratch: Path, script: Script) -> Outcome {
   }
 
   _ = exec.stop(watcher, :term, grace)
-  Outcome { code, report }
+  Outcome { ..checked, report }
 }
 
 // Starts a shell line. Whatever it starts in turn is killed along with it.
-fn start(line: cli.Setting, scratch: Path, log: Path) -> exec.Child {
+fn start(line: cli.Setting, scratch: Path, output: exec.Stdio, error: exec.Stdio) -> exec.Child {
   top = io.real_path(scratch)
   options = exec.Start {
-    output: :file(log, :append),
-    error: :same_as_output,
+    output,
+    error,
     group: :tree(0s),
     env: [
       exec.Variable { name: "STORM_FOLDER", value: "{top}/{steps.watched}" },
@@ -128,7 +140,7 @@ fn Rig.wait_until_ready(self, watcher: exec.Child, log: Path) {
       deadline = Clock.monotonic() + @timeout
       while not Exec.has_ended(watcher) and not io.read(log).contains(text) {
         if Clock.monotonic() >= deadline {
-          fail trouble("the watcher didn't print \"{text}\" within {@timeout}", log)
+          fail trouble("the watcher didn't print \"{text}\" within {@timeout}", end_of(log))
         }
 
         sleep(2ms)
@@ -136,43 +148,106 @@ fn Rig.wait_until_ready(self, watcher: exec.Child, log: Path) {
     }
   }
 
-  if Exec.has_ended(watcher) { fail trouble("the watcher ended before the first step", log) }
+  if Exec.has_ended(watcher) {
+    fail trouble("the watcher ended before the first step", end_of(log))
+  }
 }
+
+// How a check ended, and the last lines that it printed.
+data Ending { status: exec.StopResult, lines: List<Text>, lacks_text: Bool = false }
 
 // Only an answer from the check counts as a pass or a failure. The shell exits with 126 or 127 if
 // it can't run a command.
-fn Rig.run_check(self, scratch: Path, log: Path) -> Int {
+fn Rig.run_check(self, scratch: Path) -> Outcome {
   claim if succeeds {
-    last exec.wait_for_end returned :exited(code) and result == code and code != 126 and code != 127
+    last exec.wait_for_end returned :exited(code)
+      and result.code == code
+      and code != 126
+      and code != 127
   }
 
-  check = start(@check, scratch, log)
-  match tasks.limit_waits(@timeout, () => exec.wait_for_end(check)) {
-    :exited(126 | 127) => fail trouble("the check can't be run", log)
-    :exited(code) => code
-    :killed(signal) => fail trouble("the check was killed by signal {signal}", log)
-    :timed_out => fail trouble("the check didn't end within {@timeout}", log)
+  Ending { status, lines, lacks_text } = if @expected is some(text) {
+    @listen_to_check(scratch, text)
+  } else {
+    @log_check(scratch)
+  }
+
+  match status {
+    :exited(126 | 127) => fail trouble("the check can't be run", lines)
+    :exited(code) => Outcome { code, lacks_text, report: labeled("check", lines) }
+    :killed(signal) => fail trouble("the check was killed by signal {signal}", lines)
+    :timed_out => fail trouble("the check didn't end within {@timeout}", lines)
     :gone => panic("the check is only waited for once")
   }
+}
+
+fn Rig.log_check(self, scratch: Path) -> Ending {
+  log: Path = "{scratch}/check.log"
+  check = start(@check, scratch, :file(log, :append), :same_as_output)
+  status = tasks.limit_waits(@timeout, () => exec.wait_for_end(check))
+  Ending { status, lines: end_of(log) }
+}
+
+// Each stream has a pipe of its own. In one log, the other stream could split the text or complete
+// it, and `echo > /dev/stderr` would erase what came before.
+fn Rig.listen_to_check(self, scratch: Path, text: [u8]) -> Ending {
+  check = start(@check, scratch, :pipe, :pipe)
+  output_pipe = Exec.stream(check, :output) else panic("the output is a pipe")
+  error_pipe = Exec.stream(check, :error) else panic("the error stream is a pipe")
+  (status, output, error) = tasks.limit_waits(@timeout, () => {
+    (heard_output, heard_error) =
+      tasks.all(() => listen(output_pipe, text), () => listen(error_pipe, text))
+
+    (exec.wait_for_end(check), heard_output, heard_error)
+  })
+
+  Ending {
+    status: if output.is_whole and error.is_whole { status } else { :timed_out },
+    lines: output.lines + error.lines,
+    lacks_text: not output.has_text and not error.has_text,
+  }
+}
+
+// What came through a pipe. It isn't whole if the wait for its end was cut short.
+data Heard { has_text: Bool, lines: List<Text>, is_whole: Bool }
+
+fn listen(pipe: net.ConnId, text: [u8]) -> Heard {
+  var search = Search.new(text), end = List<u8>(), is_whole = false
+  while not is_whole {
+    var piece = List<u8>()
+    match Net.read(pipe, edit piece, piece_bytes) {
+      :ok(_) => {
+        search.add(piece)
+        end = (end + piece).last_items(kept_bytes)
+      }
+      :closed => is_whole = true
+      :timed_out | :canceled | :malformed => break
+    }
+  }
+
+  Heard { has_text: search.is_found, lines: last_lines(end), is_whole }
 }
 
 fn sleep(time: Duration) {
   if tasks.sleep(time) is not :woke { fail Interrupted {} }
 }
 
-fn trouble(message: Str, log: Path) -> Trouble {
-  last_line = end_of(log).lines().last().map(line => ": {line}")
+fn trouble(message: Str, output: [Text]) -> Trouble {
+  last_line = output.last().map(line => ": {line}")
   Trouble { message: message + (last_line else "") }
 }
 
-fn output_lines(label: Str, log: Path) -> List<Text> {
-  end_of(log).lines().map(line => "{label}: {line}")
+fn labeled(label: Str, lines: [Text]) -> List<Text> { lines.map(line => "{label}: {line}") }
+
+fn end_of(log: Path) -> List<Text> {
+  file = io.open(log)
+  skipped = max(file.size() - kept_bytes, 0)
+  var bytes = List<u8>()
+  file.read_with(at: skipped, max_bytes: kept_bytes, chunk => bytes.extend(chunk))
+  last_lines(bytes)
 }
 
-fn end_of(log: Path) -> Text {
-  file = io.open(log)
-  skipped = max(file.size() - shown_bytes, 0)
-  var bytes = List<u8>()
-  file.read_with(at: skipped, max_bytes: shown_bytes, chunk => bytes.extend(chunk))
-  (if skipped > 0 { "..." } else { "" }) + bytes.trim().utf8_lossy()
+fn last_lines(output: [u8]) -> List<Text> {
+  mark = if output.size > shown_bytes { "..." } else { "" }
+  (mark + output.last_items(shown_bytes).trim().utf8_lossy()).lines().map(line => copy line)
 }

@@ -63,9 +63,15 @@ test "with --ready, the steps wait for that text, and not for any other or for -
 test "a check may take until --timeout, which is a minute unless it's given" {
   (option, limit) = each(("", 60s), ("--timeout 5s", 5s))
   (time, exit_code) = each((limit - 100ms, 1), (limit + 100ms, 2))
-  with_commands(quiet_watcher, exec.Script { code: 1, steps: [:sleep(time)] }, () => {
-    expect run_command("replay {commands} {option}").exit_code == exit_code
-  })
+  with_commands(
+    quiet_watcher,
+    exec.Script { code: 1, steps: [:stdout("lost"), :sleep(time)] },
+    () => {
+      replayed = run_command("replay {commands} {option} {each("", "--expect lost")}")
+      expect replayed.exit_code == exit_code
+      expect replayed.stderr.contains("didn't end within {limit}: lost") == (exit_code == 2)
+    },
+  )
 }
 
 test "any exit code but 0 is a failure, unless it says that the check can't be run" {
@@ -99,15 +105,64 @@ test "the watcher is asked to stop, and is killed a second later if it doesn't" 
 test "a report has the end of what the check printed" {
   check = exec.Script { code: 1, steps: [:stdout("first\n{"x".repeat(5000)}\nlast\n")] }
   with_commands(quiet_watcher, check, () => {
-    report = run_command("replay {commands}").stderr
+    report = run_command("replay {commands} {each("", "--expect first")}").stderr
     expect report.contains("check: last") and not report.contains("first")
+    expect report.contains("check: ...{"x".repeat(1994)}\n")
+  })
+}
+
+test "--expect finds its text in either of the check's streams, but not across them" {
+  cases: List<(List<exec.ScriptStep>, Int)> = [
+    ([:stdout("lost")], 1),
+    ([:stderr("it's lost\n"), :stdout("x".repeat(200_000))], 1),
+    ([:stdout("lo"), :sleep(1s), :stderr("noise"), :sleep(1s), :stdout("st")], 1),
+    ([:stdout("lo"), :stderr("st")], 2),
+    ([:stdout("Lost")], 2),
+    ([], 2),
+  ]
+
+  (steps, exit_code) = cases[each(0..cases.size)]
+  with_commands(quiet_watcher, exec.Script { code: 1, steps }, () => {
+    expect run_command("replay {commands} --expect lost").exit_code == exit_code
+  })
+}
+
+test "a check that exits with 0 has passed, whatever it printed" {
+  with_commands(quiet_watcher, exec.Script { steps: [:stdout(each("lost", "fine"))] }, () => {
+    expect run_command("replay {commands} --expect lost").exit_code == 0
+    expect run_command("shrink {commands} --expect lost").exit_code == 1
+  })
+}
+
+test "if only the watcher prints the text, each try fails in another way" {
+  watcher = exec.Script { steps: [:stdout("lost\n"), :sleep(24h)] }
+  with_commands(watcher, exec.Script { code: 3, steps: [:stdout("unfinished\n")] }, () => {
+    ran = run_command("{each("replay", "shrink")} {commands} --expect lost --tries 2")
+    verdict = "the check failed with exit code 3, but in another way: without the expected text"
+    expect ran.exit_code == 2 and ran.stdout.is_empty()
+    expect ran.stderr == """
+      storm: try 1, with the pauses as written: {verdict}
+      storm: try 2, with no pauses: {verdict}
+      storm: check: unfinished
+      storm: watcher: lost
+      storm: no try showed the failure
+
+      """
+  })
+}
+
+test "an empty --expect is refused before anything is run" {
+  with_commands(quiet_watcher, slow_check, () => {
+    refused = run_command("{each("replay", "shrink")} {commands} --expect=")
+    expect refused.exit_code == 2 and refused.stderr.contains("can't be empty")
+    expect Exec.calls.is_empty()
   })
 }
 
 // The times are in the warmup, a pause, the settling and the check.
 test "a signal at any point stops the replay with no verdict, and leaves nothing" {
   with_commands(quiet_watcher, slow_check, () => {
-    storm = start_command("replay {commands}")
+    storm = start_command("replay {commands} {each("", "--expect lost")}")
     _ = tasks.sleep(each(250ms, 1500ms, 2750ms, 3500ms))
     starts = Exec.calls.size
     storm.signal(each(:int, :term, :hup))

@@ -87,7 +87,7 @@ pub fn Shrinker.run(edit self, on_progress: fn(Script)) {
 pub fn Shrinker.count_failures(self, replays: Size) -> Size {
   var failures: Size = 0
   for _ in 0..replays {
-    if trials.attempt(copy @best.script)?.outcome.code == @code { failures += 1 }
+    if @attempt(@best.script) is not none { failures += 1 }
   }
 
   failures
@@ -174,7 +174,10 @@ fn Shrinker.keep_if_it_fails(edit self, candidate: Script) -> Bool {
   claim if succeeds and result {
     Bench.replay.calls.size == @effort.confirm
       and every Bench.replay(played) returned answer {
-        played.steps == candidate.steps and answer is :checked(outcome) and outcome.code == @code
+        played.steps == candidate.steps
+          and answer is :checked(outcome)
+          and outcome.code == @code
+          and not outcome.lacks_text
       }
   }
 
@@ -190,12 +193,16 @@ fn Shrinker.keep_if_it_fails(edit self, candidate: Script) -> Bool {
 // A watcher may not start, or a check not end, once a step that it needs is gone. Such trouble only
 // stops the shrinking if the best script has it too.
 fn Shrinker.same_failure(self, candidate: Script) -> Failure? {
-  found = trials.attempt(candidate) catch Trouble(trouble) {
+  @attempt(candidate) catch Trouble(trouble) {
     _ = trials.attempt(@best.script)
     say("a shorter script got no verdict: {trouble.message}")
     none
   }
+}
 
-  failure = try found
-  if failure.outcome.code == @code { failure } else { none }
+// Replays the script against the watcher. Only a failure with the first one's exit code, and with
+// any text that's expected, is returned.
+fn Shrinker.attempt(self, script: Script) -> Failure? {
+  failure = try trials.attempt(script)
+  if failure.outcome.code == @code and not failure.outcome.lacks_text { failure } else { none }
 }

@@ -37,6 +37,11 @@ test "a different failure isn't kept" with Bench = FakeBench { fault: :in_two_wa
   expect shrunk_storm() == rename_alone
 }
 
+test "a failure without the expected text isn't kept"
+    with Bench = FakeBench { fault: :without_text } {
+  expect shrunk_storm() == rename_alone
+}
+
 test "a pause that's needed stays" with Bench = FakeBench { fault: :on_slow_close } {
   expect shrunk_storm()
     == "setup mkdir forms\nmkdir forms/ann\ninferred create forms/ann/a.tmp\n+90ms close forms/ann/a.tmp\n"
@@ -55,7 +60,9 @@ test "a long pause that's needed is cut to a second"
 test "a check may fail in another way with no steps at all"
     with Bench = FakeBench { fault: :on_rename } {
   var shrinker = shrinker_of(notation.parse(storm))
-  Bench.replay.answer_next(:checked(Outcome { code: 2 }))
+  Bench.replay.answer_next(
+    :checked(each(Outcome { code: 2 }, Outcome { code: 1, lacks_text: true }))
+  )
   shrinker.run(_ => {})
   expect notation.format(shrinker.best.script) == rename_alone
 }
@@ -64,7 +71,8 @@ test "only the same failure counts toward how reliable a script is"
     with Bench = FakeBench { fault: :on_rename } {
   shrinker = shrinker_of(notation.parse(storm))
   expect shrinker.count_failures(5) == 5
-  Bench.replay.answer_next(:checked(Outcome { code: each(0, 2) }))
+  (code, lacks_text) = each((0, false), (2, false), (1, true))
+  Bench.replay.answer_next(:checked(Outcome { code, lacks_text }))
   expect shrinker.count_failures(5) == 4
 }
 

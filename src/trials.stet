@@ -4,8 +4,9 @@ import ./messages { Interrupted, Trouble }
 import ./script { Script, nothing_needs_a_pause }
 import ./steps { Pause, Step, is_part_of }
 
-// `code` is the check's exit code, and `report` has lines for the developer to read.
-pub data Outcome { code: Int, report: List<Text> = [] }
+// `code` is the check's exit code, and `report` has lines for the developer to read. `lacks_text`
+// says that the user expects a text, and the check didn't print it.
+pub data Outcome { code: Int, lacks_text: Bool = false, report: List<Text> = [] }
 
 // Performs a script against a new copy of the watcher, and then runs the check.
 pub port Bench {
@@ -16,11 +17,23 @@ pub port Bench {
 pub type Failure { pub readonly script: Script, pub readonly outcome: Outcome }
   claim @outcome.code != 0
 
-// Whether a replay of those very steps and pauses has made the check fail with that exit code.
+// Why a failing check doesn't show the failure that the user means.
+pub table OtherWay | description: Str {
+  without_text     | "without the expected text"
+}
+
+// No try showed the failure, and this is the report of the last that failed in another way.
+pub data OnlyOtherWays { report: List<Text> }
+
+// Whether a replay of those very steps and pauses has made the check fail with that exit code, and
+// with any text that's expected.
 pub spec fn has_failed(steps: [Step], code: Int) -> Bool {
   code != 0
     and any Bench.replay(played) returned answer {
-      played.steps == steps and answer is :checked(outcome) and outcome.code == code
+      played.steps == steps
+        and answer is :checked(outcome)
+        and outcome.code == code
+        and not outcome.lacks_text
     }
 }
 
@@ -44,6 +57,11 @@ pub fn attempt(take script: Script) -> Failure? {
     :interrupted | :canceled | :timed_out => fail Interrupted {}
     :malformed => fail Trouble { message: "the replay gave no answer" }
   }
+}
+
+// Returns none if this is the failure that the user means.
+pub fn Failure.other_way(self) -> OtherWay? {
+  if @outcome.lacks_text { :without_text } else { none }
 }
 
 pub table Pacing | description: Str {
@@ -98,12 +116,13 @@ fn varied_pauses(steps: [Step], edit rng: random.Rng) -> List<Pause> {
   pauses
 }
 
-// Replays the script up to `tries` times, and returns the first failure.
+// Replays the script up to `tries` times, and returns the first that shows the failure. It returns
+// none only if every try passed.
 pub fn find_failure(
   script: Script,
   tries: Int,
   edit rng: random.Rng,
-  on_result: fn(Size, Failure?),
+  on_result: fn(Size, Failure?, OtherWay?),
 ) -> Failure? {
   claim if succeeds and result is some(found) {
     is_part_of(found.script.steps, script.steps)
@@ -119,11 +138,16 @@ pub fn find_failure(
     played.steps.size == script.steps.size and is_part_of(played.steps, script.steps)
   }
 
+  var last_other: Failure? = none
   for try_number in 0..tries {
     failure = attempt(paced(script, pacing_of(try_number), edit rng))
-    on_result(try_number, failure)
-    if failure is not none { return failure }
+    other_way = if failure is some(found) { found.other_way() } else { none }
+    on_result(try_number, failure, other_way)
+    if failure is none { continue }
+    if other_way is none { return failure }
+    last_other = failure
   }
 
+  if last_other is some(other) { fail OnlyOtherWays { report: other.outcome.report } }
   none
 }

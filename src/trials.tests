@@ -14,7 +14,7 @@ const text = "setup mkdir d\n+100ms create a\n+100ms inferred close a\nrename a 
 
 fn search(tries: Size) -> Text? {
   var rng = random.new(1)
-  find_failure(notation.parse(text), tries, edit rng, (_, _) => {})
+  find_failure(notation.parse(text), tries, edit rng, (_, _, _) => {})
     .map(found => { notation.format(found.script) })
 }
 
@@ -39,6 +39,24 @@ test "a replay that gives no answer isn't a failure of the watcher"
   expect search(3) fails Trouble { .. }
   Bench.replay.answer_next(each(:interrupted, :canceled, :timed_out))
   expect search(3) fails Interrupted {}
+}
+
+fn without_text(report: Str) -> Bench.replay {
+  :checked(Outcome { code: 1, lacks_text: true, report: [report] })
+}
+
+test "a try that fails in another way is followed by the next"
+    with Bench = HastyBench { limit: 1s } {
+  Bench.replay.answer_next(without_text("first"))
+  expect search(5) == "setup mkdir d\ncreate a\ninferred close a\nrename a d/a\n"
+  expect Bench.replay.calls.size == 2
+}
+
+test "if none shows the failure, the last to fail in another way is reported"
+    with Bench = HastyBench { limit: 0s } {
+  for report in ["first", "second"] { Bench.replay.answer_next(without_text(report)) }
+  expect search(3) fails OnlyOtherWays { report: ["second"] }
+  expect Bench.replay.calls.size == 3
 }
 
 test "varying changes only the pauses, and a seed repeats them" (seed: Int) {
