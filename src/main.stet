@@ -31,6 +31,7 @@ data Replay {
   watcher: cli.Setting,
   check: cli.Setting,      // a shell line that exits with 0 if the watcher did its job
   expected: cli.AnyText?,  // count a failure only if the check printed this
+  control: cli.Setting?,   // count a failure only if the check passes under this trusted watcher
   ready: Text?,            // begin once the watcher has printed this, and not after --warmup
   warmup: Wait = 500ms,    // how long the watcher needs to start
   settle: Wait = 500ms,    // how long it gets between the last step and the check
@@ -54,6 +55,7 @@ Replay is cli.Cli {
   watcher as "--watcher COMMAND"
   check as "--check COMMAND"
   expected as "--expect TEXT"
+  control as "--control COMMAND"
   ready as "--ready TEXT"
 }
 
@@ -121,6 +123,7 @@ fn record(folder: cli.File, options: Record) -> u8 {
 fn Replay.rig(self) -> Rig {
   Rig {
     watcher: @watcher,
+    control: @control,
     check: @check,
     expected: @expected.map(expected => system.raw_name_bytes(expected.text())),
     readiness: if @ready is some(text) { :printed(text) } else { :after(@warmup) },
@@ -154,9 +157,10 @@ fn replay(script: Script, options: Replay) -> u8 {
 
   claim if succeeds and result != 0 {
     result == 1
-      and last Bench.replay returned :checked(outcome)
+      and last Bench.replay(played) returned :checked(outcome)
       and outcome.code != 0
       and not outcome.lacks_text
+      and trials.has_passed_control(played.steps)
   }
 
   // Each try has all of the user's steps.
@@ -178,6 +182,9 @@ fn shrink_script(script: Script, options: Replay, extras: Shrink) -> u8 {
       trials.has_failed(short.steps, first.outcome.code)
     }
   }
+
+  // They've also passed the check under the control, if there is one.
+  claim before deliver(short, _) { trials.has_passed_control(short.steps) }
 
   // If it isn't the script that first failed, it has failed --confirm times in a row.
   claim before deliver(short, _) {

@@ -15,10 +15,11 @@ import ./trials { Bench, Outcome }
 // When the steps may begin: after some time, or once the watcher has printed some text.
 pub type Readiness = after(Duration) | printed(Text)
 
-// `expected` is what the check prints when it fails as the user means. `timeout` limits the check,
-// and the wait for the watcher's text.
+// `control` is a watcher that the user trusts, and `expected` is what the check prints when it
+// fails as the user means. `timeout` limits the check, and the wait for the watcher's text.
 pub data Rig {
   watcher: cli.Setting,
+  control: cli.Setting?,
   check: cli.Setting,
   expected: List<u8>?,
   readiness: Readiness,
@@ -37,17 +38,34 @@ const kept_bytes = shown_bytes + 1
 // As much as a pipe holds.
 const piece_bytes = 1 << 16
 
+// Whether a verdict comes from one replay of that very script.
+spec fn is_from_one_replay(verdict: Outcome, script: Script) -> Bool {
+  Rig.replay_in.calls.size == 1
+    and last Rig.replay_in(_, _, played) returned outcome
+    and played.steps == script.steps
+    and outcome == verdict
+}
+
 pub Rig is Bench {
   fn replay(self, script: Script) -> Bench.replay {
-    // A verdict comes from one replay of that very script.
-    claim if result is :checked(verdict) {
-      Rig.replay_in.calls.size == 1
-        and last Rig.replay_in(_, _, played) returned outcome
-        and played.steps == script.steps
-        and outcome == verdict
-    }
+    claim if result is :checked(verdict) { is_from_one_replay(verdict, script) }
 
     :checked(io.with_temp_folder(scratch => @replay_in(scratch, script)) catch e {
+      return if tasks.is_canceled() { :interrupted } else { :trouble("{e}") }
+    })
+  }
+
+  fn replay_control(self, script: Script) -> Bench.replay_control {
+    claim (result is :no_control) == (@control is none)
+    claim if result is :checked(verdict) { is_from_one_replay(verdict, script) }
+
+    // Only the watcher differs.
+    claim before Rig.replay_in(rig, _, _) {
+      @control is some(control) and identical(rig, Rig { ..self, watcher: control })
+    }
+
+    rig = Rig { ..self, watcher: @control else return :no_control }
+    :checked(io.with_temp_folder(scratch => rig.replay_in(scratch, script)) catch e {
       return if tasks.is_canceled() { :interrupted } else { :trouble("{e}") }
     })
   }

@@ -171,3 +171,58 @@ test "a signal at any point stops the replay with no verdict, and leaves nothing
     expect Exec.calls.size == starts and io.list_names("/tmp").is_empty()
   })
 }
+
+test "the control has a replay of its own, with the same steps and waits" {
+  command = each("replay", "shrink")
+  with_commands(quiet_watcher, exec.Script { ..slow_check, code: 1 }, () => {
+    Exec.register("sh", quiet_watcher, ["trusted"])
+    storm =
+      start_command("{command} {commands} --control trusted --tries 1 --warmup 3s --settle 7s")
+    _ = time_until(() => Exec.calls.size == 2)
+    first_scratch = io.list_names("/tmp")
+    _ = time_until(() => Exec.calls.size == 3)
+    expect has_made("old") and io.list_names("/tmp").all(name => not first_scratch.has(name))
+    expect time_until(() => has_made("first")) == 3s
+    expect time_until(() => has_made("last")) == 2s
+    expect time_until(() => Exec.calls.size == 4) == 7s
+    expect storm.wait_for_exit(2s) == 2 and storm.stdout().is_empty()
+    expect storm.stderr().contains("in another way: under the control too")
+    expect Exec.calls.map(words => copy words[2]) == ["watch", "check", "trusted", "check"]
+  })
+}
+
+test "a failure's report comes from the watcher's replay" {
+  (control_code, exit_code) = each((0, 1), (1, 2))
+  watcher = exec.Script { steps: [:stdout("faulty"), :sleep(24h)] }
+  with_commands(watcher, exec.Script { code: control_code, steps: [:stdout("second")] }, () => {
+    Exec.register("sh", exec.Script { steps: [:stdout("sound"), :sleep(24h)] }, ["trusted"])
+    Exec.register_once("sh", exec.Script { code: 1, steps: [:stdout("first")] }, ["check"])
+    replayed = run_command("replay {commands} --control trusted --expect first --tries 1")
+    expect replayed.exit_code == exit_code
+    expect replayed.stderr.contains("check: first\nstorm: watcher: faulty\n")
+    expect not replayed.stderr.contains("second") and not replayed.stderr.contains("sound")
+  })
+}
+
+test "the control isn't run unless the watcher has failed, with the expected text" {
+  (code, exit_code) = each((0, 0), (1, 2))
+  with_commands(quiet_watcher, exec.Script { code }, () => {
+    expect run_command("replay {commands} --control trusted --expect lost").exit_code == exit_code
+    expect Exec.calls.size == 8 and not Exec.calls.any(words => words.has("trusted"))
+  })
+}
+
+test "trouble in the control's replay is no pass, and says whose it is" {
+  (control, check, message) = each(
+    (exec.Script {}, slow_check, "the watcher ended before the first step"),
+    (quiet_watcher, exec.Script { code: 127 }, "the check can't be run"),
+    (quiet_watcher, quiet_watcher, "the check didn't end within 5s"),
+  )
+  with_commands(quiet_watcher, check, () => {
+    Exec.register("sh", control, ["trusted"])
+    Exec.register_once("sh", exec.Script { code: 1 }, ["check"])
+    ran = run_command("{each("replay", "shrink")} {commands} --control trusted --timeout 5s")
+    expect ran.exit_code == 2 and ran.stdout.is_empty()
+    expect ran.stderr == "storm: in the control's replay, {message}\n"
+  })
+}

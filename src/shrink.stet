@@ -54,18 +54,22 @@ pub spec fn was_confirmed(steps: [Step], times: Int) -> Bool {
 
 spec fn Shrinker.is_same_or_confirmed(self, before: [Step]) -> Bool {
   steps = @best.script.steps
-  steps == before or (trials.has_failed(steps, @code) and was_confirmed(steps, @effort.confirm))
+  steps == before
+    or (trials.has_failed(steps, @code)
+      and was_confirmed(steps, @effort.confirm)
+      and trials.has_passed_control(steps))
 }
 
 // Shrinks until no single step or pause can be removed. If it fails, `best` is still good.
 pub fn Shrinker.run(edit self, on_progress: fn(Script)) {
   claim @original == old @original and @code == old @code and @effort == old @effort
 
-  // A reduction is kept only after a replay of those very steps and pauses has failed the check.
+  // A reduction is kept only after a replay of those very steps and pauses has failed the check,
+  // and another has passed it under any control.
   claim @is_same_or_confirmed(old @best.script.steps)
 
   // Otherwise every step would look unneeded.
-  if @same_failure(Script.new()) is not none {
+  if @same_failure(Script.new(), 1) is not none {
     fail Trouble { message: "the check fails in the same way with no steps at all" }
   }
 
@@ -85,6 +89,8 @@ pub fn Shrinker.run(edit self, on_progress: fn(Script)) {
 
 // Replays the best script that many times, and returns how often it failed in the same way.
 pub fn Shrinker.count_failures(self, replays: Size) -> Size {
+  claim Bench.replay_control never called
+
   var failures: Size = 0
   for _ in 0..replays {
     if @attempt(@best.script) is not none { failures += 1 }
@@ -182,22 +188,28 @@ fn Shrinker.keep_if_it_fails(edit self, candidate: Script) -> Bool {
   }
 
   proof part_of_a_part(candidate.steps, @best.script.steps, @original)
-  for _ in 1..@effort.confirm {
-    if @same_failure(candidate) is none { return false }
-  }
-
-  @best = @same_failure(candidate) else return false
+  @best = @same_failure(candidate, @effort.confirm) else return false
   true
 }
 
 // A watcher may not start, or a check not end, once a step that it needs is gone. Such trouble only
-// stops the shrinking if the best script has it too.
-fn Shrinker.same_failure(self, candidate: Script) -> Failure? {
-  @attempt(candidate) catch Trouble(trouble) {
-    _ = trials.attempt(@best.script)
+// stops the shrinking if the best script has it too. The same goes for the control.
+fn Shrinker.same_failure(self, candidate: Script, times: Count) -> Failure? {
+  @confirm(candidate, times) catch Trouble(trouble) {
+    if trials.attempt(@best.script) is some(again) { _ = again.try_other_ways() }
     say("a shorter script got no verdict: {trouble.message}")
     none
   }
+}
+
+// The watcher has to fail that many times in a row, but one pass is enough from the control.
+fn Shrinker.confirm(self, candidate: Script, times: Count) -> Failure? {
+  for _ in 1..times {
+    if @attempt(candidate) is none { return none }
+  }
+
+  failure = try @attempt(candidate)
+  if failure.try_other_ways() is none { failure } else { none }
 }
 
 // Replays the script against the watcher. Only a failure with the first one's exit code, and with

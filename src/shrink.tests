@@ -42,6 +42,11 @@ test "a failure without the expected text isn't kept"
   expect shrunk_storm() == rename_alone
 }
 
+test "a failure that the control has too isn't kept"
+    with Bench = FakeBench { fault: :with_control } {
+  expect shrunk_storm() == rename_alone
+}
+
 test "a pause that's needed stays" with Bench = FakeBench { fault: :on_slow_close } {
   expect shrunk_storm()
     == "setup mkdir forms\nmkdir forms/ann\ninferred create forms/ann/a.tmp\n+90ms close forms/ann/a.tmp\n"
@@ -126,6 +131,8 @@ FussyBench is Bench {
     if not @needed.all(action => actions.has(action)) { return :trouble("the watcher ended") }
     :checked(Outcome { code: if actions.any(action => action is :rename(_, _)) { 1 } else { 0 } })
   }
+
+  fn replay_control(self, _script: Script) -> Bench.replay_control { :no_control }
 }
 
 test "shrinking goes to the end, whichever shorter scripts get no verdict" (
@@ -152,4 +159,30 @@ test "trouble that the best script has too stops the shrinking"
   for _ in 0..2 { Bench.replay.answer_next(:trouble("the disk is full")) }
   expect shrinker.run(_ => {}) fails Trouble { message: "the disk is full" }
   expect notation.format(Bench.replay.calls[2].args.script) == storm + "\n"
+}
+
+test "a check may fail with no steps at all, if it does under the control too"
+    with Bench = FakeBench { fault: :with_control } {
+  var shrinker = shrinker_of(notation.parse(storm))
+  Bench.replay.answer_next(:checked(Outcome { code: 1 }))
+  expect shrinker.run(_ => {}) fails Trouble { .. }
+
+  Bench.replay.answer_next(:checked(Outcome { code: 1 }))
+  Bench.replay_control.answer_next(:checked(Outcome { code: each(1, 2) }))
+  shrinker.run(_ => {})
+  expect notation.format(shrinker.best.script) == rename_alone
+}
+
+// The first script that the control gets is the storm with no pauses.
+test "the control's trouble passes over a script, and stops the shrinking if the best has it too"
+    with Bench = FakeBench { fault: :with_control } {
+  var shrinker = shrinker_of(notation.parse(storm))
+  for _ in 0..2 { Bench.replay_control.answer_next(:trouble("it ended")) }
+  expect shrinker.run(_ => {}) fails Trouble { message: "in the control's replay, it ended" }
+  expect notation.format(Bench.replay_control.calls[1].args.script) == storm + "\n"
+  expect notation.format(shrinker.best.script) == storm + "\n"
+
+  Bench.replay_control.answer_next(:trouble("it ended"))
+  shrinker.run(_ => {})
+  expect notation.format(shrinker.best.script) == rename_alone
 }

@@ -11,6 +11,10 @@ pub data Outcome { code: Int, lacks_text: Bool = false, report: List<Text> = [] 
 // Performs a script against a new copy of the watcher, and then runs the check.
 pub port Bench {
   replay(script: Script) within forever -> checked(Outcome) | trouble(Text) | interrupted
+
+  // The same, against a watcher that the user trusts. It does nothing if there's none.
+  replay_control(script: Script) within forever
+    -> checked(Outcome) | no_control | trouble(Text) | interrupted
 }
 
 // A script whose replay made the check fail. Only `attempt` makes one.
@@ -20,6 +24,7 @@ pub type Failure { pub readonly script: Script, pub readonly outcome: Outcome }
 // Why a failing check doesn't show the failure that the user means.
 pub table OtherWay | description: Str {
   without_text     | "without the expected text"
+  under_control    | "under the control too"
 }
 
 // No try showed the failure, and this is the report of the last that failed in another way.
@@ -37,12 +42,20 @@ pub spec fn has_failed(steps: [Step], code: Int) -> Bool {
     }
 }
 
-// Whether the check has passed on every replay so far.
+// Whether the check has passed on those very steps and pauses under the control, if there is one.
+pub spec fn has_passed_control(steps: [Step]) -> Bool {
+  any Bench.replay_control(played) returned answer {
+    played.steps == steps
+      and (answer is :no_control or (answer is :checked(outcome) and outcome.code == 0))
+  }
+}
+
+// Whether the check has passed on every replay against the watcher so far.
 pub spec fn has_only_passed() -> Bool {
   every Bench.replay(_) returned answer { answer is :checked(outcome) and outcome.code == 0 }
 }
 
-// Replays the script once, with the pauses that it has.
+// Replays the script once against the watcher, with the pauses that it has.
 pub fn attempt(take script: Script) -> Failure? {
   claim if succeeds and result is some(failure) {
     failure.script.steps == script.steps
@@ -59,9 +72,16 @@ pub fn attempt(take script: Script) -> Failure? {
   }
 }
 
-// Returns none if this is the failure that the user means.
-pub fn Failure.other_way(self) -> OtherWay? {
-  if @outcome.lacks_text { :without_text } else { none }
+// Returns none if this is the failure that the user means. That takes a replay against any control.
+pub fn Failure.try_other_ways(self) -> OtherWay? {
+  if @outcome.lacks_text { return :without_text }
+  match Bench.replay_control(@script) {
+    :checked(outcome) => if outcome.code == 0 { none } else { :under_control }
+    :no_control => none
+    :trouble(message) => fail Trouble { message: "in the control's replay, {message}" }
+    :interrupted | :canceled | :timed_out => fail Interrupted {}
+    :malformed => fail Trouble { message: "the control's replay gave no answer" }
+  }
 }
 
 pub table Pacing | description: Str {
@@ -127,6 +147,7 @@ pub fn find_failure(
   claim if succeeds and result is some(found) {
     is_part_of(found.script.steps, script.steps)
       and has_failed(found.script.steps, found.outcome.code)
+      and has_passed_control(found.script.steps)
   }
 
   claim if succeeds and result is none {
@@ -141,7 +162,7 @@ pub fn find_failure(
   var last_other: Failure? = none
   for try_number in 0..tries {
     failure = attempt(paced(script, pacing_of(try_number), edit rng))
-    other_way = if failure is some(found) { found.other_way() } else { none }
+    other_way = if failure is some(found) { found.try_other_ways() } else { none }
     on_result(try_number, failure, other_way)
     if failure is none { continue }
     if other_way is none { return failure }

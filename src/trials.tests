@@ -8,6 +8,8 @@ HastyBench is Bench {
     is_fast = script.steps.sum(step => step.pause.micros()) < @limit.micros()
     :checked(Outcome { code: if is_fast { 1 } else { 0 } })
   }
+
+  fn replay_control(self, _script: Script) -> Bench.replay_control { :no_control }
 }
 
 const text = "setup mkdir d\n+100ms create a\n+100ms inferred close a\nrename a d/a\n"

@@ -36,6 +36,27 @@ expect_exit 1 storm replay --watcher "$(room 1)" --expect 'lost a form' --tries 
 expect_text err 'try 2, with no pauses: the check failed with exit code 1'
 test ! -s out
 
+expect_exit 0 storm shrink --watcher "$(room 1)" --check 'sh check.sh' --control "$(room 9)"
+diff two_forms out
+
+# With a control, the check may ask for one particular form.
+expect_exit 0 storm shrink --watcher "$(room 0)" --control "$(room 9)" \
+  --check 'test -e "$STORM_FOLDER/b.pdf" && test "$(cat "$STORM_STATE/room")" -gt 0'
+printf 'create b.part\nrename b.part b.pdf\n' | diff - out
+
+expect_exit 2 storm shrink --watcher "$(room 1)" --check 'sh check.sh' --expect 'lost a form' \
+  --control "$(room 0)"
+expect_text err 'in another way: under the control too'
+expect_text err 'check: lost a form'
+test ! -s out
+
+expect_exit 0 storm replay --watcher "$(room 9)" --check 'echo lost a form' --expect 'lost a form' \
+  --control 'exit 1'
+test ! -s out
+expect_exit 2 storm replay --watcher "$(room 1)" --check 'sh check.sh' --control 'exit 1'
+expect_text err "in the control's replay, the watcher ended before the first step"
+test ! -s out
+
 # The text may be any bytes, and anywhere in the output.
 finds() { expect_exit 1 storm replay --watcher "$(room 1)" --expect "$1" --check "$2; exit 1"; }
 finds "$(printf '\377\nb')" "printf 'a\\0\\377\\nb'"
