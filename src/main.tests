@@ -6,6 +6,7 @@ import server/scenarios { CommandResult, main_host, read_file, run_command, star
 import ./benches { FakeBench, Fault, storm }
 import ./messages { Interrupted }
 import ./steps { Step }
+import ./trials { Outcome }
 
 const files: List<(Str, [u8])> = [
   ("good", "setup create a\ninferred close a\nrename a b\n"),
@@ -107,14 +108,14 @@ test "a recording that can't be saved is printed" with scenarios {
 // What a command did on a fake bench. Being interrupted counts as trouble.
 data Session { exit_code: u8, printed: Text, replayed: List<Text> }
 
-// Runs `replay` or `shrink`, with any options, on the sample storm.
-fn session(line: Str, take bench: FakeBench) -> Session {
+// Runs `replay` or `shrink`, with any options, on the sample storm. It returns the exit code, and
+// what was printed.
+fn run_on_bench(line: Str) -> (u8, Text) {
   arguments = "{line} unread --watcher unused --check unused".words().map(word => copy word)
   with Env = FakeEnv { arguments, trusts_arguments: true },
       Stdout, Console = FakeStdout.new(),
       Log = FakeLog.new(),
-      Fs, Disk, FileInfo, FileControl = FakeDisk.new(),
-      Bench = take bench {
+      Fs, Disk, FileInfo, FileControl = FakeDisk.new() {
     exit_code = match cli.given<Command>() {
       :replay(_, options) => replay(notation.parse(storm), options)
       :shrink(_, options, extras) => shrink_script(notation.parse(storm), options, extras)
@@ -123,7 +124,14 @@ fn session(line: Str, take bench: FakeBench) -> Session {
       trouble
     }
 
-    Session { exit_code, printed: Stdout.out.utf8_lossy(), replayed: Bench.replayed }
+    (exit_code, Stdout.out.utf8_lossy())
+  }
+}
+
+fn session(line: Str, take bench: FakeBench) -> Session {
+  with Bench = take bench {
+    (exit_code, printed) = run_on_bench(line)
+    Session { exit_code, printed, replayed: Bench.replayed }
   }
 }
 
@@ -190,4 +198,106 @@ test "--seed chooses the varied pauses" {
     option => session("{command} {option}", FakeBench { fault }).replayed
   )
   expect replayed[0] == replayed[1] and replayed[1] != replayed[2]
+}
+
+test "--confirm counts the watcher's replays, and the control passes each script once" {
+  with Bench = FakeBench { fault: :with_control } {
+    expect run_on_bench("shrink --confirm 5").0 == 0
+    rushed = storm.replace("+30ms ", "") + "\n"
+    expect Bench.replayed.count(text => text == rushed) == 5
+    expect Bench.replay_control.calls.count(call => notation.format(call.args.script) == rushed)
+      == 1
+  }
+}
+
+// What a replay can come to. `other_code` has the expected text, as `failed` does.
+type Answer = passed | failed | other_code | no_text | trouble | interrupted
+
+data Turn { is_control: Bool, script: Text, answer: Answer }
+
+// Gives its answers in order. After those, the watcher fails on a rename and the control passes.
+type FickleBench { answers: List<Answer>, turns: List<Turn> = [] }
+
+fn FickleBench.next(edit self, script: Script, is_control: Bool) -> Answer {
+  text = notation.format(script)
+  steady: Answer = if text.contains("rename") and not is_control { :failed } else { :passed }
+  answer = @answers.get(@turns.size) else steady
+  @turns.push(Turn { is_control, script: text, answer })
+  answer
+}
+
+table outcome_of(answer: Answer) -> Outcome {
+  :passed     => Outcome { code: 0, lacks_text: true }
+  :other_code => Outcome { code: 2 }
+  :no_text    => Outcome { code: 1, lacks_text: true }
+  else        => Outcome { code: 1 }
+}
+
+FickleBench is Bench {
+  fn replay(edit self, script: Script) -> Bench.replay {
+    match @next(script, false) {
+      :trouble => :trouble("it ended")
+      :interrupted => :interrupted
+      answer => :checked(outcome_of(answer))
+    }
+  }
+
+  fn replay_control(edit self, script: Script) -> Bench.replay_control {
+    match @next(script, true) {
+      :trouble => :trouble("it ended")
+      :interrupted => :interrupted
+      answer => :checked(outcome_of(answer))
+    }
+  }
+}
+
+// Returns the watcher's turns that showed a failure. Each turn of the control has to follow a
+// failure with the text, on the same script.
+fn shown_in(turns: [Turn]) -> List<Turn> {
+  var shown = List<Turn>()
+  for index, turn in turns {
+    if not turn.is_control { continue }
+    watched = turns[index - 1]
+    expect not watched.is_control and watched.script == turn.script
+    expect watched.answer is :failed | :other_code
+    if turn.answer is :passed { shown.push(watched) }
+  }
+
+  shown
+}
+
+test "whatever the replays come to, replay's exit code tells of them" (answers: List<Answer>)
+    with Bench = FickleBench { answers } {
+  (exit_code, printed) = run_on_bench("replay --tries 3")
+  turns = Bench.turns
+  expect printed.is_empty()
+  expect (exit_code == 0) == (turns.size == 3 and turns.all(turn => turn.answer is :passed))
+  expect (exit_code == 1) == not shown_in(turns).is_empty()
+  if exit_code == 2 and not turns.any(turn => turn.answer is :trouble | :interrupted) {
+    expect turns.count(turn => not turn.is_control) == 3
+  }
+}
+
+// The drawn answers begin at some point of a steady shrinking.
+test "whatever the replays come to, shrink only gives a script that showed the first failure" (
+  drawn: List<Answer>,
+  steady_turns: u8,
+) {
+  steady = with Bench = FickleBench { answers: [] } {
+    _ = run_on_bench("shrink")
+    Bench.turns.map(turn => turn.answer)
+  }
+
+  with Bench = FickleBench { answers: steady[..steady_turns % steady.size] + drawn } {
+    (exit_code, printed) = run_on_bench("shrink")
+    shown = shown_in(Bench.turns)
+    expect (exit_code == 1) == Bench.turns.all(turn => turn.answer is :passed)
+    if exit_code == 0 {
+      expect not Bench.turns.last_items(5).any(turn => turn.is_control)
+    }
+
+    if exit_code == 0 or not printed.is_empty() {
+      expect shown.any(turn => turn.script == printed and turn.answer == shown[0].answer)
+    }
+  }
 }

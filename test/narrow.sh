@@ -57,6 +57,19 @@ expect_exit 2 storm replay --watcher "$(room 1)" --check 'sh check.sh' --control
 expect_text err "in the control's replay, the watcher ended before the first step"
 test ! -s out
 
+# The watcher and the control never run at once, even after trouble, or if they ignore SIGTERM. The
+# lock stands for their port.
+locking() {
+  echo "exec 9> lock; flock -n 9 || touch overlap; trap '' TERM; setsid sleep 60 & $(room "$1")"
+}
+printf 'create a\ncreate b\n' > pair
+expect_exit 0 "$PROGRAM" shrink pair --ready go --settle 0s --tries 1 --confirm 1 \
+  --watcher "$(locking 0)" --control "$(locking 9)" \
+  --check 'grep -q 9 "$STORM_STATE/room" || exit 1; test -e "$STORM_FOLDER/b" || exit 127'
+expect_text err "a shorter script got no verdict: in the control's replay"
+test "$(cat out)" = 'create b'
+test ! -e overlap
+
 # The text may be any bytes, and anywhere in the output.
 finds() { expect_exit 1 storm replay --watcher "$(room 1)" --expect "$1" --check "$2; exit 1"; }
 finds "$(printf '\377\nb')" "printf 'a\\0\\377\\nb'"
