@@ -121,6 +121,8 @@ fn record(folder: cli.File, options: Record) -> u8 {
 }
 
 fn Replay.rig(self) -> Rig {
+  claim identical(result.control, @control) and (result.expected is none) == (@expected is none)
+
   Rig {
     watcher: @watcher,
     control: @control,
@@ -163,6 +165,9 @@ fn replay(script: Script, options: Replay) -> u8 {
       and trials.has_passed_control(played.steps)
   }
 
+  // The control only gets a script that the watcher has just failed.
+  claim before Bench.replay_control(played) { trials.has_just_failed(played.steps) }
+
   // Each try has all of the user's steps.
   claim before Bench.replay(played) {
     played.steps.size == script.steps.size and is_part_of(played.steps, script.steps)
@@ -191,6 +196,9 @@ fn shrink_script(script: Script, options: Replay, extras: Shrink) -> u8 {
     shrink.was_confirmed(short.steps, extras.confirm)
       or any find_failure(_, _, _) returned some(first) { first.script.steps == short.steps }
   }
+
+  // The control only gets a script that the watcher has just failed.
+  claim before Bench.replay_control(played) { trials.has_just_failed(played.steps) }
 
   claim never uses Stdout except [deliver]
   claim never uses files except [deliver, Bench]

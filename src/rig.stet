@@ -49,6 +49,7 @@ spec fn is_from_one_replay(verdict: Outcome, script: Script) -> Bool {
 pub Rig is Bench {
   fn replay(self, script: Script) -> Bench.replay {
     claim if result is :checked(verdict) { is_from_one_replay(verdict, script) }
+    claim before Rig.replay_in(rig, _, _) { identical(rig, self) }
 
     :checked(io.with_temp_folder(scratch => @replay_in(scratch, script)) catch e {
       return if tasks.is_canceled() { :interrupted } else { :trouble("{e}") }
@@ -182,6 +183,12 @@ fn Rig.run_check(self, scratch: Path) -> Outcome {
       and result.code == code
       and code != 126
       and code != 127
+  }
+
+  // Unless a text is expected, none is lacking. If one is, a search has to have found it.
+  claim if succeeds and @expected is none { not result.lacks_text }
+  claim if succeeds and @expected is some(text) {
+    result.lacks_text != any listen(_, sought) returned heard { sought == text and heard.has_text }
   }
 
   Ending { status, lines, lacks_text } = if @expected is some(text) {

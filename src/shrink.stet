@@ -187,6 +187,9 @@ fn Shrinker.keep_if_it_fails(edit self, candidate: Script) -> Bool {
       }
   }
 
+  // One replay is all that the control gets.
+  claim if succeeds and result { Bench.replay_control.calls.size == 1 }
+
   proof part_of_a_part(candidate.steps, @best.script.steps, @original)
   @best = @same_failure(candidate, @effort.confirm) else return false
   true

@@ -50,6 +50,15 @@ pub spec fn has_passed_control(steps: [Step]) -> Bool {
   }
 }
 
+// Whether the watcher's latest replay had those steps and pauses, and failed with any expected
+// text.
+pub spec fn has_just_failed(steps: [Step]) -> Bool {
+  last Bench.replay(played) returned :checked(outcome)
+    and played.steps == steps
+    and outcome.code != 0
+    and not outcome.lacks_text
+}
+
 // Whether the check has passed on every replay against the watcher so far.
 pub spec fn has_only_passed() -> Bool {
   every Bench.replay(_) returned answer { answer is :checked(outcome) and outcome.code == 0 }
