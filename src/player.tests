@@ -122,6 +122,19 @@ test "a step that another program has made impossible is noted, and the rest go 
   expect player.blocked == steps[1..3] and io.list_names("scratch/watched") == ["c"]
 }
 
+test "a file that's open is still written, wherever another program has moved it" {
+  var player = new_player()
+  steps = notation.parse("create a\n+2000ms append a 6").steps
+  (_, _) = tasks.all(
+    () => player.play(steps),
+    () => {
+      _ = tasks.sleep(1s)
+      io.rename("scratch/watched/a", "elsewhere")
+    },
+  )
+  expect io.read_text("elsewhere") == "step 2" and player.blocked.is_empty()
+}
+
 test "a folder that another program has removed isn't made again" {
   steps = notation.parse("mkdir a\nmkdir a/b\nremove a/b").steps
   var player = new_player()
