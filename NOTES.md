@@ -11,11 +11,11 @@ None.
    A step without a mark had an event of its own.
 5. Replaying a recording leaves the same names, kinds and sizes as the recorded folder ended with.
 6. Recording never changes the folder or reads what's in a file, so no student's form is in a script.
-7. A replay's steps touch nothing outside its scratch folder, and it leaves no watcher running. But a
-   file that's open is still written wherever the watcher moved it, as a real upload is.
+7. A replay's steps touch nothing outside its scratch folder, and it leaves no watcher running. But
+   a file that's open is still written wherever the watcher moved it, as a real upload is.
 8. A watcher gets its whole `--warmup` (or its `--ready`) and `--settle`, so a slow one isn't blamed.
-9. Any script that `shrink` gives, even after Ctrl-C, has with those very steps and pauses failed the
-   check under the watcher, with the `--expect` text if it's given, and passed it under the
+9. Any script that `shrink` gives, even after Ctrl-C, has with those very steps and pauses failed
+   the check under the watcher, with the `--expect` text if it's given, and passed it under the
    `--control` if there is one.
 10. `replay` exits with 0 only if the check passed on every try, and with 1 only if a try showed the
     failure.
@@ -27,6 +27,9 @@ None.
   has to fail with the first failure's code, on `--confirm` replays in a row, which is 2 by default.
 - `--expect` matches bytes exactly, anywhere in the check's standard output or error. What a watcher
   prints doesn't count, and exit code 0 is a pass whatever was printed. An empty text is refused.
+- With `--expect`, the two streams are pipes that are searched apart, so a text can't begin in one
+  and end in the other. A report has the end of the output, and then the end of the errors. The
+  check has only ended once both pipes are closed.
 - The control has a replay of its own, with the same options. One pass is enough, and `--confirm`
   and `--tries` count only the watcher's replays. A failure's report is from the watcher's replay.
 - Trouble in the control's replay is never a pass. It's handled as the watcher's is, and its message
@@ -73,8 +76,10 @@ None.
 - These are trouble, and never count as the failure: a watcher that ends before the first step, and
   a check that times out, is killed, or exits with 126 or 127.
 - `shrink` passes over a shorter script that has trouble, and says so. It only stops if the shortest
-  so far then has trouble too.
-- After the check, the watcher gets SIGTERM, and SIGKILL a second later.
+  so far then has trouble too, under the watcher or, once that has failed, under the control.
+- After the check, the watcher gets SIGTERM, and SIGKILL a second later. The next replay waits for
+  it to end. But Stet gives up on a killed process after about a second, so one that's stuck on a
+  disk, or is freeing tens of gigabytes, may still hold its port then.
 - If `shrink` is stopped before it has removed a step, it prints no script.
 - `shrink` refuses a check that shows the failure with no steps at all. It may fail in another way.
 - A second Ctrl-C ends the program at once, even if it hasn't given its script yet.

@@ -24,7 +24,7 @@ After a few seconds, 140 steps have become two like these:
 |-|-|-|
 | `record FOLDER` | Records until Ctrl-C or `--for`, and prints the script, or saves it with `-o` | 0 |
 | `verify SCRIPT` | Checks that each step can be performed | 0 |
-| `replay SCRIPT` | Replays with the pauses as written, then none, then varied ones, up to `--tries` in all | 1 if the check fails, or else 0 |
+| `replay SCRIPT` | Replays with the pauses as written, then none, then varied ones, up to `--tries` in all | 1 if a try shows the failure, or 0 if every try passes |
 | `shrink SCRIPT` | Prints a short script that fails in the same way. After Ctrl-C, it prints the shortest so far | 0, or 1 if the check never failed |
 
 Any other trouble exits with 2. `storm COMMAND --help` lists the options.
@@ -35,7 +35,36 @@ files in `$STORM_STATE`.
 - The steps begin once the watcher has printed the `--ready` text, or else after `--warmup`. The
   check runs `--settle` after the last one. If those are too short, a slow watcher looks faulty.
 - The check passes by exiting with 0. Have it compare the watcher's work with the folder, and not
-  with a fixed list, since shrinking changes what's in the folder.
+  with a fixed list, since shrinking changes what's in the folder. With `--control`, it may do
+  either.
+
+## Saying which failure you mean
+A shorter script has to fail with the same exit code. But many checks exit with 1 for anything, so
+shrinking can slip to another failure, such as an unfinished upload that no watcher would take.
+`replay` and `shrink` have two options for that, which work alone or together. These examples go on
+from the demo.
+
+**Use `--expect TEXT` if your check says what went wrong.** A failure then only counts if the check
+printed that exact text, anywhere in its standard output or error. It costs no extra replay. The
+demo's check names each lost file, so this gives a script that loses a photo:
+
+    storm shrink tmp/rush.storm --ready watching --settle 0s --check 'sh demo/check.sh' \
+      --watcher 'python3 demo/watcher.py "$STORM_FOLDER" "$STORM_STATE"' \
+      --expect photo.jpg
+
+**Use `--control COMMAND` if you have a watcher that you trust,** such as the last good version. It
+helps when both failures print the same, or the check asks for one particular form. Once your
+watcher has failed, the very same steps and pauses are replayed against the control, and the failure
+only counts if the check passes there. This gives a script that loses the form of student 13:
+
+    storm shrink tmp/rush.storm --ready watching --settle 0s \
+      --check 'sh demo/check.sh; test -e "$STORM_STATE/student13/form.pdf"' \
+      --watcher 'python3 demo/watcher.py "$STORM_FOLDER" "$STORM_STATE"' \
+      --control 'python3 demo/watcher.py "$STORM_FOLDER" "$STORM_STATE" --fixed'
+
+A check that fails without the text, or under the control too, has failed "in another way", and the
+next try follows. If some tries do that and none shows the failure, both commands show the check's
+output from the last of them, and exit with 2.
 
 ## Scripts
 You can write or edit a script. A line is a step, which may begin with a pause and a mark.
@@ -57,6 +86,10 @@ Sizes are in bytes, and the contents are filler. A file stays open from `create`
 `close`, or the end of the script. ../outside isn't watched, so a rename from or to it is a move
 into or out of the folder. A space, a % or an odd byte in a name is written as %XX.
 
+A symbolic link with an absolute target inside the recorded folder is made relative. So in a replay,
+it dangles if it's renamed to another depth, until inferred steps mend it at the end. A target that
+reaches the folder through another link is kept, and leads to the real folder.
+
 A step is `inferred` if it was worked out from the disk: after Linux's event queue overflowed, in a
 new folder before it could be watched, or for a file that was gone before it could be examined. So
 is a move into or out of the folder that may have been half of a rename inside it.
@@ -70,9 +103,13 @@ is a move into or out of the folder that may have been half of a rename inside i
 - The script that `shrink` gives, even after Ctrl-C, is yours with steps removed and pauses changed.
   The rest keep their order and their marks.
 - Those very steps and pauses failed the check on a replay, with the same exit code as at first.
-  Unless it's the script that first failed, they did so `--confirm` times in a row.
-- `replay` answers 0 only if the check passed on all `--tries`, and 1 only if it failed. Each try is
-  given all of the steps.
+  Unless it's the script that first failed, they did so `--confirm` times in a row. With
+  `--expect`, the text was found each time. With `--control`, they also passed the check under it.
+- `replay` answers 0 only if the check passed on all `--tries`, and 1 only if a try showed the
+  failure by those two options' rules. Each try is given all of the steps.
+- The control is only given a script that the watcher has just failed, with the text if one is
+  expected. Its replay has the same options, and the closing count doesn't run it.
+- The search for the text finds it just if it's in the bytes that it's given, however they're cut.
 - A replay attempts each step once, in order. It waits for the watcher's start before the steps that
   follow the setup, and waits to settle between the last step and the check. The verdict is the
   check's exit code.
@@ -84,7 +121,7 @@ is a move into or out of the folder that may have been half of a rename inside i
   file's contents. Afterward it gives the steps just as they were recorded.
 
 The proofs begin once the options are read. They end at the calls that format and write a script,
-perform a step, sleep, or run a command.
+perform a step, sleep, run a command, or read its output.
 
 **Only tested**
 - That Linux agrees with src/linux.stet, and that a script's text reads back as the same steps.
@@ -95,6 +132,9 @@ perform a step, sleep, or run a command.
 - That an append is recorded as one. The proof counts every kind of write together.
 - That the waits last as long as `--warmup`, `--settle` and the script's pauses say, and that
   `--ready`, `--timeout` and `--seed` are obeyed.
+- That the search is given all that the check printed, and nothing else. That the watcher and the
+  control never run at once, apart from the exception in NOTES.md. What's said and done about the
+  control's trouble, and about a try that fails in another way.
 - Performing the steps, running your commands, reporting the check's result, printing or saving a
   script, exiting with the right code, and cleaning up.
 - That shrinking gets anywhere: no single step of the result can be spared when the failure is a
@@ -102,7 +142,7 @@ perform a step, sleep, or run a command.
 
 **Checked as it runs:** a step can't open anything outside the scratch folder or follow a link, and
 the recorder panics sooner than write a step that isn't possible. Your watcher and check aren't
-confined.
+confined, and a file that's open is still written wherever the watcher moves it.
 
 A recording is kept in memory until it ends, at about 600 bytes a step. On four cores it kept up
 with three writers that made 2.7 million steps in eight seconds.

@@ -2,7 +2,8 @@
 # Goes through the README's demo: record a rush, shrink it, and replay it against the mended watcher.
 set -eu
 . "$(dirname "$0")/helpers.sh"
-cp -r "$(dirname "$0")/../demo" demo
+project=$(dirname "$0")/..
+cp -r "$project/demo" demo
 
 mkdir inbox
 "$PROGRAM" record inbox -o rush.storm --for 60s 2> log &
@@ -24,3 +25,12 @@ sed -E 's/^inferred //; s/student[0-9]+/student/; s/form.pdf|photo.jpg/file/' sh
 expect_exit 1 "$PROGRAM" replay short.storm --watcher "$watcher" --check 'sh demo/check.sh' $options
 expect_text err 'check: Only in watched/student'
 expect_exit 0 "$PROGRAM" replay short.storm --watcher "$watcher --fixed" --check 'sh demo/check.sh' $options
+
+# The README's examples of --expect and --control run as they're shown.
+mkdir tmp
+cp rush.storm tmp/
+ln -s "$PROGRAM" tmp/storm
+sed -n '/^## Saying which failure/,/^## Scripts/s/^    //p' "$project/README.md" > examples
+expect_exit 0 env PATH="$PWD/tmp:$PATH" sh -e examples
+printf 'mkdir student\ncreate student/photo.jpg\nmkdir student13\ncreate student13/form.pdf\n' > expected
+sed -E 's/^inferred //; 1,2s/student[0-9]+/student/' out | diff expected -
