@@ -35,9 +35,6 @@ proof fn is_old_or_recent(stream: [u8], piece: [u8], wanted: [u8], from: Int) {
 
   whole = stream + piece
   window = stream[from..] + piece
-  prove every at in 0..stream.size + 1 {
-    if appears_at(stream, wanted, at) { appears_at(whole, wanted, at) }
-  }
 
   prove every at in 0..window.size + 1 {
     if appears_at(window, wanted, at) { appears_at(whole, wanted, from + at) }
