@@ -1,7 +1,9 @@
 # Notes
 
 ## Open questions about the spec
-None.
+- The ticket for `--ignore` doesn't say what a rename between an ignored name and a recorded one
+  becomes. Here it's a move into or out of the folder, so a form that's uploaded as `ann.part` still
+  arrives under `--ignore '*.part'`. Should the steps that made it be kept too, under ../outside?
 
 ## Rules that must always hold
 1. Every script can be performed: nothing is renamed, written, linked or removed before it exists.
@@ -9,7 +11,8 @@ None.
 3. Shrinking only removes steps and changes pauses. It never invents, alters or reorders a step.
 4. A step that was worked out after events were lost is marked as inferred, and keeps its mark.
    A step without a mark had an event of its own.
-5. Replaying a recording leaves the same names, kinds and sizes as the recorded folder ended with.
+5. Replaying a recording leaves the same names, kinds and sizes as the recorded folder ended with,
+   apart from what `--ignore` leaves out.
 6. Recording never changes the folder or reads what's in a file, so no student's form is in a script.
 7. A replay's steps touch nothing outside its scratch folder, and it leaves no watcher running. But
    a file that's open is still written wherever the watcher moved it, as a real upload is.
@@ -21,6 +24,7 @@ None.
     failure.
 11. The control is run only after the watcher has failed, with the text if that's given. The two
     never run at once.
+12. No step acts on a path in the recorded folder that has an ignored name in it.
 
 ## Other rules
 - The failure is the check's exit code, narrowed by `--expect` and `--control`. A shorter script
@@ -41,6 +45,15 @@ None.
   the control.
 - Removals, closes and moves into and out of the folder are recorded too. Changes of mode, owner and
   time aren't.
+- What's ignored counts as outside the folder. A file or folder that's renamed to an ignored name
+  moves out. One that's renamed from there is built in ../outside by inferred steps, without the
+  ignored names in it, and moves in. A hard link from an ignored name comes from ../outside too, and
+  a write through one has no event.
+- Patterns aren't compared with the names that a script makes up, such as ../outside/1. A symbolic
+  link keeps a target that's ignored, and so dangles in a replay.
+- An ignored name is never examined, and an ignored folder isn't watched, so neither can be trouble.
+  But events for an ignored name in a recorded folder still take room in Linux's queue.
+- Ignored activity before the first live step, or after the last, adds no pause.
 - A pause is a minimum. Each is about 0.05 ms longer than it's written, and a replay never cuts one
   short to catch up.
 - Files are filled in full on every replay, even a sparse file or one in the setup.
@@ -56,12 +69,13 @@ None.
   with the file's next write, or else inferred at the end.
 - While events are lost, only changes to names, kinds and sizes can be inferred. A file that came
   and went in that time is missed, and so is a write that kept the size.
-- A move into or out of the folder is inferred while some folder in it has no watch. A move out is
-  also inferred if it's read along with an overflow, which may have taken its second half.
+- A move into or out of the folder is inferred while some recorded folder has no watch, unless its
+  other half was seen at an ignored name. A move out is also inferred if it's read along with an
+  overflow, which may have taken its second half.
 - A rename whose halves are read far apart becomes an inferred move out and an inferred move in. If
   the recording ends or events are lost at that very moment, the move out has no mark.
 - An exchange of two names is a rename, and then inferred steps for the rest. If one name is outside
-  the folder, those steps may only come at the end.
+  the folder, or inside an ignored one, those steps may only come at the end.
 - A pipe, a socket or a device is recorded as an empty file.
 - A symbolic link keeps its target, even one that leads out of the folder. But an absolute target
   inside the recorded folder is made relative, so that it leads to the scratch copy.
