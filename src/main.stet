@@ -5,6 +5,7 @@ import random
 import sockets
 import system
 import tasks
+import ./clutter { Clutter }
 import ./notation
 import ./messages { Trouble, say }
 import ./recorder { Recorder }
@@ -22,9 +23,12 @@ type Command =
   | shrink(script: cli.File, Replay, Shrink)  // print a short script that fails in the same way
 
 data Record {
-  time: Limit?,    // stop after this long
-  out: cli.File?,  // save the script here, in place of printing it
+  time: Limit?,                // stop after this long
+  out: cli.File?,              // save the script here, in place of printing it
+  ignored: List<cli.AnyText>,  // leave out names like this, where * is any run of characters
 }
+  where ignored.all(pattern => pattern.text() != ""), "--ignore can't be empty",
+    ignored.all(pattern => not pattern.text().has('/')), "--ignore takes a name, with no /"
 
 data Replay {
   // a shell line that watches $STORM_FOLDER, and keeps its files in $STORM_STATE
@@ -49,7 +53,10 @@ type Wait = Duration where it >= 0s, "can't be negative"
 type Limit = Duration where it > 0s, "has to be above 0s"
 
 Command is cli.Cli
-Record is cli.Cli { time as "--for TIME", out as "-o --out SCRIPT" }
+
+Record is cli.Cli {
+  time as "--for TIME", out as "-o --out SCRIPT", ignored as "--ignore PATTERN"
+}
 
 Replay is cli.Cli {
   watcher as "--watcher COMMAND"
@@ -101,7 +108,8 @@ fn record(folder: cli.File, options: Record) -> u8 {
   claim never uses files except [Recorder.start, Recorder.follow, deliver]
   claim never uses programs
 
-  var recorder = tasks.uncanceled(forever, () => Recorder.start(folder.path()))
+  clutter = Clutter { patterns: options.ignored.map(pattern => pattern.text()) }
+  var recorder = tasks.uncanceled(forever, () => Recorder.start(folder.path(), clutter))
   say("recording {folder.text()}")
   var exit_code: u8 = 0
   tasks.limit_waits(options.time else forever, () => recorder.follow()) catch e {

@@ -98,6 +98,82 @@ test "if a folder can't be watched, record gives the rest and exits with 2" with
   })
 }
 
+// Each of these files holds 4 bytes.
+fn with_forms(paths: [Str], scene: fn()) {
+  forms: List<(Str, [u8])> = paths.map(path => (path, "form".bytes))
+  scenarios.run(main, autostart: false, files: forms, scene)
+}
+
+fn setup_of(path: Str) -> Text {
+  "setup create {path}\nsetup append {path} 4\nsetup close {path}\n"
+}
+
+fn expect_recording(arguments: Str, script: Str) {
+  recorded = run_command("record --for 100ms {arguments}")
+  expect recorded.exit_code == 0 and recorded.stdout == script
+  expect recorded.stderr.contains("recorded {script.count("\n")} steps")
+}
+
+test "--ignore leaves out the names that match, at any depth" with scenarios {
+  paths = [
+    "in/.DS_Store", "in/.ann.pdf.swp", "in/.swp", "in/ann.pdf", "in/bo/.DS_Store", "in/bo/form.pdf",
+  ]
+  with_forms(
+    paths,
+    () => expect_recording(
+      "in --ignore *.swp --ignore .DS_Store",
+      setup_of("ann.pdf") + "setup mkdir bo\n" + setup_of("bo/form.pdf"),
+    ),
+  )
+}
+
+test "--ignore leaves out all that's in a folder, and keeps one that has only clutter"
+    with scenarios {
+  with_forms(["in/cache/deep/a.pdf", "in/cached.pdf", "in/cy/cache/b.pdf", "in/di/cache"], () => {
+    expect_recording(
+      "in --ignore cache",
+      setup_of("cached.pdf") + "setup mkdir cy\nsetup mkdir di\n",
+    )
+  })
+}
+
+test "--ignore compares whole names, and case matters" with scenarios {
+  with_forms(["in/A.LOG", "in/a.log", "in/a.log.log", "in/a.log.pdf", "in/alog"], () => {
+    expect_recording("in --ignore *.log", ["A.LOG", "a.log.pdf", "alog"].map(setup_of).join(""))
+  })
+}
+
+test "--ignore compares the name on disk, and only a star is special" with scenarios {
+  with_forms(["in/Copy of ann.pdf", "in/[b]", "in/a?", "in/ab", "in/b", "in/c d", "in/-x"], () => {
+    expect_recording(
+      "in --ignore 'Copy of *' --ignore a? --ignore [b] --ignore c%20d --ignore -x",
+      ["ab", "b", "c%20d"].map(setup_of).join(""),
+    )
+  })
+}
+
+test "--ignore takes stars anywhere in a pattern" with scenarios {
+  with_forms(["in/aba", "in/abba", "in/abxbaba", "in/~$zoë.docx", "in/~x"], () => {
+    expect_recording("in --ignore ab*ba --ignore ~*.*x", setup_of("aba") + setup_of("~x"))
+    expect_recording("in --ignore *", "")
+  })
+}
+
+test "--ignore doesn't compare the folder's own name, or those above it" with scenarios {
+  with_forms(["cache/in/ann.pdf", "cache/in/in/bo.pdf"], () => {
+    expect_recording("cache/in --ignore cache --ignore in --ignore watched", setup_of("ann.pdf"))
+  })
+}
+
+test "--ignore refuses an empty pattern, or one with a slash" with scenarios {
+  with_forms(["in/ann.pdf"], () => {
+    patterns = each("--ignore *.swp --ignore bo/cache", "--ignore ''", "--ignore cache/ --ignore a")
+    refused = run_command("record in --for 100ms {patterns}")
+    expect refused.exit_code == 2 and refused.stdout == ""
+    expect refused.stderr.starts_with("storm: --ignore ")
+  })
+}
+
 test "a recording that can't be saved is printed" with scenarios {
   scenarios.run(main, autostart: false, files: [("up/a", "")], () => {
     recorded = run_command("record up --for 1s -o missing/script")

@@ -4,6 +4,7 @@ import io
 import system
 import tasks
 import unix
+import ./clutter { Clutter }
 import ./evidence { Deed, in_notices, in_records, in_steps }
 import ./messages { Trouble, say }
 import ./script { Script }
@@ -32,7 +33,7 @@ pub type Recorder {
   watcher: unix.Watcher,
   // Every watch that this watcher has been given, and may still have.
   watches: Set<Int> = Set(),
-  survey: Survey = Survey.new(0s),
+  survey: Survey,
   transcript: Transcript = Transcript.new(),
   // The events that have been read in this round.
   notices: List<Notice> = [],
@@ -59,7 +60,7 @@ fn open_watcher() -> unix.Watcher {
 }
 
 // Returns once what's already in the folder is being watched.
-pub fn Recorder.start(top: Path) -> Recorder {
+pub fn Recorder.start(top: Path, clutter: Clutter = Clutter {}) -> Recorder {
   claim never uses files except [
     Recorder.round,
     Watch.open,
@@ -75,6 +76,7 @@ pub fn Recorder.start(top: Path) -> Recorder {
     top_identity,
     began: Clock.monotonic(),
     watcher: open_watcher(),
+    survey: Survey.new(0s, clutter),
   }
 
   recorder.catch_up()
@@ -192,7 +194,7 @@ fn Recorder.start_new_survey(edit self) {
   @watcher = open_watcher()
   @watches.clear()
   @transcript.add(@survey)
-  @survey = Survey.new(Clock.monotonic() - @began)
+  @survey = Survey.new(Clock.monotonic() - @began, @survey.clutter)
 
   // These came from the old watcher, before this survey's start. It will find what they did.
   @notices.clear()
@@ -295,6 +297,7 @@ fn Recorder.look_at(edit self, top: io.Folder, question: Question) -> Answer? {
   @watches.add(watch)
   var entries = List<(Text, Sighting)>()
   for name in top.list_names(question.path) {
+    if @survey.clutter.has(name) { continue }  // Even a look at it could fail.
     below = if question.path.is_empty() { name } else { "{question.path}/{name}" }
     if @sight(top, below) is some(entry) { entries.push((name, entry)) }
   }

@@ -17,7 +17,7 @@ fn new_player(scratch: Path) -> Player {
 }
 
 // Records the folder live/watched while the script is played in it.
-fn record(script: Script) -> Script {
+fn record(script: Script, clutter: Clutter = Clutter {}) -> Script {
   setup_size = script.steps.count(step => step.origin is :setup)
   var player = new_player("live")
   player.play(script.steps[..setup_size])
@@ -27,7 +27,7 @@ fn record(script: Script) -> Script {
       player.play(script.steps[setup_size..])
     },
     () => {
-      var recorder = Recorder.start("live/watched")
+      var recorder = Recorder.start("live/watched", clutter)
       tasks.limit_waits(1h, () => recorder.follow())
       recorder.into_script()
     },
@@ -423,4 +423,84 @@ test "however late the recorder is, a change of names that has no mark really ha
   }
 
   expect_same_end(recorded)
+}
+
+// Returns the lines that are recorded after the setup. A script's own names are no clutter.
+fn live_lines(text: Str) -> List<Text> {
+  sim.set_max_delay(0ms)
+  clutter = Clutter { patterns: ["*.tmp", "cache", "watched", "outside", "1"] }
+  record(notation.parse(text), clutter).steps
+    .filter(step => step.origin is not :setup)
+    .map(notation.format_step)
+}
+
+test "time passes while clutter is busy" {
+  text = """
+    create log.tmp
+    +20ms create a
+    +20ms append log.tmp 5
+    +20ms mkdir cache
+    +20ms create cache/b
+    +20ms symlink a link.tmp
+    +20ms symlink log.tmp link
+    +20ms remove log.tmp
+    +20ms close a
+    """
+  expect live_lines(text) == ["create a", "+100ms symlink log.tmp link", "+40ms close a"]
+}
+
+test "a file that's renamed from an ignored name moves in, and one that's renamed to it moves out" {
+  hidden = each("a.tmp", "cache/a")
+  text = """
+    setup mkdir cache
+    create {hidden}
+    +20ms append {hidden} 5
+    +20ms close {hidden}
+    +20ms rename {hidden} a
+    +20ms rename a {hidden}
+    +20ms append {hidden} 5
+    """
+  expect live_lines(text) == [
+    "inferred create ../outside/1",
+    "inferred append ../outside/1 5",
+    "inferred close ../outside/1",
+    "rename ../outside/1 a",
+    "+20ms rename a ../outside/2",
+  ]
+}
+
+test "a folder is followed for just as long as its name isn't ignored" {
+  text = """
+    setup mkdir cache
+    setup create cache/a
+    setup create cache/b.tmp
+    rename cache d
+    +20ms remove d/a
+    +20ms rename d cache
+    +20ms create cache/c
+    """
+  expect live_lines(text) == [
+    "inferred mkdir ../outside/1",
+    "inferred create ../outside/1/a",
+    "inferred close ../outside/1/a",
+    "rename ../outside/1 d",
+    "+20ms remove d/a",
+    "+20ms rename d ../outside/2",
+  ]
+}
+
+test "an ignored folder needs no watch" {
+  io.make_folders("up/cache/d")
+  Fs.max_watches = 1
+  var recorder = Recorder.start("up", Clutter { patterns: ["cache*"] })
+  io.make_folders("up/cache2")
+  tasks.limit_waits(1s, () => recorder.follow())
+  expect recorder.problems.is_empty() and recorder.into_script().steps.is_empty()
+}
+
+test "the recording stops if the folder is removed, even if every name is ignored" {
+  io.make_folders("up/d")
+  var recorder = Recorder.start("up", Clutter { patterns: ["*"] })
+  io.remove_tree("up")
+  expect recorder.follow() fails Trouble { .. }
 }

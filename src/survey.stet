@@ -4,8 +4,11 @@
 // may be another file's. So the work goes in rounds: look at what's in question, and then read
 // every event so far. A look is believed only if none of those events renamed, removed or replaced
 // a name on its path. Otherwise it's taken again in the next round, wherever the file is by then.
+//
+// Clutter counts as outside the folder. It has no nodes, so a folder of it is never watched.
 import system
 import unix { Change }
+import ./clutter { Clutter }
 import ./evidence {
   Deed, adds_nothing_sure, deed_of_change, deed_of_event, has_no_new_sure_exit, in_notices,
   in_records,
@@ -95,6 +98,7 @@ pub type Ending = overflowed | confused | folder_gone
 
 pub type Survey {
   pub readonly start: Duration,
+  pub readonly clutter: Clutter,
   pub readonly nodes: List<Node> = [Node { is_folder: true }],
   pub readonly records: List<Record> = [],
   // Why each name that was given up on couldn't be watched or looked at.
@@ -135,7 +139,9 @@ fn Round.may_be_half(self, event: Event) -> Bool {
   }
 }
 
-pub fn Survey.new(start: Duration) -> Survey { Survey { start } }
+pub fn Survey.new(start: Duration, take clutter: Clutter = Clutter {}) -> Survey {
+  Survey { start, clutter }
+}
 
 pub fn Survey.has_questions(self) -> Bool { not @in_question.is_empty() }
 
@@ -202,7 +208,7 @@ pub fn Survey.advance(edit self, looks: [Look], notices: [Notice]) -> Ending? {
         @nodes[look.id].is_listed = true
         round.fresh_folders.add(look.id)
         for (name, entry) in listing.entries {
-          if changed_names.has((listing.watch, name)) { continue }
+          if changed_names.has((listing.watch, name)) or @clutter.has(name) { continue }
           place = Place { folder: look.id, name }
           id = @take_back(entry, place) else @find(place, entry.kind is :folder)
           @believe(id, entry, edit sizes)
@@ -313,7 +319,9 @@ fn Survey.doubt_first_half(edit self, change: Change) -> Bool {
   claim has_no_new_sure_exit(old @records, @records)
   claim every deed: Deed { in_records(@records, deed) <= in_records(old @records, deed) }
 
-  if change.kind is not :moved_here or @place_of(change) is none { return false }
+  if change.kind is not :moved_here { return false }
+  to = @place_of(change) else return false
+  if @clutter.has(to.name) { return false }
   record = @exits.swap_remove(change.move_id) else return false
   @records[record].is_inferred = true
   true
@@ -346,6 +354,7 @@ fn Survey.follow(edit self, change: Change, edit round: Round) -> Event? {
   }
 
   place = try @place_of(change)
+  if @clutter.has(place.name) { return none }
   match change.kind {
     :created => {
       if @layout.at(place) is not none { fail Ending.confused }
@@ -363,6 +372,7 @@ fn Survey.follow(edit self, change: Change, edit round: Round) -> Event? {
 
       // Going straight back is how an exchange looks, and then what seemed replaced is still there.
       if to == place or round.replacements.has((id, to)) { fail Ending.confused }
+      if @clutter.has(to.name) { return :left(id) }
       @check_replaceable(to, change.is_folder)
       if @layout.at(to) is not none { round.replacements.add((id, place)) }
       round.finished_moves.add(change.move_id)

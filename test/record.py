@@ -1,6 +1,7 @@
 #!/usr/bin/env python3
 """Records real storms with real inotify, and checks that a replay ends as the folder did."""
 import ctypes
+import fnmatch
 import multiprocessing
 import os
 import pathlib
@@ -33,7 +34,17 @@ def contents(top):
     return found
 
 
-def record(activity, before=lambda: None, is_stalled=False):
+def is_ignored(path, patterns):
+    return any(fnmatch.fnmatchcase(name, each) for name in path.split("/") for each in patterns)
+
+
+def paths_in_folder(line):
+    words = [word for word in line.split() if word not in ["setup", "inferred"]]
+    paths = {"link": words[1:], "rename": words[1:], "symlink": words[2:]}.get(words[0], words[1:2])
+    return [path for path in paths if not path.startswith("../")]
+
+
+def record(activity, before=lambda: None, is_stalled=False, ignore=()):
     """Returns the script's lines and the messages, after checking the script by replaying it."""
     for folder in ["live", "elsewhere", "copy"]:
         shutil.rmtree(folder, ignore_errors=True)
@@ -41,6 +52,7 @@ def record(activity, before=lambda: None, is_stalled=False):
     os.mkdir("elsewhere")
     before()
     command = [PROGRAM, "record", "live", "-o", "script", "--for", "5m"]
+    command += [word for pattern in ignore for word in ["--ignore", pattern]]
     with subprocess.Popen(command, stderr=subprocess.PIPE, text=True) as recorder:
         try:
             assert "recording live" in recorder.stderr.readline()
@@ -60,14 +72,17 @@ def record(activity, before=lambda: None, is_stalled=False):
         + ["--settle", "0s", "--check", 'mv "$STORM_FOLDER" copy; exit 1'],
         env={**os.environ, "TMPDIR": os.getcwd()}, capture_output=True, text=True)
     assert replay.returncode == 1 and "blocked" not in replay.stderr, replay.stderr
-    live, copy = contents("live"), contents("copy")
+    live = {path: kind for path, kind in contents("live").items() if not is_ignored(path, ignore)}
+    copy = contents("copy")
     assert live == copy, sorted(set(live.items()) ^ set(copy.items()), key=str)[:10]
 
     with open("script", "rb") as file:
         script = file.read()
     assert SECRET.strip() not in script
-    lines = script.decode().splitlines()
-    return [line.split(" ", 1)[1] if line[0] == "+" else line for line in lines], messages
+    lines = [line.split(" ", 1)[1] if line[0] == "+" else line for line in script.decode().splitlines()]
+    for line in lines:
+        assert not any(is_ignored(path, ignore) for path in paths_in_folder(line)), line
+    return lines, messages
 
 
 def write(path, size, mode="wb"):
@@ -202,6 +217,40 @@ def test_an_exchange_of_two_folders():
 
     lines, _ = record(activity, before, is_stalled=True)
     assert not [line for line in lines if "a/form" in line], lines
+
+
+def test_a_write_through_an_ignored_link():
+    def activity():
+        os.link("live/a", "live/a.tmp")
+        write("live/a.tmp", 5, "ab")
+
+    lines, _ = record(activity, lambda: write("live/a", 0), ignore=["*.tmp"])
+    assert lines[2:] == ["inferred append a 5", "inferred close a"], lines
+
+
+def test_an_ignored_name_that_is_not_utf8():
+    def activity():
+        write(b"live/a\xa9", 0)
+        write("live/é", 0)
+
+    lines, _ = record(activity, lambda: write(b"live/\xa9", 0), ignore=[os.fsdecode(b"*\xa9")])
+    assert lines == ["create é", "close é"], lines
+
+
+def test_clutter_that_is_too_busy_for_the_queue():
+    def flood(folder):
+        with open(f"{folder}/a.log", "ab", 0) as a, open(f"{folder}/b.log", "ab", 0) as b:
+            for _ in range(max_queued_events()):
+                a.write(b"a")
+                b.write(b"b")
+        write("live/form", 0)
+
+    def record_flood(folder):
+        return record(lambda: flood(folder), lambda: os.mkdir("live/cache"), True, ["cache", "*.log"])[0]
+
+    # An ignored folder has no events. Those for ignored names beside a form can still overflow.
+    assert record_flood("live/cache") == ["create form", "close form"]
+    assert record_flood("live") == ["inferred create form", "inferred close form"]
 
 
 def meddle(seed):
