@@ -1,5 +1,6 @@
 // Events and looks that are made by hand. The top folder's watch is 1.
 import unix { Change, ChangeKind }
+import ./clutter { Clutter }
 import ./layout { Id }
 import ./survey { Identity, Listing, Look, Notice, Sighting, Survey }
 
@@ -33,8 +34,9 @@ pub fn listed(survey: Survey, path: Str, watch: Int, entries: List<(Text, Sighti
   Look { id: asked(survey, path), answer: :listed(folder(watch), Listing { watch, entries }) }
 }
 
+// It ignores the names that end with a tilde.
 pub fn started_with(entries: List<(Text, Sighting)>) -> Survey {
-  var survey = Survey.new(0s)
+  var survey = Survey.new(0s, Clutter { patterns: ["*~"] })
   expect survey.advance([listed(survey, "", 1, entries)], []) is none
   survey
 }

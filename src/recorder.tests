@@ -504,3 +504,18 @@ test "the recording stops if the folder is removed, even if every name is ignore
   io.remove_tree("up")
   expect recorder.follow() fails Trouble { .. }
 }
+
+test "after an exchange with an ignored name, the other name is still followed" {
+  sim.set_max_delay(0ms)
+  io.make_folders("up")
+  for name in ["a", "a.tmp"] { io.save("up/{name}", "") }
+  var recorder = Recorder.start("up", Clutter { patterns: ["*.tmp"] })
+  top = io.Folder.open_to_edit("up")
+  (first, second) = each(("a", "a.tmp"), ("a.tmp", "a"))
+  expect top.swap(first, second, durable: false)
+  recorder.catch_up()
+  top.open_to_write("a", durable: false).close()
+  recorder.catch_up()
+  expect recorder.into_script().steps.last() is some(Step { action, origin: :observed, .. })
+    and action == :close(["watched", "a"])
+}

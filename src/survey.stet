@@ -122,6 +122,8 @@ type Round {
   // The second halves of renames, by the number that both halves have.
   destinations: Map<Int, Change> = Map(),
   finished_moves: Set<Int> = Set(),
+  // The ignored name that each rename began or ended at, if it had one.
+  ignored_ends: Map<Int, Place> = Map(),
   // Each rename that replaced something, as what it moved and where from.
   replacements: Set<(Id, Place)> = Set(),
   // Whether some folder may have no watch, so that a move to or from it would show only one half.
@@ -131,10 +133,11 @@ type Round {
 
 // Whether what looks like a move into or out of the folder may be half of a rename inside it.
 // Linux's queue can fill between the two halves, which loses only the second.
-fn Round.may_be_half(self, event: Event) -> Bool {
+fn Round.may_be_half(self, event: Event, move_id: Int) -> Bool {
+  is_blind = @has_blind_spot and not @ignored_ends.has(move_id)
   match event {
-    :arrived(_, _) => @has_blind_spot
-    :left(_) => @has_blind_spot or @has_overflowed
+    :arrived(_, _) => is_blind
+    :left(_) => is_blind or @has_overflowed
     :created(_, _) | :moved(_, _) | :removed(_) | :written(_) | :closed(_) => false
   }
 }
@@ -297,7 +300,7 @@ fn Survey.follow_all(edit self, notices: [Notice], edit round: Round) -> Ending?
     is_late_half = @doubt_first_half(notice.change)
     event = @follow(notice.change, edit round) catch ending { return ending }
     if event is some(known) {
-      is_inferred = is_late_half or round.may_be_half(known)
+      is_inferred = is_late_half or round.may_be_half(known, notice.change.move_id)
       if known is :left(_) { @exits[notice.change.move_id] = @records.size }
       if is_inferred and known is :left(id) and @nodes[id].sighting is some(seen) {
         if seen.kind is not :folder { @strays[seen.identity] = (id, @records.size) }
@@ -354,7 +357,11 @@ fn Survey.follow(edit self, change: Change, edit round: Round) -> Event? {
   }
 
   place = try @place_of(change)
-  if @clutter.has(place.name) { return none }
+  if @clutter.has(place.name) {
+    if change.kind is :moved_away { round.ignored_ends[change.move_id] = place }
+    return none
+  }
+
   match change.kind {
     :created => {
       if @layout.at(place) is not none { fail Ending.confused }
@@ -363,7 +370,13 @@ fn Survey.follow(edit self, change: Change, edit round: Round) -> Event? {
     :moved_here => {
       if round.finished_moves.has(change.move_id) { return none }
       @check_replaceable(place, change.is_folder)
-      :arrived(@add_node(place, change.is_folder), place)
+      is_replacement = @layout.at(place) is not none
+      id = @add_node(place, change.is_folder)
+      if is_replacement and round.ignored_ends.get(change.move_id) is some(from) {
+        round.replacements.add((id, from))
+      }
+
+      :arrived(id, place)
     }
     :moved_away => {
       id = @vacate(place, change.is_folder, edit round)
@@ -372,7 +385,11 @@ fn Survey.follow(edit self, change: Change, edit round: Round) -> Event? {
 
       // Going straight back is how an exchange looks, and then what seemed replaced is still there.
       if to == place or round.replacements.has((id, to)) { fail Ending.confused }
-      if @clutter.has(to.name) { return :left(id) }
+      if @clutter.has(to.name) {
+        round.ignored_ends[change.move_id] = to
+        return :left(id)
+      }
+
       @check_replaceable(to, change.is_folder)
       if @layout.at(to) is not none { round.replacements.add((id, place)) }
       round.finished_moves.add(change.move_id)

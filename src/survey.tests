@@ -169,3 +169,35 @@ test "how a survey ends" {
   expect ending_by(on_folder(:moved_here, "a")) == :confused
   expect ending_by(on_file(:written, "b")) is none
 }
+
+fn renamed(from: Str, to: Str, move_id: Int) -> List<Notice> {
+  [on_file(:moved_away, from, move_id: move_id), on_file(:moved_here, to, move_id: move_id)]
+}
+
+test "a rename to or from an ignored name is no guess, even while some folder has no watch" {
+  var survey = started_with([("a", file(7))])
+  _ = survey.advance([], [on_folder(:created, "d")])
+  _ = survey.advance([], renamed("a", "a~", 5) + renamed("b~", "b", 6))
+  expect survey.records.map(record => record.is_inferred) == [false, false, false]
+}
+
+test "a move out is no guess if its second half comes late, at an ignored name" {
+  var survey = started_with([("a", file(7))])
+  for half in renamed("a", "a~", 5) { _ = survey.advance([], [half]) }
+  expect survey.records.map(record => record.is_inferred) == [false]
+}
+
+test "an ignored folder isn't one that lacks a watch" {
+  var survey = started_with([("c~", folder(2))])
+  _ = survey.advance([], [on_folder(:created, "d~"), on_file(:moved_here, "a", move_id: 5)])
+  expect survey.records.map(record => record.is_inferred) == [false]
+  expect survey.asked_paths() == ["a"]
+}
+
+test "going back to an ignored name only looks like an exchange if something was replaced" {
+  var survey = started_with([("a", file(7))])
+  expect survey.advance([], renamed("x~", "b", 1) + renamed("b", "x~", 2)) is none
+  expect survey.advance([], renamed("x~", "a", 3) + renamed("a", "y~", 4)) is none
+  expect survey.advance([], renamed("x~", "a", 5)) is none
+  expect survey.advance([], renamed("y~", "a", 6) + renamed("a", "y~", 7)) == :confused
+}
