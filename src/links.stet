@@ -14,7 +14,8 @@ pub fn with_sources(survey: Survey) -> List<Node> {
     link = survey.nodes[id]
     if not link.is_hard_link() or link.has_other_names() { continue }
     later = survey.records[index + 1..].first_items(records_to_search)
-    source_id = likely_source(nodes, link, later) else continue
+    source_id =
+      likely_source(nodes, link, later, until_ignored_removal(survey, index + 1)) else continue
 
     edit source = nodes[source_id]
     is_guess = source.sighting is none
@@ -29,14 +30,26 @@ pub fn with_sources(survey: Survey) -> List<Node> {
   nodes
 }
 
-// Prefers a file that was seen to be the same one, and otherwise takes the first that was never
-// seen.
-fn likely_source(nodes: [Node], link: Node, later: [Record]) -> Id? {
-  removed = later.filter_map(record => {
-    :removed(id) = record.event else return none
-    if nodes[id].kind() is :file and nodes[id].first_record < link.first_record { id } else { none }
-  })
+// Counts the records from that one on, until an ignored file is removed.
+fn until_ignored_removal(survey: Survey, first: Size) -> Size {
+  removals = survey.ignored_removals
+  (removals.get(removals.partition_point(count => count < first)) else survey.records.size) - first
+}
 
-  removed.first_where(id => nodes[id].sighting?.identity == link.sighting?.identity)
-    else removed.first_where(id => nodes[id].sighting is none)
+// Prefers a file that was seen to be the same one, and otherwise takes the first that was never
+// seen. Past `reach` records, an ignored file is the better guess.
+fn likely_source(nodes: [Node], link: Node, later: [Record], reach: Size) -> Id? {
+  first_removed(nodes, link, later, node => node.sighting?.identity == link.sighting?.identity)
+    else first_removed(nodes, link, later.first_items(reach), node => node.sighting is none)
+}
+
+// Returns the first file that the records remove, of those older than the link that pass the test.
+fn first_removed(nodes: [Node], link: Node, records: [Record], test: fn(Node) -> Bool) -> Id? {
+  for record in records {
+    :removed(id) = record.event else continue
+    node = nodes[id]
+    if node.kind() is :file and node.first_record < link.first_record and test(node) { return id }
+  }
+
+  none
 }

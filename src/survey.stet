@@ -101,6 +101,8 @@ pub type Survey {
   pub readonly clutter: Clutter,
   pub readonly nodes: List<Node> = [Node { is_folder: true }],
   pub readonly records: List<Record> = [],
+  // How many records there were whenever an ignored file was removed, with no repeats.
+  pub readonly ignored_removals: List<Size> = [],
   // Why each name that was given up on couldn't be watched or looked at.
   pub readonly problems: List<Text> = [],
   layout: Layout = Layout.new(),
@@ -359,6 +361,12 @@ fn Survey.follow(edit self, change: Change, edit round: Round) -> Event? {
   place = try @place_of(change)
   if @clutter.has(place.name) {
     if change.kind is :moved_away { round.ignored_ends[change.move_id] = place }
+    if change.kind is :removed
+        and not change.is_folder
+        and @ignored_removals.last() != @records.size {
+      @ignored_removals.push(@records.size)
+    }
+
     return none
   }
 

@@ -119,6 +119,24 @@ test "a link whose source was gone before any look is inferred" {
     == ["append tmp 50", "close tmp", "link tmp a", "remove tmp"]
 }
 
+test "a link isn't guessed to come from a recorded file if an ignored one was removed first" {
+  made = [
+    on_file(:removed, "old~"),
+    on_file(:created, "lock"),
+    on_file(:written, "lock"),
+    on_file(:created, "a"),
+  ]
+
+  (ignored, recorded) = (on_file(:removed, "a~"), on_file(:removed, "lock"))
+  after: List<(Str, Sighting)> = [("a", file(7, 90))]
+  expect lines_after([], made + [ignored, recorded], after).has("inferred link ../outside/1 a")
+  expect lines_after([], made + [recorded, ignored], after).has("inferred link lock a")
+
+  // A source that was seen to be the same file is no guess.
+  expect lines_after([("lock", file(7, 90))], [made[3], ignored, recorded], after)
+    == ["link lock a", "remove lock"]
+}
+
 test "a link's source is never a file that was made after it" {
   notices = [
     on_file(:created, "a"),
