@@ -192,10 +192,28 @@ fn contents(scratch: Path) -> List<(Text, system.FileKind, Int)> {
   })
 }
 
-fn expect_same_end(recorded: Script) {
+// The ignored names have no stars here, so that the check needs no matcher.
+fn expect_same_end(recorded: Script, ignored: [Text] = []) {
   var player = new_player("again")
   player.play(recorded.steps)
-  expect player.blocked.is_empty() and contents("again") == contents("live")
+  kept =
+    contents("live").filter(((path, _, _)) => not path.split('/').any(name => ignored.has(name)))
+  expect player.blocked.is_empty() and contents("again") == kept
+  for step in recorded.steps {
+    expect not paths_of(step).any(path => is_ignored(path, ignored))
+  }
+}
+
+fn paths_of(step: Step) -> List<List<Text>> {
+  match step.action {
+    :mkdir(path) | :create(path) | :symlink(_, path) | :close(path) | :remove(path) => [path]
+    :append(path, _) | :overwrite(path, _) | :truncate(path, _) => [path]
+    :link(from, to) | :rename(from, to) => [from, to]
+  }
+}
+
+fn is_ignored(path: [Text], ignored: [Text]) -> Bool {
+  path[0] == steps.watched and path[1..].any(name => ignored.has(name))
 }
 
 fn script_of(moves: [(Move, Bool)]) -> Script {
@@ -369,30 +387,38 @@ const furnished = """
   """
 
 // Says how a step changes the names in the watched folder, as far as an event can tell.
-fn change_of_names(step: Step) -> Text? {
+fn change_of_names(step: Step, ignored: [Text]) -> Text? {
   match step.action {
-    :mkdir(path) => "made the folder {shown(path)}"
-    :create(path) | :link(_, path) | :symlink(_, path) => "made {shown(path)}"
-    :rename(from, to) => "moved {shown(from)} to {shown(to)}"
-    :remove(path) => "removed {shown(path)}"
+    :mkdir(path) => "made the folder {shown(path, ignored)}"
+    :create(path) | :link(_, path) | :symlink(_, path) => "made {shown(path, ignored)}"
+    :rename(from, to) => "moved {shown(from, ignored)} to {shown(to, ignored)}"
+    :remove(path) => "removed {shown(path, ignored)}"
     :append(_, _) | :overwrite(_, _) | :truncate(_, _) | :close(_) => none
   }
 }
 
-fn shown(path: [Text]) -> Text {
-  if path[0] == steps.outside { "outside" } else { path.join("/") }
+fn shown(path: [Text], ignored: [Text]) -> Text {
+  if path[0] == steps.outside or is_ignored(path, ignored) { "outside" } else { path.join("/") }
 }
 
 test "however late the recorder is, a change of names that has no mark really happened" (
   turns: List<Turn>,
 ) {
+  expect_true_recording(turns, [])
+}
+
+test "however late the recorder is, it leaves out just the clutter" (turns: List<Turn>) {
+  expect_true_recording(turns, [each("a", "b", "c")])
+}
+
+fn expect_true_recording(turns: [Turn], ignored: [Text]) {
   // A read that's delayed says that no event is waiting when one is, which Linux never does.
   sim.set_max_delay(0ms)
 
   var truth = notation.parse(furnished), player = new_player("live")
   player.play(truth.steps)
   setup_size = truth.steps.size
-  var recorder = Recorder.start("live/watched")
+  var recorder = Recorder.start("live/watched", Clutter { patterns: ignored })
 
   // A move that isn't possible at first may be the next time around.
   for turn in turns + turns + turns {
@@ -414,15 +440,15 @@ test "however late the recorder is, a change of names that has no mark really ha
 
   tasks.limit_waits(1s, () => recorder.follow())
   recorded = recorder.into_script()
-  var happened = truth.steps[setup_size..].filter_map(change_of_names)
+  var happened = truth.steps[setup_size..].filter_map(step => change_of_names(step, ignored))
   for change in recorded.steps
       .filter(step => step.origin is :observed)
-      .filter_map(change_of_names) {
+      .filter_map(step => change_of_names(step, ignored)) {
     expect happened.has(change)
     if happened.find(change) is some(at) { happened.remove_range(0, at + 1) }
   }
 
-  expect_same_end(recorded)
+  expect_same_end(recorded, ignored)
 }
 
 // Returns the lines that are recorded after the setup. A script's own names are no clutter.
@@ -518,4 +544,30 @@ test "after an exchange with an ignored name, the other name is still followed" 
   recorder.catch_up()
   expect recorder.into_script().steps.last() is some(Step { action, origin: :observed, .. })
     and action == :close(["watched", "a"])
+}
+
+// The last survey would hide a step that's missing, so this compares the steps themselves.
+test "if the recorder keeps up, each rename and removal of a recorded name is a step" (
+  moves: List<Move>,
+) {
+  sim.set_max_delay(0ms)
+  ignored: List<Text> = [each("b", "c")]
+  var truth = notation.parse(furnished), player = new_player("live"), expected = List<Text>()
+  player.play(truth.steps)
+  var recorder = Recorder.start("live/watched", Clutter { patterns: ignored })
+  for step in (moves + moves).map(step_of) {
+    if truth.add(step) is not none { continue }
+    player.play([step])
+    recorder.catch_up()
+    if paths_of(step).any(path => shown(path, ignored) != "outside") {
+      if rename_or_removal(step, ignored) is some(change) { expected.push(change) }
+    }
+  }
+
+  unmarked = recorder.into_script().steps.filter(step => step.origin is :observed)
+  expect unmarked.filter_map(step => rename_or_removal(step, ignored)) == expected
+}
+
+fn rename_or_removal(step: Step, ignored: [Text]) -> Text? {
+  if step.action is :rename(_, _) | :remove(_) { change_of_names(step, ignored) } else { none }
 }

@@ -293,6 +293,11 @@ def test_several_writers_at_once():
         record(lambda: in_parallel(meddle, [seed + 1000 * n for n in range(3)]))
 
 
+def test_several_writers_among_clutter():
+    for seed in range(int(sys.argv[1]) if len(sys.argv) > 1 else 4):
+        record(lambda: in_parallel(meddle, [seed + 1000 * n for n in range(3)]), ignore=["b*"])
+
+
 def upload_by_one_name(writer):
     for n in range(1, 1001):
         write(f"live/{writer}.tmp", n)
@@ -321,6 +326,12 @@ def upload(students):
 
 def test_a_large_rush():
     lines, _ = record(lambda: in_parallel(upload, [range(n, 10000, 4) for n in range(4)]))
+    assert len(lines) >= 40000
+
+
+def test_a_large_rush_of_ignored_uploads():
+    shares = [range(n, 10000, 4) for n in range(4)]
+    lines, _ = record(lambda: in_parallel(upload, shares), ignore=["*.tmp"])
     assert len(lines) >= 40000
 
 
