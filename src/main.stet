@@ -104,6 +104,11 @@ fn record(folder: cli.File, options: Record) -> u8 {
     last Recorder.into_script returned recorded and recorded.steps == given.steps
   }
 
+  // The recorder is given all of the user's patterns, and no others.
+  claim before Recorder.start(_, given) {
+    given.patterns == options.ignored.map(pattern => pattern.text())
+  }
+
   claim not Recorder.follow called or deliver called
   claim never uses files except [Recorder.start, Recorder.follow, deliver]
   claim never uses programs

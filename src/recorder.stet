@@ -51,6 +51,8 @@ pub type Recorder {
         + in_steps(@transcript.script.steps, deed)
       <= in_notices(@heard, deed)
   }
+  // Each new survey ignores what the first did.
+  claim every method { @survey.clutter == old @survey.clutter }
 
 fn open_watcher() -> unix.Watcher {
   match Watch.open() {
@@ -61,6 +63,7 @@ fn open_watcher() -> unix.Watcher {
 
 // Returns once what's already in the folder is being watched.
 pub fn Recorder.start(top: Path, clutter: Clutter = Clutter {}) -> Recorder {
+  claim if succeeds { result.survey.clutter == clutter }
   claim never uses files except [
     Recorder.round,
     Watch.open,

@@ -8,7 +8,7 @@
 // Clutter counts as outside the folder. It has no nodes, so a folder of it is never watched.
 import system
 import unix { Change }
-import ./clutter { Clutter }
+import ./clutter { Clutter, is_ignored }
 import ./evidence {
   Deed, adds_nothing_sure, deed_of_change, deed_of_event, has_no_new_sure_exit, in_notices,
   in_records,
@@ -115,6 +115,19 @@ pub type Survey {
 }
   // Only a guess can be given another event later.
   claim every _, stray in @strays { stray.1 < @records.size and @records[stray.1].is_inferred }
+  // Nothing is ever found at an ignored name, made there or moved there.
+  claim every node in @nodes {
+    every entry in node.found { not is_ignored(@clutter.patterns, entry.0) }
+  }
+  claim every record in @records { avoids(record.event, @clutter) }
+
+spec fn avoids(event: Event, clutter: Clutter) -> Bool {
+  match event {
+    :created(_, place) | :arrived(_, place) | :moved(_, place) =>
+      not is_ignored(clutter.patterns, place.name)
+    :left(_) | :removed(_) | :written(_) | :closed(_) => true
+  }
+}
 
 // What's known only during one round.
 type Round {
@@ -268,6 +281,8 @@ fn Survey.add_node(edit self, place: Place, is_folder: Bool) -> Id {
 }
 
 fn Survey.find(edit self, place: Place, is_folder: Bool) -> Id {
+  proved require not is_ignored(@clutter.patterns, place.name)
+
   id = @add_node(place, is_folder)
   @nodes[id].first_record = @nodes[place.folder].first_record
   @nodes[place.folder].found.push((place.name, id))
@@ -276,6 +291,7 @@ fn Survey.find(edit self, place: Place, is_folder: Bool) -> Id {
 
 // If a file that seemed to leave turns up in a new folder, that's where it was moved to.
 fn Survey.take_back(edit self, entry: Sighting, place: Place) -> Id? {
+  proved require not is_ignored(@clutter.patterns, place.name)
   claim adds_nothing_sure(old @records, @records)
 
   (id, record) = try @strays.get(entry.identity)
@@ -342,6 +358,8 @@ fn Survey.place_of(self, change: Change) -> Place? {
 
 // A listing misses a name that's moved or removed as it's made, but the event shows it was there.
 fn Survey.occupant(edit self, place: Place, is_folder: Bool, round: Round) -> Id? {
+  proved require not is_ignored(@clutter.patterns, place.name)
+
   if @layout.at(place) is some(id) {
     return if @nodes[id].is_folder == is_folder { id } else { none }
   }
@@ -352,6 +370,7 @@ fn Survey.occupant(edit self, place: Place, is_folder: Bool, round: Round) -> Id
 
 fn Survey.follow(edit self, change: Change, edit round: Round) -> Event? {
   claim if succeeds and result is some(event) { deed_of_change(change) == deed_of_event(event) }
+  claim if succeeds and result is some(event) { avoids(event, @clutter) }
 
   if change.kind is :events_lost { fail Ending.overflowed }
   if change.kind is :watch_ended and @folders_by_watch.get(change.id) == layout.top {
@@ -423,6 +442,8 @@ fn Survey.follow(edit self, change: Change, edit round: Round) -> Event? {
 }
 
 fn Survey.vacate(edit self, place: Place, is_folder: Bool, edit round: Round) -> Id {
+  proved require not is_ignored(@clutter.patterns, place.name)
+
   id = @occupant(place, is_folder, round) else fail Ending.confused
   @layout.take_out(id)
   round.vacated.add(place)
