@@ -38,6 +38,22 @@ files in `$STORM_STATE`.
   with a fixed list, since shrinking changes what's in the folder. With `--control`, it may do
   either.
 
+## Leaving clutter out
+Swap files, logs and caches can be most of a recording, and they slow every replay. Give `record`
+`--ignore PATTERN` for each kind, in quotes so that the shell leaves the `*` alone:
+
+    storm record tmp/inbox -o tmp/forms.storm --for 5s \
+      --ignore '*.swp' --ignore .DS_Store --ignore cache
+
+- A pattern is compared with each whole name inside the folder, at any depth, as it's spelled on
+  disk. It can't be empty or have a `/`.
+- `*` stands for any run of characters, even an empty one or one that begins with a dot. Every other
+  character stands for itself, and case matters.
+- A file, a link or a folder whose name matches is left out, and so is all that's in such a folder.
+  A symbolic link goes by its own name. The steps that stay keep their distance in time.
+- What's ignored counts as outside the folder. So with `--ignore '*.part'`, an upload that's renamed
+  from ann.part to ann.pdf is still there, as a whole file that moves in from ../outside.
+
 ## Saying which failure you mean
 A shorter script has to fail with the same exit code. But many checks exit with 1 for anything, so
 shrinking can slip to another failure, such as an unfinished upload that no watcher would take.
@@ -117,6 +133,9 @@ is a move into or out of the folder that may have been half of a rename inside i
   kinds are creations, writes, closes, renames and removals.
 - What a new look at the folder finds after an overflow is never called setup. A move out of the
   folder that's read along with an overflow is taken for a guess.
+- A name counts as ignored just if one of your patterns matches it. The recorder never notes that
+  something was found at such a name, made there or moved there, even after an overflow. Turning
+  those notes into the paths of steps is only tested.
 - While it records, it only watches, lists and examines names. It changes nothing and reads no
   file's contents. Afterward it gives the steps just as they were recorded.
 
@@ -129,6 +148,8 @@ perform a step, sleep, run a command, or read its output.
   counts. Also that no event is left out, that steps aren't marked needlessly, and that replaying a
   recording ends with the same names, kinds and sizes. The tests include several writers at once,
   real queue overflows, and a rush of 10,000 students. NOTES.md has the rare exceptions.
+- That with `--ignore`, no step acts on an ignored path, nothing else is left out, and the pauses
+  are kept. That an ignored folder isn't watched, and that a bad pattern is refused.
 - That an append is recorded as one. The proof counts every kind of write together.
 - That the waits last as long as `--warmup`, `--settle` and the script's pauses say, and that
   `--ready`, `--timeout` and `--seed` are obeyed.

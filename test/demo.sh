@@ -34,3 +34,12 @@ sed -n '/^## Saying which failure/,/^## Scripts/s/^    //p' "$project/README.md"
 expect_exit 0 env PATH="$PWD/tmp:$PATH" sh -e examples
 printf 'mkdir student\ncreate student/photo.jpg\nmkdir student13\ncreate student13/form.pdf\n' > expected
 sed -E 's/^inferred //; 1,2s/student[0-9]+/student/' out | diff expected -
+
+# So does its example of --ignore, which leaves just the forms.
+mv inbox tmp/
+"$PROGRAM" record tmp/inbox --for 1ms > expected 2> log
+mkdir tmp/inbox/cache
+touch tmp/inbox/cache/index tmp/inbox/.DS_Store tmp/inbox/student1/.form.pdf.swp
+sed -n '/^## Leaving clutter/,/^## Saying/s/^    //p' "$project/README.md" > examples
+expect_exit 0 env PATH="$PWD/tmp:$PATH" sh -e examples
+diff expected tmp/forms.storm
