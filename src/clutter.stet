@@ -42,6 +42,7 @@ fn matches_end(pattern: [u8], name: [u8]) -> Bool {
 
   var pieces = pattern, rest = name
   while pieces.find('*') is some(star) {
+    // Taking a piece where it's first found never changes the answer.
     invariant fits_end(pieces, rest) == fits_end(pattern, name)
 
     proof first_is_best(pieces, rest, star, rest.find_bytes(pieces[..star]))
@@ -54,6 +55,7 @@ fn matches_end(pattern: [u8], name: [u8]) -> Bool {
   rest.ends_with(pieces)
 }
 
+// What comes before the first star has to begin the name.
 proof fn plain_start(pattern: [u8], name: [u8], size: Int) {
   require 0 <= size <= pattern.size and every index in 0..size { pattern[index] != '*' }
   claim fits(pattern, name)
@@ -62,17 +64,17 @@ proof fn plain_start(pattern: [u8], name: [u8], size: Int) {
   if size > 0 and name.size > 0 { plain_start(pattern[1..], name[1..], size - 1) }
 }
 
+// What comes after the last star has to end it.
 proof fn plain_end(pattern: [u8], name: [u8]) {
   require every byte in pattern { byte != '*' }
   claim fits_end(pattern, name) == appears_at(name, pattern, name.size - pattern.size)
 
   prove every at in 0..name.size + 1 {
     fits(pattern, name[at..]) == (appears_at(name, pattern, at) and at + pattern.size == name.size)
-  } by {
-    plain_start(pattern, name[at..], pattern.size)
   }
 }
 
+// If the rest fits after a later place for the piece, it fits after the first place too.
 proof fn first_is_best(pattern: [u8], name: [u8], star: Int, first: Int?) {
   require 0 <= star < pattern.size and pattern[star] == '*'
   require every index in 0..star { pattern[index] != '*' }
@@ -94,16 +96,5 @@ proof fn first_is_best(pattern: [u8], name: [u8], star: Int, first: Int?) {
     if fits_end(pattern[star + 1..], name[at + star..]) {
       fits_end(pattern[star + 1..], name[found + star..])
     }
-  } by {
-    more_never_hurts(pattern[star + 1..], name, found + star, at + star)
-  }
-}
-
-proof fn more_never_hurts(pattern: [u8], name: [u8], early: Int, late: Int) {
-  require 0 <= early <= late <= name.size
-  claim if fits_end(pattern, name[late..]) { fits_end(pattern, name[early..]) }
-
-  prove every skipped in 0..name.size - late + 1 {
-    fits(pattern, name[late..][skipped..]) == fits(pattern, name[early..][late - early + skipped..])
   }
 }
