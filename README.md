@@ -125,32 +125,37 @@ is a move into or out of the folder that may have been half of a rename inside i
   failure by those two options' rules. Each try is given all of the steps.
 - The control is only given a script that the watcher has just failed, with the text if one is
   expected. Its replay has the same options, and the closing count doesn't run it.
-- The search for the text finds it just if it's in the bytes that it's given, however they're cut.
+- The search for the `--expect` text finds it if it's in the output that was read, and not
+  otherwise, even if that came in pieces.
 - A replay attempts each step once, in order. It waits for the watcher's start before the steps that
   follow the setup, and waits to settle between the last step and the check. The verdict is the
-  check's exit code.
-- A recording has no more unmarked steps of a kind than Linux reported events of that kind. The
-  kinds are creations, writes, closes, renames and removals.
-- What a new look at the folder finds after an overflow is never called setup. A move out of the
-  folder that's read along with an overflow is taken for a guess.
-- A name counts as ignored just if one of your patterns matches it. The recorder never notes that
-  something was found at such a name, made there or moved there, even after an overflow. Turning
-  those notes into the paths of steps is only tested.
+  exit code of the shell that ran the check. So a check that's killed can count as a failure, if
+  that shell lives on and exits with a code such as 137.
+- A recording has no more unmarked creations, writes, closes, renames or removals than Linux
+  reported of each. That's only a count, in which a link is a creation like any other, and an append
+  is a write like any other. It doesn't show that an unmarked step is what really happened.
+- When the recorder starts over, as it does after an overflow, nothing that it then finds is called
+  setup. That an overflow makes it start over is only tested.
+- A move out of the folder counts as inferred if it's read along with an overflow.
+- A name is ignored if one of your patterns matches it, and not otherwise. The recorder never notes
+  that something was found at such a name, made there or moved there, even after an overflow.
+  Turning what it noted into the paths of steps is only tested.
 - While it records, it only watches, lists and examines names. It changes nothing and reads no
   file's contents. Afterward it gives the steps just as they were recorded.
 
-The proofs begin once the options are read. They end at the calls that format and write a script,
-perform a step, sleep, run a command, or read its output.
+The proofs don't cover reading the options, or that a replay uses the very commands, text and waits
+that you gave. They end at the calls that format and write a script, perform a step, sleep, run a
+command, or read its output.
 
-**Only tested**
+**Only tested.** REVIEWS.md has cases where some of these fail.
 - That Linux agrees with src/linux.stet, and that a script's text reads back as the same steps.
-- That an unmarked step has the right names and comes in the right place, since the proof only
-  counts. Also that no event is left out, that steps aren't marked needlessly, and that replaying a
-  recording ends with the same names, kinds and sizes. The tests include several writers at once,
-  real queue overflows, and a rush of 10,000 students. NOTES.md has the rare exceptions.
+- That an unmarked step has the right action and names, and comes in the right place. Also that no
+  event is left out, that steps aren't marked needlessly, and that replaying a recording ends with
+  the same names, kinds and sizes. The tests include several writers at once, real queue overflows,
+  and a rush of 10,000 students. NOTES.md has the intended exceptions.
 - That with `--ignore`, no step acts on an ignored path, nothing else is left out, and the pauses
   are kept. That an ignored folder isn't watched, and that a bad pattern is refused.
-- That an append is recorded as one. The proof counts every kind of write together.
+- That an append is recorded as one.
 - That the waits last as long as `--warmup`, `--settle` and the script's pauses say, and that
   `--ready`, `--timeout` and `--seed` are obeyed.
 - That the search is given all that the check printed, and nothing else. That the watcher and the
