@@ -69,6 +69,30 @@ test "a look that came before a write isn't taken for the size after it" {
   expect lines_of([survey]) == ["create a", "inferred append a 1", "remove a"]
 }
 
+test "a file that's written as it's first seen already had its bytes" {
+  var survey = Survey.new(0s)
+  _ = survey.advance([listed(survey, "", 1, [("up", file(7, 5000))])], [on_file(:written, "up")])
+  _ = survey.advance([sighted(survey, "up", file(7, 5000))], [])
+  expect lines_of([survey])
+    == ["setup create up", "setup append up 4999", "setup close up", "inferred append up 1"]
+}
+
+test "a file that's written as soon as it has moved in doesn't arrive empty" {
+  notices = [
+    on_file(:moved_here, "a", move_id: 5),
+    on_file(:written, "a"),
+    on_file(:closed_after_write, "a"),
+  ]
+
+  expect lines_after([], notices, [("a", file(7, 50_005))]) == [
+    "inferred create ../outside/1",
+    "inferred append ../outside/1 50004",
+    "rename ../outside/1 a",
+    "inferred append a 1",
+    "close a",
+  ]
+}
+
 test "a write through one link doesn't change the size that another had before it" {
   var survey = started_with([("a", file(7, 3, 2)), ("b", file(7, 3, 2))])
   _ = survey.advance([], [on_file(:written, "b")])

@@ -11,6 +11,7 @@ import signal
 import stat
 import subprocess
 import sys
+import threading
 import time
 
 PROGRAM = os.environ["PROGRAM"]
@@ -87,7 +88,7 @@ def record(activity, before=lambda: None, is_stalled=False, ignore=()):
 
 def write(path, size, mode="wb"):
     with open(path, mode) as file:
-        file.write((SECRET * size)[:size])
+        file.write((SECRET * (size // len(SECRET) + 1))[:size])
 
 
 def test_each_kind_of_step():
@@ -226,6 +227,45 @@ def test_a_write_through_an_ignored_link():
 
     lines, _ = record(activity, lambda: write("live/a", 0), ignore=["*.tmp"])
     assert lines[2:] == ["inferred append a 5", "inferred close a"], lines
+
+
+def test_a_form_that_grows_as_soon_as_it_arrives():
+    def activity():
+        write("live/a.part", 50000)
+        os.rename("live/a.part", "live/a.pdf")
+        write("live/a.pdf", 5, "ab")
+
+    lines, _ = record(activity, is_stalled=True, ignore=["*.part"])
+    assert lines == [
+        "inferred create ../outside/1", "inferred append ../outside/1 50004",
+        "rename ../outside/1 a.pdf", "inferred append a.pdf 1", "close a.pdf"], lines
+
+
+def test_an_upload_that_began_before_the_recording():
+    is_over = threading.Event()
+
+    def keep_writing():
+        with open("live/up", "ab", 0) as file:
+            while not is_over.wait(0.001):
+                file.write(b"x" * 100)
+
+    writer = threading.Thread(target=keep_writing, daemon=True)
+
+    def before():
+        for n in range(2000):
+            write(f"live/{n}", 0)
+        write("live/up", 5_000_000)
+        writer.start()
+        while os.path.getsize("live/up") == 5_000_000:
+            time.sleep(0.001)
+
+    def activity():
+        is_over.set()
+        writer.join()
+
+    lines, _ = record(activity, before)
+    sizes = [int(line.split()[-1]) for line in lines if line.startswith("setup append up ")]
+    assert sum(sizes) >= 5_000_000, lines[4000:4010]
 
 
 def test_an_ignored_name_that_is_not_utf8():
