@@ -310,6 +310,53 @@ test "a file that only grows is recorded with appends, however the looks race wi
   )
 }
 
+type Entrance = at_start | after_a_gap | moved_in | in_a_new_folder | in_a_moved_folder
+
+// The file has 50,000 bytes, and each write adds 1,000. The rounds are as in the last test.
+test "however a file comes into view, it has its bytes, and a write that's guessed at is marked" (
+  entrance: Entrance,
+  rounds: List<(Few, Few)>,
+) {
+  is_new_survey = entrance is :at_start | :after_a_gap
+  is_nested = entrance is :in_a_new_folder | :in_a_moved_folder
+  var survey = if is_new_survey { Survey.new(0s) } else { started_with([]) }
+  _ = survey.advance([], match entrance {
+    :at_start | :after_a_gap => []
+    :moved_in => [on_file(:moved_here, "a", move_id: 5)]
+    :in_a_new_folder => [on_folder(:created, "d")]
+    :in_a_moved_folder => [on_folder(:moved_here, "d", move_id: 5)]
+  })
+
+  watch = if is_nested { 2 } else { 1 }
+  var size = 50_000
+  for (early, late) in rounds + [(0, 0), (0, 0)] {
+    size += early * 1000
+    looks = survey.questions().map(question => if question.is_folder {
+      listed(survey, question.path, watch, [("a", file(7, size))])
+    } else {
+      sighted(survey, question.path, file(7, size))
+    })
+
+    size += late * 1000
+    _ = survey.advance(looks, List.filled(early + late, on_file(:written, "a", watch)))
+  }
+
+  earlier: List<Survey> = if entrance is :after_a_gap {
+    [started_with([("a", file(7, 9))])]
+  } else {
+    []
+  }
+
+  appends = lines_of(earlier + [survey]).filter(line => line.contains("append "))
+  sizes = appends.map(line => line.cut_last(' ').1?.to_int() else panic("an append has a size"))
+  first_write = appends.size - (size - 50_000) / 1000
+  raced = rounds.first().map(((early, late)) => early + late) else 0
+  expect sizes.sum() == size and sizes[..first_write].sum() >= 50_000 - raced
+  for index, line in appends[first_write..] {
+    expect line.starts_with("inferred") == (index < raced)
+  }
+}
+
 test "with time between them, writes through a file's several names keep their own sizes" (
   turns: List<(Bool, Few)>,
 ) {
