@@ -1,10 +1,5 @@
 # Notes
 
-## Open questions about the spec
-- The ticket for `--ignore` doesn't say what a rename between an ignored name and a recorded one
-  becomes. Here it's a move into or out of the folder, so a form that's uploaded as `ann.part` still
-  arrives under `--ignore '*.part'`. Should the steps that made it be kept too, under ../outside?
-
 ## Rules that must always hold
 1. Every script can be performed: nothing is renamed, written, linked or removed before it exists.
 2. A shorter script is kept only after the failure has recurred on a replay of that very script.
@@ -25,6 +20,7 @@
 11. The control is run only after the watcher has failed, with the text if that's given. The two
     never run at once.
 12. No step acts on a path in the recorded folder that has an ignored name in it.
+13. A step that rests on a guess about a file's first size is marked.
 
 ## Other rules
 - The failure is the check's exit code, narrowed by `--expect` and `--control`. A shorter script

@@ -52,7 +52,8 @@ Swap files, logs and caches can be most of a recording, and they slow every repl
 - A file, a link or a folder whose name matches is left out, and so is all that's in such a folder.
   A symbolic link goes by its own name. The steps that stay keep their distance in time.
 - What's ignored counts as outside the folder. So with `--ignore '*.part'`, an upload that's renamed
-  from ann.part to ann.pdf is still there, as a whole file that moves in from ../outside.
+  from ann.part to ann.pdf is still there, as a whole file that moves in from ../outside, without
+  the steps that made it.
 
 ## Saying which failure you mean
 A shorter script has to fail with the same exit code. But many checks exit with 1 for anything, so
@@ -109,6 +110,16 @@ reaches the folder through another link is kept, and leads to the real folder.
 A step is `inferred` if it was worked out from the disk: after Linux's event queue overflowed, in a
 new folder before it could be watched, or for a file that was gone before it could be examined. So
 is a move into or out of the folder that may have been half of a rename inside it.
+
+### A file's first size
+Linux doesn't say what a write added. So if a file was there at the start or moved in, the bytes
+that it has when it's first examined count as already there. The writes up to then are inferred, and
+add one byte each unless the file is seen to change further. It's the same for a file that's found
+in a new folder, or after an overflow.
+- The first size may be too large by all that those writes really added. If one of them cut the
+  file or replaced its contents, the earlier size is lost.
+- In the setup, that size has no mark but `setup`. The inferred writes after it show it's a guess.
+- A file that's gone before it can be examined starts empty.
 
 ## How sure it is
 **Proved**

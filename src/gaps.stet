@@ -52,7 +52,7 @@ fn Transcript.clear_away(edit self, item: Id) {
 fn Transcript.match_size(edit self, item: Id, node: Node) {
   claim all_are_marked(old @script.steps, @script.steps)
 
-  wanted = node.first_size() else return
+  wanted = node.starting_size() else return
   path = @path(item)
   size = @size(path)
   if wanted == size { return }

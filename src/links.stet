@@ -19,7 +19,7 @@ pub fn with_sources(survey: Survey) -> List<Node> {
 
     edit source = nodes[source_id]
     is_guess = source.sighting is none
-    source.sighting = link.sighting
+    if is_guess { source.sighting = link.sighting }
     if link.first_size() is some(size) and source.measures.last()?.writes != source.writes {
       source.measures.push(Measure { writes: source.writes, size })
     }

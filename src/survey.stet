@@ -48,7 +48,9 @@ pub data Node {
   is_folder: Bool,
   // The first record that came after it was made.
   first_record: Size = 0,
+  // What the first look showed, and the round that it was in.
   sighting: Sighting? = none,
+  sighting_round: Size = 0,
   // What was in a folder before it was watched. No event says how these came to be there.
   found: List<(Text, Id)> = [],
   is_listed: Bool = false,
@@ -72,6 +74,14 @@ pub fn Node.first_size(self) -> Size? {
   if measure.writes == 0 { measure.size } else { none }
 }
 
+// The size to give a file that no event saw being made. All that its first look showed was there
+// already, apart from a byte for each write that would otherwise add nothing.
+pub fn Node.starting_size(self) -> Size? {
+  first = try @measures.first()
+  seen = @sighting?.size else first.size
+  if seen == first.size { max(seen - first.writes, 0) } else { seen }
+}
+
 pub fn Node.has_other_names(self) -> Bool {
   not @is_folder and @sighting is some(seen) and seen.links > 1
 }
@@ -91,7 +101,8 @@ pub type Event =
   | written(Id)
   | closed(Id)
 
-pub data Record { time: Duration, event: Event, is_inferred: Bool = false }
+// A look came before the records of later rounds, but may have come after those of its own.
+pub data Record { time: Duration, round: Size, event: Event, is_inferred: Bool = false }
 
 // Why a survey can't go on. It's confused if an event contradicts what it knows.
 pub type Ending = overflowed | confused | folder_gone
@@ -105,6 +116,7 @@ pub type Survey {
   pub readonly ignored_removals: List<Size> = [],
   // Why each name that was given up on couldn't be watched or looked at.
   pub readonly problems: List<Text> = [],
+  rounds: Size = 0,
   layout: Layout = Layout.new(),
   folders_by_watch: Map<Int, Id> = Map(),
   // The files that may have left for a folder that had no watch yet, with the record of that.
@@ -193,6 +205,7 @@ pub fn Survey.advance(edit self, looks: [Look], notices: [Notice]) -> Ending? {
     has_no_new_sure_exit(old @records, @records)
   }
 
+  @rounds += 1
   var round = Round {
     has_blind_spot: @in_question.any(id => @nodes[id].is_folder) or not @problems.is_empty(),
     has_overflowed: notices.any(notice => notice.change.kind is :events_lost),
@@ -266,7 +279,11 @@ fn Node.measure(edit self, seen: Measure) {
 
 fn Survey.believe(edit self, id: Id, sighting: Sighting, edit sizes: List<(Id, Measure)>) {
   _ = @in_question.swap_remove(id)
-  if @nodes[id].sighting is none { @nodes[id].sighting = sighting }
+  if @nodes[id].sighting is none {
+    @nodes[id].sighting = sighting
+    @nodes[id].sighting_round = @rounds
+  }
+
   if @nodes[id].kind() is :file and sighting.kind is :file {
     sizes.push((id, Measure { writes: @nodes[id].writes, size: sighting.size }))
   }
@@ -324,7 +341,7 @@ fn Survey.follow_all(edit self, notices: [Notice], edit round: Round) -> Ending?
         if seen.kind is not :folder { @strays[seen.identity] = (id, @records.size) }
       }
 
-      @records.push(Record { time: notice.time, event: known, is_inferred })
+      @records.push(Record { time: notice.time, round: @rounds, event: known, is_inferred })
       if notice.change.is_folder and known is :created(_, _) | :arrived(_, _) {
         round.has_blind_spot = true
       }

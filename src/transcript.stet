@@ -31,6 +31,9 @@ pub type Transcript {
   last_step_time: Duration? = none,
   surveys: Size = 0,
   // These are for the survey that's being added.
+  round: Size = 0,
+  // The last round in which each file's size in the script is a guess, by its inode.
+  sizes_guessed_until: Map<Int, Int> = Map(),
   identities_in_survey: Set<Identity> = Set(),
   items_by_node: Map<Id, Id> = Map(),
   writes_by_node: Map<Id, Size> = Map(),
@@ -61,6 +64,8 @@ pub fn Transcript.add(edit self, survey: Survey) {
   nodes = links.with_sources(survey)
   @surveys += 1
   @now = survey.start
+  @round = 0
+  @sizes_guessed_until = Map()
   @identities_in_survey = Set.of(nodes.filter_map(node => node.sighting?.identity))
   @items_by_node = Map.of_pairs([(layout.top, watched)])
   @writes_by_node = Map()
@@ -83,6 +88,7 @@ fn Transcript.follow(edit self, nodes: [Node], record: Record) {
   }
 
   @now = record.time
+  @round = record.round
   origin: Origin = if record.is_inferred { :inferred } else { :observed }
   match record.event {
     :created(node, place) => @create(nodes, node, @translate(place), origin)
@@ -129,20 +135,34 @@ fn Transcript.build(edit self, nodes: [Node], id: Id, place: Place, origin: Orig
   claim before Script.add(_, step) { step.origin is :inferred or step.origin == origin }
 
   node = nodes[id]
-  if @adopt(node, id, place) { return @fill_folder(nodes, id, origin) }
+  if not @adopt(node, id, place) { @make_whole(node, id, place, origin) }
+  @fill_folder(nodes, id, origin)
+  @doubt_size(node, id)
+}
+
+fn Transcript.make_whole(edit self, node: Node, id: Id, place: Place, origin: Origin) {
+  proved require origin is not :observed
+  claim all_are_marked(old @script.steps, @script.steps)
+  claim before Script.add(_, step) { step.origin is :inferred or step.origin == origin }
+
   if node.has_other_names() and @twin_of(node) is some(twin) {
     if @is_left_over(twin) { @match_size(twin, node) }
     return @link(twin, id, place, origin)
   }
 
   @make(node, id, place, origin)
-  @fill_folder(nodes, id, origin)
   if node.kind() is not :file { return }
   path = @path(@items_by_node[id])
-  if node.first_size() is some(size) and size > 0 { @emit(:append(path, size), origin) }
+  if node.starting_size() is some(size) and size > 0 { @emit(:append(path, size), origin) }
 
   // A file that went on to be written was probably still open, and its close has an event.
   if origin is :setup or not node.was_opened { @emit(:close(path), origin) }
+}
+
+// No event says how large a file was as it came into view, so that's a guess until its first look.
+fn Transcript.doubt_size(edit self, node: Node, id: Id) {
+  if node.kind() is not :file { return }
+  @sizes_guessed_until[@inode(@path(@items_by_node[id]))] = node.sighting_round
 }
 
 fn Transcript.fill_folder(edit self, nodes: [Node], id: Id, origin: Origin) {
@@ -216,7 +236,8 @@ fn Transcript.write(edit self, node: Node, id: Id, origin: Origin) {
     :truncate(path, if writes_left == 1 { measure.size } else { 0 })
   }
 
-  @emit(action, origin)
+  is_guess = @sizes_guessed_until.get(@inode(path)) is some(round) and @round <= round
+  @emit(action, if is_guess { :inferred } else { origin })
 }
 
 fn Transcript.rename(edit self, item: Id, to: Place, origin: Origin) {
