@@ -161,6 +161,38 @@ test "a link isn't guessed to come from a recorded file if an ignored one was re
     == ["link lock a", "remove lock"]
 }
 
+fn uploaded(name: Str) -> List<Notice> {
+  [on_file(:created, name), on_file(:written, name), on_file(:closed_after_write, name)]
+}
+
+test "an upload that's linked into a new folder before its watch comes before the link" {
+  var survey = started_with([])
+  _ = survey.advance([], [on_folder(:created, "s0")])
+  _ = survey.advance([listed(survey, "s0", 2, [("form", file(7, 2000, 2))])], uploaded("up0"))
+  _ = survey.advance([sighted(survey, "up0", file(7, 2000, 2))], [])
+  expect lines_of([survey])
+    == ["mkdir s0", "create up0", "append up0 2000", "close up0", "inferred link up0 s0/form"]
+}
+
+test "a lock that's taken for a link's source only gets its bytes by a marked step" {
+  rest = [on_file(:created, "pdf"), on_file(:removed, "lock"), on_file(:removed, "tmp")]
+  lines = lines_after([], uploaded("lock") + uploaded("tmp") + rest, [("pdf", file(7, 2000))])
+  expect lines.filter(line => line.starts_with("inferred"))
+    == ["inferred append lock 2000", "inferred append tmp 1", "inferred link lock pdf"]
+}
+
+test "a guess about one lock doesn't make it a link to another, whose inode the form reused" {
+  var survey = started_with([])
+  _ = survey.advance([], uploaded("0.lock") + uploaded("1.lock"))
+  _ = survey.advance([sighted(survey, "1.lock", file(7, 5))], [])
+  _ = survey.advance(
+    [],
+    [on_file(:removed, "1.lock"), on_file(:created, "0.pdf"), on_file(:removed, "0.lock")],
+  )
+  _ = survey.advance([sighted(survey, "0.pdf", file(7, 2000))], [])
+  expect lines_of([survey]).filter(line => line.contains("link")) == ["inferred link 0.lock 0.pdf"]
+}
+
 test "a link's source is never a file that was made after it" {
   notices = [
     on_file(:created, "a"),

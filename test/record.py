@@ -357,6 +357,46 @@ def test_no_guessing_when_no_event_is_lost():
     assert len(lines) == 12000
 
 
+def link_into_new_folders(students):
+    for n in students:
+        os.mkdir(f"live/s{n}")
+        write(f"live/up{n}", 2000)
+        os.link(f"live/up{n}", f"live/s{n}/form.pdf")
+        time.sleep(0.005)
+
+
+def test_uploads_that_are_linked_into_new_folders():
+    for count, is_stalled in [(1, True), (200, False)]:
+        lines, _ = record(lambda: link_into_new_folders(range(count)), is_stalled=is_stalled)
+        assert [line.replace("inferred link", "link") for line in lines] == [
+            line for n in range(count) for line in
+            [f"mkdir s{n}", f"create up{n}", f"append up{n} 2000", f"close up{n}",
+             f"link up{n} s{n}/form.pdf"]], lines[:20]
+
+
+def link_beside_locks(students):
+    for n in students:
+        write(f"live/{n}.lock", 5)
+        write(f"live/{n}.tmp", 2000)
+        os.link(f"live/{n}.tmp", f"live/{n}.pdf")
+        os.remove(f"live/{n}.lock")
+        os.remove(f"live/{n}.tmp")
+        time.sleep(0.0001)
+
+
+def test_uploads_that_are_linked_beside_locks():
+    for count, is_stalled in [(1, True), (9000, False)]:
+        shares = [range(n, count, 3) for n in range(3)]
+        lines, _ = record(lambda: in_parallel(link_beside_locks, shares), is_stalled=is_stalled)
+        happened = {
+            line for n in range(count) for line in
+            [f"create {n}.lock", f"append {n}.lock 5", f"close {n}.lock", f"remove {n}.lock",
+             f"create {n}.tmp", f"append {n}.tmp 2000", f"close {n}.tmp", f"remove {n}.tmp",
+             f"link {n}.tmp {n}.pdf"]}
+        made_up = [line for line in lines if not line.startswith("inferred") and line not in happened]
+        assert not made_up, (len(made_up), made_up[:10])
+
+
 def upload(students):
     for student in students:
         os.mkdir(f"live/{student}")
