@@ -1,5 +1,10 @@
 # Notes
 
+## Open questions about the spec
+- A link that's written before it's examined has the same events as a new file. If its source is
+  gone, or was only found in a new folder, it's recorded as a new file with no mark, as the ticket's
+  `up0` has to be. Marking it would mark nearly every upload. Is that the right limit for rule 13?
+
 ## Rules that must always hold
 1. Every script can be performed: nothing is renamed, written, linked or removed before it exists.
 2. A shorter script is kept only after the failure has recurred on a replay of that very script.
@@ -20,7 +25,8 @@
 11. The control is run only after the watcher has failed, with the text if that's given. The two
     never run at once.
 12. No step acts on a path in the recorded folder that has an ignored name in it.
-13. A step that rests on a guess about a file's first size is marked.
+13. A step that rests on a guess about a link, or about a file's first size, is marked. README.md
+    says which cases can't be told from a new file.
 
 ## Other rules
 - The failure is the check's exit code, narrowed by `--expect` and `--control`. A shorter script
@@ -55,10 +61,12 @@
 - Files are filled in full on every replay, even a sparse file or one in the setup.
 - Linux doesn't report a write's size or position. A file's growth between two looks is shared among
   the writes between them, and a write that keeps the size becomes an overwrite of up to 4,096
-  bytes. Those steps aren't marked, since the writes were seen. A write that was never measured is
-  an inferred append of 1 byte.
+  bytes. Those steps aren't marked, since the writes were seen, unless the size that they start from
+  is a guess. A write that was never measured is an inferred append of 1 byte.
 - An append can still pass for an overwrite, if a look sees its bytes before Linux has queued its
   event, or if the file is being written through two names at once.
+- A file that seems to leave, and whose inode is then found in a new folder, is taken to have been
+  renamed there. That step is inferred, and so are the writes whose size rests on it.
 - Linux merges writes to one file that come in a row before they're read, so they're one step.
 - Pauses are measured as events are read, so events that were read together have none between them.
 - A change that has no event, such as a write through a hard link outside the folder, is counted

@@ -111,6 +111,28 @@ A step is `inferred` if it was worked out from the disk: after Linux's event que
 new folder before it could be watched, or for a file that was gone before it could be examined. So
 is a move into or out of the folder that may have been half of a rename inside it.
 
+### Hard links
+Linux reports a hard link as it does a new file, and doesn't say what it was made from. A `link` has
+no mark only if its source was seen to be the same file, was surely there by then, and is that
+file's only name in the script. Otherwise these rules guess, and the steps that rest on them are
+inferred.
+- If the file has several names, the link is from the newest.
+- If a file is found in a new folder, and is the same as one that was made or written meanwhile, it's
+  linked from that one afterward. If the other name was gone by then, it's made as a file of its own.
+- If the source was gone before it could be examined, it's taken to be the first such file that's
+  removed within 1,000 events of the link, and gets the link's bytes. That may be the wrong one, such
+  as a lock. If there's none, or an ignored file is removed first, the link is from ../outside.
+- A new file is inferred if it may really be a link: it has a name that was never seen, or it's empty
+  and never closed while a possible source goes, or it has bytes over 250 ms before its first write.
+
+Some links can't be told from a new file, and are recorded as one with no mark.
+- One that's written before it's examined, if its source is gone or was only found in a new folder.
+- One whose source is gone, if it's written within 250 ms, and that keeps its size or it had a
+  multiple of 4,096 bytes. A first write that's under way looks the same.
+- One to an empty file, whose source was outside the folder and is gone.
+
+An unmarked link has the right file, but may have been made from a name of it that was never seen.
+
 ### A file's first size
 Linux doesn't say what a write added. So if a file was there at the start or moved in, the bytes
 that it has when it's first examined count as already there. The writes up to then are inferred, and

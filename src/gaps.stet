@@ -23,6 +23,7 @@ fn Transcript.adopt(edit self, node: Node, id: Id, place: Place) -> Bool {
   }
 
   @items[item].survey = @surveys
+  @items[item].node = id
   @items_by_node[id] = item
   if @items[item].identity is none and node.sighting is some(seen) {
     @identify(item, seen.identity)

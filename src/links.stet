@@ -1,33 +1,49 @@
-// Some programs rename a file by linking it and then removing the old name. Linux doesn't say what
-// a link was made from, and that name is usually gone before any look.
+// Linux reports a hard link as it does a new file, and doesn't say what it was made from. This
+// works that out from a whole survey, and says where it had to guess.
 import ./layout { Id }
-import ./survey { Measure, Node, Record, Survey }
+import ./survey { Identity, Measure, Node, Record, Survey }
 
-// The removal is looked for among this many records after the link.
+// The removal of a link's source is looked for among this many records after the link.
 const records_to_search = 1000
 
-// Returns the survey's nodes, with what was seen of each such link passed on to its likely source.
-pub fn with_sources(survey: Survey) -> List<Node> {
+// If a new name has bytes, and no write is reported for this long, they may not be a write's.
+const slow_write = 250ms
+
+// Returns the survey's nodes, with what's been worked out about links.
+pub fn worked_out(survey: Survey) -> List<Node> {
   var nodes = copy survey.nodes
+  trace_sources(edit nodes, survey)
+  doubt_unseen_names(edit nodes)
+  doubt_slow_writes(edit nodes, survey.records)
+  order_found_files(edit nodes, survey.records)
+  nodes
+}
+
+// Some programs rename a file by linking it and then removing the old name, which is usually gone
+// before any look. So what was seen of the link is passed on to its likely source.
+fn trace_sources(edit nodes: List<Node>, survey: Survey) {
   for index, record in survey.records {
     :created(id, _) = record.event else continue
     link = survey.nodes[id]
-    if not link.is_hard_link() or link.has_other_names() { continue }
+    if link.has_other_names() or (link.was_opened and not link.is_hard_link()) { continue }
+    if link.first_size() is none { continue }
     later = survey.records[index + 1..].first_items(records_to_search)
     source_id =
       likely_source(nodes, link, later, until_ignored_removal(survey, index + 1)) else continue
 
-    edit source = nodes[source_id]
-    is_guess = source.sighting is none
-    if is_guess { source.sighting = link.sighting }
-    if link.first_size() is some(size) and source.measures.last()?.writes != source.writes {
-      source.measures.push(Measure { writes: source.writes, size })
+    // An empty name that was never opened may as well be a new lock file.
+    if not link.is_hard_link() {
+      nodes[id].may_be_link = true
+      continue
     }
 
-    nodes[id].has_guessed_source = is_guess
+    if nodes[source_id].sighting is none { nodes[id].guessed_source = source_id }
+    edit source = nodes[source_id]
+    if source.measures.last()?.writes != source.writes {
+      is_guess = not source.is_sure_source(link, record.round)
+      source.measures.push(Measure { ..link.measures[0], writes: source.writes, is_guess })
+    }
   }
-
-  nodes
 }
 
 // Counts the records from that one on, until an ignored file is removed.
@@ -37,10 +53,14 @@ fn until_ignored_removal(survey: Survey, first: Size) -> Size {
 }
 
 // Prefers a file that was seen to be the same one, and otherwise takes the first that was never
-// seen. Past `reach` records, an ignored file is the better guess.
+// seen and isn't another link's source. Past `reach` records, an ignored file is the better guess.
 fn likely_source(nodes: [Node], link: Node, later: [Record], reach: Size) -> Id? {
   first_removed(nodes, link, later, node => node.sighting?.identity == link.sighting?.identity)
-    else first_removed(nodes, link, later.first_items(reach), node => node.sighting is none)
+    else first_removed(nodes, link, later.first_items(reach), node => {
+      // One that was opened has bytes only if it was written.
+      could_fit = not node.was_opened or (node.writes > 0) == link.is_hard_link()
+      node.sighting is none and node.measures.is_empty() and could_fit
+    })
 }
 
 // Returns the first file that the records remove, of those older than the link that pass the test.
@@ -52,4 +72,70 @@ fn first_removed(nodes: [Node], link: Node, records: [Record], test: fn(Node) ->
   }
 
   none
+}
+
+// What passes for a new file may be a link from a name that it has, and that no look ever saw.
+fn doubt_unseen_names(edit nodes: List<Node>) {
+  var names_seen = Map<Identity, Int>()
+  for node in nodes {
+    if node.has_other_names() and node.sighting is some(seen) { names_seen[seen.identity] = 0 }
+  }
+
+  for node in nodes {
+    if node.sighting is some(seen) and edit names_seen.get(seen.identity) is some(count) {
+      count += 1
+    }
+  }
+
+  for edit node in nodes {
+    if node.has_other_names() and node.sighting is some(seen) {
+      node.may_be_link = names_seen[seen.identity] < seen.links
+    }
+  }
+}
+
+// It may also be a link whose bytes happen to look like those of a first write that's under way.
+fn doubt_slow_writes(edit nodes: List<Node>, records: [Record]) {
+  var waiting_since = Map<Id, Duration>()
+  for record in records {
+    match record.event {
+      :created(id, _) if (nodes[id].first_size() else 0) > 0 => waiting_since[id] = record.time
+      :written(id) => if waiting_since.swap_remove(id) is some(time)
+          and record.time - time > slow_write {
+        nodes[id].may_be_link = true
+      }
+      else => {}
+    }
+  }
+}
+
+// A file that's found in a folder may have got there at any time before it was watched. If it's the
+// same as one that was made and written meanwhile, it's taken to have come after that.
+fn order_found_files(edit nodes: List<Node>, records: [Record]) {
+  found =
+    Set.of(nodes.filter_map(node => if node.is_found { node.sighting?.identity } else { none }))
+  var makings = Map<Identity, List<Size>>(), first_uses = Map<Id, Size>()
+  for index, record in records {
+    id = record.event.subject()
+    node = nodes[id]
+    identity = node.sighting?.identity else continue
+    if node.kind() is not :file or not found.has(identity) { continue }
+    if node.is_found {
+      _ = first_uses.get_or_insert(id, index)
+    } else if not node.is_hard_link()
+        and record.event is :created(_, _) | :written(_) | :closed(_) {
+      makings.get_or_insert(identity, []).push(index)
+    }
+  }
+
+  for id, edit node in nodes {
+    if not node.is_found or node.kind() is not :file { continue }
+    indexes = makings.get(node.sighting?.identity else continue) else continue
+
+    // It was there by its first look, and by its own first event.
+    first_use = first_uses.get(id) else records.size
+    in_time =
+      indexes.partition_point(at => at < first_use and records[at].round <= node.sighting_round)
+    if indexes[..in_time].last() is some(at) and at >= node.first_record { node.made_after = at }
+  }
 }

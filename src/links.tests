@@ -15,6 +15,7 @@ type Model {
   sizes: Map<Int, Size> = Map(),
   has_folder: Bool = false,
   is_folder_watched: Bool = false,
+  now: Duration = 0s,
   looks: List<Look>? = none,
   notices: List<Notice> = [],
   // The lines that are true, in order. A link has one for each name that its file had.
@@ -84,7 +85,8 @@ fn Model.look(edit self) {
 
 fn Model.round(edit self) {
   @look()
-  expect @survey.advance(@looks.take() else [], replace(edit @notices, [])) is none
+  notices = replace(edit @notices, []).map(notice => Notice { ..notice, time: @now })
+  expect @survey.advance(@looks.take() else [], notices) is none
 }
 
 fn Model.catch_up(edit self) {
@@ -134,6 +136,7 @@ fn Model.perform(edit self, act: Act) {
       path = @choose(choice, true) else return
       if path.ends_with("~") { return }
       @catch_up()
+      @now += 1s
       @write(path, 7)
       @catch_up()
     }
@@ -153,7 +156,7 @@ fn expect_no_unmarked_guess(acts: [Act]) {
       continue
     }
 
-    line = notation.format_step(step)
+    line = notation.format_step(Step { ..step, pause: 0s })
     expect happened.has(line)
     if happened.find(line) is some(at) { happened = happened[at + 1..] }
   }
@@ -163,4 +166,23 @@ test "however files are linked, a creation, link, write or close that has no mar
   acts: List<Act>,
 ) {
   expect_no_unmarked_guess(acts + acts)
+}
+
+test "a file that left isn't given the bytes of a newer one with its inode, without a mark" {
+  expect_no_unmarked_guess([
+    :upload(0, true),
+    :rename(0, 1),
+    :remove(0),
+    :upload(2, each(false, true)),
+  ])
+}
+
+test "a link isn't sure to come from a name that its file was only guessed to have moved to" {
+  made: List<Act> = [:upload(0, false), :append(0), :rename(0, 1), :link(0, 0), :link(0, 0)]
+  expect_no_unmarked_guess(made + [:rename(0, 1), :rename(1, 0)])
+}
+
+test "a write through a link is marked if its file was only guessed to have moved" {
+  lost: List<Act> = [:upload(3, false), :upload(1, true), :rename(1, 1), :remove(1)]
+  expect_no_unmarked_guess(lost + [:upload(3, false), :upload(1, true), :link(2, 0), :append(0)])
 }

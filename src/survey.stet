@@ -18,6 +18,9 @@ import ./layout { Id, Layout, Place }
 // A look can fail because a name is changing, a moment before that event is queued.
 const max_failed_looks = 3
 
+// A write that's under way adds to a file's size in multiples of this, until its last piece.
+const page_bytes = 4096
+
 pub type Kind = folder | file | symlink(target: Text)
 pub data Identity { device: Int, inode: Int }
 
@@ -40,13 +43,26 @@ pub data Look { id: Id, answer: Answer }
 // The time is counted from the start of the recording.
 pub data Notice { time: Duration, change: Change }
 
-// A file's size after that many writes. It's early if the look may have come before some of them.
-pub data Measure { writes: Size, size: Size, is_early: Bool = false }
+// A file's size after that many writes, by a look in that round. It's early if the look may have
+// come before some of them, and a guess if it may have been at another file.
+pub data Measure {
+  writes: Size,
+  size: Size,
+  round: Size,
+  is_early: Bool = false,
+  is_guess: Bool = false,
+}
+
+// A file seemed to leave in one round, after that many writes. In a later one, it was taken to be a
+// file of that size in a new folder.
+pub data Absence { first_round: Size, last_round: Size, writes: Size, size: Size }
 
 // One name's life, through any renames.
 pub data Node {
   is_folder: Bool,
-  // The first record that came after it was made.
+  // Whether it was in its folder before that was watched.
+  is_found: Bool = false,
+  // The first record that came after it was made, or else after its folder was.
   first_record: Size = 0,
   // What the first look showed, and the round that it was in.
   sighting: Sighting? = none,
@@ -60,7 +76,12 @@ pub data Node {
   is_open: Bool = false,
   measures: List<Measure> = [],
   failed_looks: Size = 0,
-  has_guessed_source: Bool = false,
+  absences: List<Absence> = [],
+  // The rest is guessed afterward, in src/links.stet.
+  guessed_source: Id? = none,
+  may_be_link: Bool = false,
+  // The record that a found file comes after, if it doesn't come with its folder.
+  made_after: Size? = none,
 }
 
 // What was gone before any look is taken for a file, unless its events said that it's a folder.
@@ -86,9 +107,24 @@ pub fn Node.has_other_names(self) -> Bool {
   not @is_folder and @sighting is some(seen) and seen.links > 1
 }
 
-// A new name that was never opened, and yet has contents or other names, can only be a hard link.
+// A new name is a hard link if it has other names and was never opened, or had bytes before any
+// write.
 pub fn Node.is_hard_link(self) -> Bool {
-  @kind() is :file and not @was_opened and (@has_other_names() or (@first_size() else 0) > 0)
+  if @kind() is not :file { return false }
+  if @has_other_names() and not @was_opened { return true }
+  size = @first_size() else return false
+
+  // Linux only reports a write once it's over, so a look can see some or all of it before that.
+  may_be_first_write = @writes > 0 and (size % page_bytes == 0 or @measures.get(1)?.size == size)
+  size > 0 and not may_be_first_write
+}
+
+// Whether it's known to have been the same file as a link, as that was made in that round. A name
+// that was found later may not have been there yet, and its inode may have been another file's.
+pub fn Node.is_sure_source(self, link: Node, round: Size) -> Bool {
+  @sighting?.identity == link.sighting?.identity
+    and (not @is_found or @sighting_round < round)
+    and not @absences.any(absence => absence.first_round <= round <= absence.last_round)
 }
 
 // A file arrives when it's moved in from a folder that isn't watched, and leaves in the same way.
@@ -100,6 +136,13 @@ pub type Event =
   | removed(Id)
   | written(Id)
   | closed(Id)
+
+pub fn Event.subject(self) -> Id {
+  match self {
+    :created(id, _) | :arrived(id, _) | :moved(id, _) => id
+    :left(id) | :removed(id) | :written(id) | :closed(id) => id
+  }
+}
 
 // A look came before the records of later rounds, but may have come after those of its own.
 pub data Record { time: Duration, round: Size, event: Event, is_inferred: Bool = false }
@@ -274,7 +317,9 @@ fn Node.measure(edit self, seen: Measure) {
     _ = @measures.pop()
   }
 
-  @measures.push(Measure { writes: @writes, size: seen.size, is_early })
+  measured = @measures.last()?.writes else 0
+  is_guess = @absences.any(absence => measured < absence.writes)
+  @measures.push(Measure { ..seen, writes: @writes, is_early, is_guess })
 }
 
 fn Survey.believe(edit self, id: Id, sighting: Sighting, edit sizes: List<(Id, Measure)>) {
@@ -285,7 +330,7 @@ fn Survey.believe(edit self, id: Id, sighting: Sighting, edit sizes: List<(Id, M
   }
 
   if @nodes[id].kind() is :file and sighting.kind is :file {
-    sizes.push((id, Measure { writes: @nodes[id].writes, size: sighting.size }))
+    sizes.push((id, Measure { writes: @nodes[id].writes, size: sighting.size, round: @rounds }))
   }
 }
 
@@ -301,6 +346,7 @@ fn Survey.find(edit self, place: Place, is_folder: Bool) -> Id {
   proved require not is_ignored(@clutter.patterns, place.name)
 
   id = @add_node(place, is_folder)
+  @nodes[id].is_found = true
   @nodes[id].first_record = @nodes[place.folder].first_record
   @nodes[place.folder].found.push((place.name, id))
   id
@@ -315,6 +361,8 @@ fn Survey.take_back(edit self, entry: Sighting, place: Place) -> Id? {
   if @nodes[id].kind() != entry.kind or record < @nodes[place.folder].first_record { return none }
   _ = @strays.swap_remove(entry.identity)
   @records[record].event = :moved(id, place)
+  (first_round, writes) = (@records[record].round, @nodes[id].writes)
+  @nodes[id].absences.push(Absence { first_round, last_round: @rounds, writes, size: entry.size })
   @layout.put(id, place)
   id
 }

@@ -19,7 +19,7 @@ test "a look at a name that has changed hands is taken again" {
   expect survey.nodes[first].sighting is none and survey.asked_paths() == ["a", "tmp"]
 
   _ = survey.advance([sighted(survey, "a", file(7, 10))], [])
-  expect survey.nodes[first].measures == [Measure { writes: 1, size: 10 }]
+  expect survey.nodes[first].measures == [Measure { writes: 1, size: 10, round: 4 }]
   expect survey.records[2].event == :moved(first, Place { folder: layout.top, name: "a" })
 }
 

@@ -11,8 +11,12 @@ import ./survey { Identity, Kind, Node, Record, Survey }
 // Linux doesn't say how much was written in place, so an overwrite is given this size at most.
 const overwrite_bytes = 4096
 
-// A name that the script has made, and the number of the last survey that knew of it.
-type Item { kind: Kind, identity: Identity? = none, survey: Size = 0 }
+// The round of a look that never came.
+const no_round = Int.max_value()
+
+// A name that the script has made, the number of the last survey that knew of it, and its node
+// there.
+type Item { kind: Kind, identity: Identity? = none, survey: Size = 0, node: Id = layout.top }
 
 // The first items are the scratch folder and the two folders in it.
 const watched: Id = 1
@@ -26,6 +30,8 @@ pub type Transcript {
   items_by_identity: Map<Identity, List<Id>> = Map(),
   // Each file's size so far, by its inode in the script.
   sizes: Map<Int, Size> = Map(),
+  // How many names beyond the first each file has in the script, by its inode, if it was linked.
+  extra_names: Map<Int, Int> = Map(),
   outside_names: Size = 0,
   now: Duration = 0s,
   last_step_time: Duration? = none,
@@ -34,6 +40,8 @@ pub type Transcript {
   round: Size = 0,
   // The last round in which each file's size in the script is a guess, by its inode.
   sizes_guessed_until: Map<Int, Int> = Map(),
+  // The found files that wait to be built, by the record that they come after.
+  postponed: Map<Size, List<(Id, Place)>> = Map(),
   identities_in_survey: Set<Identity> = Set(),
   items_by_node: Map<Id, Id> = Map(),
   writes_by_node: Map<Id, Size> = Map(),
@@ -61,7 +69,7 @@ pub fn Transcript.add(edit self, survey: Survey) {
   claim before Script.add(_, step) { step.origin is not :setup or old @surveys == 0 }
   claim @surveys == old @surveys + 1
 
-  nodes = links.with_sources(survey)
+  nodes = links.worked_out(survey)
   @surveys += 1
   @now = survey.start
   @round = 0
@@ -78,7 +86,15 @@ pub fn Transcript.add(edit self, survey: Survey) {
     }
 
     @follow(nodes, record)
+    @build_postponed(nodes, index)
   }
+}
+
+fn Transcript.build_postponed(edit self, nodes: [Node], record: Size) {
+  claim all_are_marked(old @script.steps, @script.steps)
+
+  waiting = @postponed.swap_remove(record) else return
+  for (id, place) in waiting { @build(nodes, id, place, :inferred) }
 }
 
 fn Transcript.follow(edit self, nodes: [Node], record: Record) {
@@ -96,7 +112,12 @@ fn Transcript.follow(edit self, nodes: [Node], record: Record) {
       @build(nodes, node, @new_outside_place(), :inferred)
       @rename(@items_by_node[node], @translate(place), origin)
     }
-    :moved(node, place) => @rename(@items_by_node[node], @translate(place), origin)
+    :moved(node, place) => {
+      @rename(@items_by_node[node], @translate(place), origin)
+      if nodes[node].absences.first_where(each => each.first_round == @round) is some(absence) {
+        @doubt_size(node, absence.size, absence.last_round)
+      }
+    }
     :left(node) => {
       @rename(@items_by_node[node], @new_outside_place(), origin)
       @layout.take_out(@items_by_node[node])
@@ -113,19 +134,37 @@ fn Transcript.follow(edit self, nodes: [Node], record: Record) {
 // Linux reports a new file, a hard link and a symbolic link in the same way.
 fn Transcript.create(edit self, nodes: [Node], id: Id, place: Place, origin: Origin) {
   node = nodes[id]
-  if not node.is_folder and @twin_of(node) is some(twin) {
-    @link(twin, id, place, if node.has_guessed_source { :inferred } else { origin })
+  var is_guess = true
+  if not node.is_folder and (@twin_of(node) else @guessed_source_of(node)) is some(source) {
+    is_guess = not @is_sure_source(nodes, source, node)
+    @link(source, node, id, place, if is_guess { :inferred } else { origin })
   } else if node.is_hard_link() {
     @build(nodes, id, @new_outside_place(), :inferred)
     source = @items_by_node[id]
-    @link(source, id, place, :inferred)
+    @link(source, node, id, place, :inferred)
     @layout.take_out(source)
   } else {
     is_known =
       node.is_folder or (node.sighting.map(seen => not seen.is_special) else node.was_opened)
-    @make(node, id, place, if is_known { origin } else { :inferred })
+    is_guess = node.may_be_link
+    @make(node, id, place, if is_known and not is_guess { origin } else { :inferred })
     @fill_folder(nodes, id, :inferred)
   }
+
+  if is_guess { @doubt_size(id, node.starting_size(), node.sighting_round) }
+}
+
+// The script may know the guess to be wrong, from an earlier survey.
+fn Transcript.guessed_source_of(self, link: Node) -> Id? {
+  source = @items_by_node[try link.guessed_source]
+  if @items[source].could_be(link) { source } else { none }
+}
+
+// If the file has several names, no event says which of them was linked.
+fn Transcript.is_sure_source(self, nodes: [Node], source: Id, link: Node) -> Bool {
+  not @is_left_over(source)
+    and nodes[@items[source].node].is_sure_source(link, @round)
+    and (@extra_names.get(@inode(@path(source))) else 0) == 0
 }
 
 // Builds something that no event saw being made.
@@ -137,7 +176,7 @@ fn Transcript.build(edit self, nodes: [Node], id: Id, place: Place, origin: Orig
   node = nodes[id]
   if not @adopt(node, id, place) { @make_whole(node, id, place, origin) }
   @fill_folder(nodes, id, origin)
-  @doubt_size(node, id)
+  @doubt_size(id, node.starting_size(), node.sighting_round)
 }
 
 fn Transcript.make_whole(edit self, node: Node, id: Id, place: Place, origin: Origin) {
@@ -147,7 +186,7 @@ fn Transcript.make_whole(edit self, node: Node, id: Id, place: Place, origin: Or
 
   if node.has_other_names() and @twin_of(node) is some(twin) {
     if @is_left_over(twin) { @match_size(twin, node) }
-    return @link(twin, id, place, origin)
+    return @link(twin, node, id, place, origin)
   }
 
   @make(node, id, place, origin)
@@ -159,10 +198,13 @@ fn Transcript.make_whole(edit self, node: Node, id: Id, place: Place, origin: Or
   if origin is :setup or not node.was_opened { @emit(:close(path), origin) }
 }
 
-// No event says how large a file was as it came into view, so that's a guess until its first look.
-fn Transcript.doubt_size(edit self, node: Node, id: Id) {
-  if node.kind() is not :file { return }
-  @sizes_guessed_until[@inode(@path(@items_by_node[id]))] = node.sighting_round
+// No event says how large a file was as it came into view. So that's a guess until the round of the
+// look that gave this size, or for longer if the script has taken it for a file of another size.
+fn Transcript.doubt_size(edit self, id: Id, size: Size?, round: Size) {
+  item = @items_by_node[id]
+  if @items[item].kind is not :file { return }
+  path = @path(item)
+  @sizes_guessed_until[@inode(path)] = if size == @size(path) { round } else { no_round }
 }
 
 fn Transcript.fill_folder(edit self, nodes: [Node], id: Id, origin: Origin) {
@@ -171,7 +213,17 @@ fn Transcript.fill_folder(edit self, nodes: [Node], id: Id, origin: Origin) {
   claim before Script.add(_, step) { step.origin is :inferred or step.origin == origin }
 
   folder = @items_by_node[id]
-  for (name, child) in nodes[id].found { @build(nodes, child, Place { folder, name }, origin) }
+  for (name, child) in nodes[id].found {
+    place = Place { folder, name }
+
+    // A file that an earlier survey knew isn't new.
+    if nodes[child].made_after is some(record)
+        and not (@twin_of(nodes[child]) is some(twin) and @is_left_over(twin)) {
+      @postponed.get_or_insert(record, []).push((child, place))
+    } else {
+      @build(nodes, child, place, origin)
+    }
+  }
 }
 
 // Returns an item that exists now, and was seen to be the same file.
@@ -198,15 +250,15 @@ fn Transcript.make(edit self, node: Node, id: Id, place: Place, origin: Origin) 
   @add_item(node.kind(), node.sighting?.identity, id, place)
 }
 
-fn Transcript.link(edit self, source: Id, node: Id, place: Place, origin: Origin) {
+fn Transcript.link(edit self, source: Id, node: Node, id: Id, place: Place, origin: Origin) {
   @emit(:link(@path(source), @path_of(place)), origin)
-  @add_item(@items[source].kind, @items[source].identity, node, place)
+  @add_item(node.kind(), node.sighting?.identity, id, place)
 }
 
 fn Transcript.add_item(edit self, take kind: Kind, identity: Identity?, node: Id, place: Place) {
   item = @layout.add()
   @layout.put(item, place)
-  @items.push(Item { kind, survey: @surveys })
+  @items.push(Item { kind, survey: @surveys, node })
   @items_by_node[node] = item
   if identity is some(known) { @identify(item, known) }
 }
@@ -223,8 +275,11 @@ fn Transcript.write(edit self, node: Node, id: Id, origin: Origin) {
   number = @writes_by_node[id]
   if @items[@items_by_node[id]].kind is not :file { return }
   path = @path(@items_by_node[id])
-  measure = node.measures.get(node.measures.partition_point(each => each.writes < number))
-    else return @emit(:append(path, 1), :inferred)
+  inode = @inode(path)
+  measure = node.measures.get(node.measures.partition_point(each => each.writes < number)) else {
+    @sizes_guessed_until[inode] = no_round
+    return @emit(:append(path, 1), :inferred)
+  }
 
   size = @size(path)
   writes_left = measure.writes - number + 1
@@ -236,8 +291,11 @@ fn Transcript.write(edit self, node: Node, id: Id, origin: Origin) {
     :truncate(path, if writes_left == 1 { measure.size } else { 0 })
   }
 
-  is_guess = @sizes_guessed_until.get(@inode(path)) is some(round) and @round <= round
+  is_guess = measure.is_guess or @round <= (@sizes_guessed_until.get(inode) else 0)
   @emit(action, if is_guess { :inferred } else { origin })
+
+  // The look may also have seen later writes of its round, through another name.
+  if writes_left == 1 { @sizes_guessed_until[inode] = measure.round }
 }
 
 fn Transcript.rename(edit self, item: Id, to: Place, origin: Origin) {
@@ -277,6 +335,7 @@ fn Transcript.emit(edit self, action: Action, origin: Origin) {
     @last_step_time = @now
   }
 
+  @count_names(action)
   if @script.add(Step { action, origin, pause }) is some(refusal) {
     panic("the layout matches the script, but a step was refused as {refusal}")
   }
@@ -284,6 +343,18 @@ fn Transcript.emit(edit self, action: Action, origin: Origin) {
   match action {
     :append(path, size) => @sizes[@inode(path)] = @size(path) + size
     :truncate(path, size) => @sizes[@inode(path)] = size
+    else => {}
+  }
+}
+
+// Takes an action that's about to be added.
+fn Transcript.count_names(edit self, action: Action) {
+  match action {
+    :link(from, _) => @extra_names.increment(@inode(from))
+    :remove(lost) | :rename(_, lost) => {
+      entry = @script.at(lost) else return
+      if edit @extra_names.get(entry.inode) is some(count) { count -= 1 }
+    }
     else => {}
   }
 }

@@ -138,7 +138,7 @@ test "a link whose source was gone before any look is inferred" {
   ]
 
   expect lines_after([], upload, [("a", file(7, 90))])
-    == ["create tmp", "append tmp 90", "close tmp", "inferred link tmp a", "remove tmp"]
+    == ["create tmp", "inferred append tmp 90", "close tmp", "inferred link tmp a", "remove tmp"]
   expect lines_after([("tmp", file(7, 40))], upload[1..], [("a", file(7, 90))])
     == ["append tmp 50", "close tmp", "link tmp a", "remove tmp"]
 }
@@ -191,6 +191,76 @@ test "a guess about one lock doesn't make it a link to another, whose inode the 
   )
   _ = survey.advance([sighted(survey, "0.pdf", file(7, 2000))], [])
   expect lines_of([survey]).filter(line => line.contains("link")) == ["inferred link 0.lock 0.pdf"]
+}
+
+// Returns the steps for a new name that has one size when it's seen, and another after a write.
+fn lines_of_late_write(first: Size, delay: Duration, second: Size) -> List<Text> {
+  var survey = started_with([])
+  _ = survey.advance([], [on_file(:created, "a")])
+  _ = survey.advance([sighted(survey, "a", file(7, first))], [])
+  _ = survey.advance([], [Notice { ..on_file(:written, "a"), time: delay }])
+  _ = survey.advance([sighted(survey, "a", file(7, second))], [])
+  lines_of([survey])
+}
+
+test "a new name that has bytes before its first write is a link, unless that write was under way" {
+  expect lines_of_late_write(2000, 1ms, 2005) == [
+    "inferred create ../outside/1",
+    "inferred append ../outside/1 2000",
+    "inferred link ../outside/1 a",
+    "+1ms append a 5",
+  ]
+
+  seen = each(8192, 9000)
+  expect lines_of_late_write(seen, 250ms, 9000) == ["create a", "+250ms append a 9000"]
+  expect lines_of_late_write(seen, 251ms, 9000)
+    == ["inferred create a", "+251ms inferred append a 9000"]
+}
+
+test "a new file is a guess if it has a name that was never seen, or may be an empty file's link" {
+  expect lines_after([], uploaded("a"), [("a", file(7, 90, 2))])
+    == ["inferred create a", "inferred append a 90", "close a"]
+
+  made = [on_file(:created, "tmp"), on_file(:closed_after_write, "tmp"), on_file(:created, "a")]
+  expect lines_after([], made + [on_file(:removed, "tmp")], [("a", file(7))])
+    == ["create tmp", "close tmp", "inferred create a", "remove tmp"]
+}
+
+test "an empty lock isn't taken for the source of a link that has bytes" {
+  lock = [on_file(:created, "lock"), on_file(:closed_after_write, "lock")]
+  rest = [on_file(:created, "a"), on_file(:removed, "lock"), on_file(:removed, "tmp")]
+  expect lines_after([], lock + uploaded("tmp") + rest, [("a", file(7, 90))])
+    .has("inferred link tmp a")
+}
+
+test "a link is a guess only while its file has several names to choose from" {
+  before: List<(Text, Sighting)> = [("a", file(7, 5))]
+  (first, second) = (on_file(:created, "b"), on_file(:created, "c"))
+  expect lines_after(before, [first, second], [("b", file(7, 5, 3)), ("c", file(7, 5, 3))])
+    == ["link a b", "inferred link b c"]
+
+  after: List<(Str, Sighting)> = [("b", file(7, 5, 2)), ("c", file(7, 5, 2))]
+  expect lines_after(before, [first, on_file(:removed, "a"), second], after)
+    == ["link a b", "remove a", "link b c"]
+}
+
+test "a write through a new link is a guess only if its bytes may have gone to the other name" {
+  after: List<(Str, Sighting)> = [("b", file(7, 95, 2))]
+  expect lines_after([("a", file(7, 90))], uploaded("b"), after)
+    == ["link a b", "append b 5", "close b"]
+  expect lines_after([], uploaded("a") + uploaded("b"), after + [("a", file(7, 95, 2))])[3..]
+    == ["link a b", "inferred overwrite b 95", "close b"]
+}
+
+test "a link from a file that was found in a new folder is a guess, unless it came after the look" {
+  var survey = started_with([])
+  (link, is_late) = ([on_file(:created, "b")], each(false, true))
+  _ = survey.advance([], [on_folder(:created, "d")])
+  looks = [listed(survey, "d", 2, [("a", file(7, 5, 2))])]
+  _ = survey.advance(looks, if is_late { [] } else { link })
+  _ = survey.advance([], if is_late { link } else { [] })
+  _ = survey.advance([sighted(survey, "b", file(7, 5, 2))], [])
+  expect lines_of([survey])[4..] == [if is_late { "link d/a b" } else { "inferred link d/a b" }]
 }
 
 test "a link's source is never a file that was made after it" {
