@@ -40,6 +40,9 @@ expect_text err "the check can't be run"
 expect_clean
 expect_exit 2 replay --check 'kill -9 $$'
 expect_text err 'killed by signal 9'
+echo 'echo lost a form; kill -9 $$' > check.sh
+expect_exit 2 replay --check 'sh check.sh'
+expect_text err 'killed by signal 9'
 expect_exit 2 replay --check 'sleep 60' --timeout 2s
 expect_text err "the check didn't end within 2s"
 expect_clean

@@ -27,6 +27,17 @@ expect_exit 2 "$PROGRAM" shrink long --watcher "$watcher" $options --check false
 expect_text err 'with no steps at all'
 test ! -s out
 
+# The check's shell outlives a script that's killed, and exits with 128 more than the signal.
+printf 'create a\ncreate b\ncreate c\n' > three
+echo 'if test -e "$STORM_FOLDER/a"; then echo lost a form; kill -TERM $$; fi' > check.sh
+expect_exit 2 "$PROGRAM" shrink three --watcher "$watcher" $options --check 'sh check.sh' \
+  --expect 'lost a form'
+expect_text err killed
+test ! -s out
+expect_exit 0 "$PROGRAM" shrink three --watcher "$watcher" $options \
+  --check 'if test -e "$STORM_FOLDER/b"; then exit 193; fi'
+test "$(cat out)" = 'create b'
+
 # This watcher can't start without a folder that the setup makes.
 printf 'setup mkdir in\ncreate in/a\ncreate in/b\ncreate in/c\n' > needy
 expect_exit 0 "$PROGRAM" shrink needy --watcher "cd \"\$STORM_FOLDER/in\" || exit; $watcher" $options \
