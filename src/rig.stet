@@ -38,6 +38,12 @@ const kept_bytes = shown_bytes + 1
 // As much as a pipe holds.
 const piece_bytes = 1 << 16
 
+// Whether a shell's exit code can only be the check's own. A shell exits with 126 or 127 if it
+// can't run a command, and with 128 more than the signal, of which Linux has 64, if one is killed.
+spec fn is_an_answer(code: Int) -> Bool {
+  code != 126 and code != 127 and not (1 <= code - 128 <= 64)
+}
+
 // Whether a verdict comes from one replay of that very script.
 spec fn is_from_one_replay(verdict: Outcome, script: Script) -> Bool {
   Rig.replay_in.calls.size == 1
@@ -48,7 +54,10 @@ spec fn is_from_one_replay(verdict: Outcome, script: Script) -> Bool {
 
 pub Rig is Bench {
   fn replay(self, script: Script) -> Bench.replay {
-    claim if result is :checked(verdict) { is_from_one_replay(verdict, script) }
+    claim if result is :checked(verdict) {
+      is_from_one_replay(verdict, script) and is_an_answer(verdict.code)
+    }
+
     claim before Rig.replay_in(rig, _, _) { identical(rig, self) }
 
     :checked(io.with_temp_folder(scratch => @replay_in(scratch, script)) catch e {
@@ -58,7 +67,9 @@ pub Rig is Bench {
 
   fn replay_control(self, script: Script) -> Bench.replay_control {
     claim (result is :no_control) == (@control is none)
-    claim if result is :checked(verdict) { is_from_one_replay(verdict, script) }
+    claim if result is :checked(verdict) {
+      is_from_one_replay(verdict, script) and is_an_answer(verdict.code)
+    }
 
     // Only the watcher differs.
     claim before Rig.replay_in(rig, _, _) {
@@ -175,14 +186,10 @@ fn Rig.wait_until_ready(self, watcher: exec.Child, log: Path) {
 // How a check ended, and the last lines that it printed.
 data Ending { status: exec.StopResult, lines: List<Text>, lacks_text: Bool = false }
 
-// Only an answer from the check counts as a pass or a failure. The shell exits with 126 or 127 if
-// it can't run a command.
+// Only an answer from the check counts as a pass or a failure.
 fn Rig.run_check(self, scratch: Path) -> Outcome {
   claim if succeeds {
-    last exec.wait_for_end returned :exited(code)
-      and result.code == code
-      and code != 126
-      and code != 127
+    last exec.wait_for_end returned :exited(code) and result.code == code and is_an_answer(code)
   }
 
   // Unless a text is expected, none is lacking. If one is, a search has to have found it.

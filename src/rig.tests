@@ -74,10 +74,24 @@ test "a check may take until --timeout, which is a minute unless it's given" {
   )
 }
 
-test "any exit code but 0 is a failure, unless it says that the check can't be run" {
-  (code, exit_code) = each((0, 0), (1, 1), (125, 1), (126, 2), (127, 2), (128, 1), (255, 1))
-  with_commands(quiet_watcher, exec.Script { code }, () => {
-    expect run_command("replay {commands}").exit_code == exit_code
+test "any exit code but 0 is a failure, unless it says that the check can't be run or was killed" {
+  (code, exit_code) = each(
+    (0, 0),
+    (1, 1),
+    (125, 1),
+    (126, 2),
+    (127, 2),
+    (128, 1),
+    (129, 2),
+    (137, 2),
+    (192, 2),
+    (193, 1),
+    (255, 1),
+  )
+  with_commands(quiet_watcher, exec.Script { code, steps: [:stdout("lost")] }, () => {
+    replayed = run_command("replay {commands} {each("", "--expect lost")}")
+    expect replayed.exit_code == exit_code
+    expect replayed.stderr.contains("killed") == (exit_code == 2 and code > 127)
   })
 }
 
@@ -216,6 +230,7 @@ test "trouble in the control's replay is no pass, and says whose it is" {
   (control, check, message) = each(
     (exec.Script {}, slow_check, "the watcher ended before the first step"),
     (quiet_watcher, exec.Script { code: 127 }, "the check can't be run"),
+    (quiet_watcher, exec.Script { code: 137 }, "the check was killed by signal 9 (exit code 137)"),
     (quiet_watcher, quiet_watcher, "the check didn't end within 5s"),
   )
   with_commands(quiet_watcher, check, () => {
