@@ -27,6 +27,7 @@
 12. No step acts on a path in the recorded folder that has an ignored name in it.
 13. A step that rests on a guess about a link, or about a file's first size, is marked. README.md
     says which cases can't be told from a new file.
+14. A killed check is never the failure.
 
 ## Other rules
 - The failure is the check's exit code, narrowed by `--expect` and `--control`. A shorter script
@@ -92,7 +93,7 @@
   The check decides, and a failure's report says what was blocked. It's the same if the watcher dies
   after the steps have begun.
 - These are trouble, and never count as the failure: a watcher that ends before the first step, and
-  a check that times out, is killed, or exits with 126 or 127.
+  a check that times out, is killed, or exits with 126, 127 or 129 to 192.
 - `shrink` passes over a shorter script that has trouble, and says so. It only stops if the shortest
   so far then has trouble too, under the watcher or, once that has failed, under the control.
 - After the check, the watcher gets SIGTERM, and SIGKILL a second later. The next replay waits for

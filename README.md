@@ -37,6 +37,10 @@ files in `$STORM_STATE`.
 - The check passes by exiting with 0. Have it compare the watcher's work with the folder, and not
   with a fixed list, since shrinking changes what's in the folder. With `--control`, it may do
   either.
+- A check that's killed gives no verdict, which is trouble. A shell reports that by an exit code from
+  129 to 192, so those always mean killed, under the control too. Don't use them for failures, as
+  `exit $lost_count` could. If your check hides a kill behind another code, as a pipeline or
+  `|| exit 1` does, that code counts.
 
 ## Leaving clutter out
 Swap files, logs and caches can be most of a recording, and they slow every replay. Give `record`
@@ -162,8 +166,8 @@ in a new folder, or after an overflow.
   otherwise, even if that came in pieces.
 - A replay attempts each step once, in order. It waits for the watcher's start before the steps that
   follow the setup, and waits to settle between the last step and the check. The verdict is the
-  exit code of the shell that ran the check. So a check that's killed can count as a failure, if
-  that shell lives on and exits with a code such as 137.
+  exit code of the shell that ran the check. There's none if that shell is killed, or exits with
+  126, 127 or 129 to 192.
 - A recording has no more unmarked creations, writes, closes, renames or removals than Linux
   reported of each. That's only a count, in which a link is a creation like any other, and an append
   is a write like any other. It doesn't show that an unmarked step is what really happened.

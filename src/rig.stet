@@ -206,6 +206,8 @@ fn Rig.run_check(self, scratch: Path) -> Outcome {
 
   match status {
     :exited(126 | 127) => fail trouble("the check can't be run", lines)
+    :exited(code) if 129 <= code <= 192 =>
+      fail trouble("the check was killed by signal {code - 128} (exit code {code})", lines)
     :exited(code) => Outcome { code, lacks_text, report: labeled("check", lines) }
     :killed(signal) => fail trouble("the check was killed by signal {signal}", lines)
     :timed_out => fail trouble("the check didn't end within {@timeout}", lines)
