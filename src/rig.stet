@@ -92,6 +92,11 @@ fn Rig.replay_in(self, scratch: Path, script: Script) -> Outcome {
     after Player.play(_, _) returned _ { sleep(@settle) returned _ }
   }
 
+  // However the replay ends, the watcher is asked to stop, and has a second to do so.
+  claim after start(_, _, _, _) returned _ {
+    any exec.stop(_, signal, time) returned _ { signal is :term and time >= 1s }
+  }
+
   // The outcome is what the check said after all of the script was played.
   claim before Rig.run_check(_, _) {
     any Player.play(_, setup) returned _ {

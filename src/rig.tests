@@ -116,6 +116,33 @@ test "the watcher is asked to stop, and is killed a second later if it doesn't" 
   })
 }
 
+test "after trouble or a signal too, a watcher or a control has a second to stop" {
+  stubborn = exec.Script { ..quiet_watcher, ignores_signals: true }
+  (check, options, end) = each(
+    (quiet_watcher, "--timeout 5s", 8s),
+    (exec.Script { code: each(127, 137) }, "", 3s),
+    (slow_check, "--ready never --timeout 5s", 5s),
+  )
+
+  (is_control, is_interrupted) = (each(false, true), each(false, true))
+  if is_control and options.contains("--ready") { return }
+  with_commands(if is_control { quiet_watcher } else { stubborn }, check, () => {
+    Exec.register("sh", stubborn, ["trusted"])
+    if is_control { Exec.register_once("sh", exec.Script { code: 1 }, ["check"]) }
+    storm = start_command("replay {commands} --control trusted {options}")
+    _ = time_until(() => Exec.calls.size == if is_control { 3 } else { 1 })
+    earlier = Exec.signals.size
+    if is_interrupted {
+      _ = tasks.sleep(1s)
+      storm.signal(:int)
+    }
+
+    expect time_until(() => Exec.signals[earlier..].has(:term))
+      == if is_interrupted { 0s } else { end }
+    expect time_until(() => storm.exit_code() is not none) == 1s
+  })
+}
+
 test "a report has the end of what the check printed" {
   check = exec.Script { code: 1, steps: [:stdout("first\n{"x".repeat(5000)}\nlast\n")] }
   with_commands(quiet_watcher, check, () => {
