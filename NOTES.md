@@ -28,6 +28,7 @@
 13. A step that rests on a guess about a link, or about a file's first size, is marked. README.md
     says which cases can't be told from a new file.
 14. A killed check is never the failure.
+15. Short of a second Ctrl-C, every watcher that storm stops gets its chance to clean up.
 
 ## Other rules
 - The failure is the check's exit code, narrowed by `--expect` and `--control`. A shorter script
@@ -96,10 +97,15 @@
   a check that times out, is killed, or exits with 126, 127 or 129 to 192.
 - `shrink` passes over a shorter script that has trouble, and says so. It only stops if the shortest
   so far then has trouble too, under the watcher or, once that has failed, under the control.
-- After the check, the watcher gets SIGTERM, and SIGKILL a second later. The next replay waits for
-  it to end. But Stet gives up on a killed process after about a second, so one that's stuck on a
-  disk, or is freeing tens of gigabytes, may still hold its port then.
+- However a replay ends, the watcher or the control gets SIGTERM, and SIGKILL a second later. Its
+  scratch folder stays until then, and the next replay waits for it to end. But Stet gives up on a
+  killed process after about a second, so one that's stuck on a disk, or is freeing tens of
+  gigabytes, may still hold its port then.
+- A watcher has ended once its shell has. What that left running then gets the same two signals.
+- If storm itself dies at once, as by SIGKILL, SIGQUIT or a second Ctrl-C, the watcher is killed at
+  once too. So is a check that times out or is interrupted.
 - If `shrink` is stopped before it has removed a step, it prints no script.
 - `shrink` refuses a check that shows the failure with no steps at all. It may fail in another way.
-- A second Ctrl-C ends the program at once, even if it hasn't given its script yet.
+- A second Ctrl-C ends the program at once, even if it hasn't given its script yet. Two that come
+  within 200 ms count as one.
 - A script that can't be saved to `-o` is printed instead.

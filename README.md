@@ -37,6 +37,8 @@ files in `$STORM_STATE`.
 - The check passes by exiting with 0. Have it compare the watcher's work with the folder, and not
   with a fixed list, since shrinking changes what's in the folder. With `--control`, it may do
   either.
+- However a replay ends, the watcher gets SIGTERM, and a second to clean up before SIGKILL. A second
+  Ctrl-C doesn't wait for that.
 - A check that's killed gives no verdict, which is trouble. A shell reports that by an exit code from
   129 to 192, so those always mean killed, under the control too. Don't use them for failures, as
   `exit $lost_count` could. If your check hides a kill behind another code, as a pipeline or
@@ -168,6 +170,9 @@ in a new folder, or after an overflow.
   follow the setup, and waits to settle between the last step and the check. The verdict is the
   exit code of the shell that ran the check. There's none if that shell is killed, or exits with
   126, 127 or 129 to 192.
+- Once a watcher or a control has started, its replay doesn't return, even in trouble or after
+  Ctrl-C, without the call that sends SIGTERM and allows a second. That the signal arrives, and
+  reaches what the watcher's shell left running, is only tested.
 - A recording has no more unmarked creations, writes, closes, renames or removals than Linux
   reported of each. That's only a count, in which a link is a creation like any other, and an append
   is a write like any other. It doesn't show that an unmarked step is what really happened.

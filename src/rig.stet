@@ -4,12 +4,13 @@ import exec
 import io
 import net
 import tasks
+import unix
 import ./messages { Interrupted, Trouble }
 import ./notation
 import ./player { Player }
 import ./script { Script }
 import ./search { Search }
-import ./steps
+import ./steps { Step }
 import ./trials { Bench, Outcome }
 
 // When the steps may begin: after some time, or once the watcher has printed some text.
@@ -93,7 +94,7 @@ fn Rig.replay_in(self, scratch: Path, script: Script) -> Outcome {
   }
 
   // However the replay ends, the watcher is asked to stop, and has a second to do so.
-  claim after start(_, _, _, _) returned _ {
+  claim after start(_, _, _, _, _) returned _ {
     any exec.stop(_, signal, time) returned _ { signal is :term and time >= 1s }
   }
 
@@ -127,32 +128,64 @@ fn Rig.replay_in(self, scratch: Path, script: Script) -> Outcome {
   io.make_folders("{scratch}/state", durable: false)
 
   watcher_log: Path = "{scratch}/watcher.log"
-  watcher = start(@watcher, scratch, :file(watcher_log, :append), :same_as_output)
-  @wait_until_ready(watcher, watcher_log)
-  player.play(script.steps[setup_size..])
-  sleep(@settle)
+  watcher = start(@watcher, scratch, :file(watcher_log, :append), :same_as_output, :after(grace))
+  outcome = {
+    @wait_until_ready(watcher, watcher_log)
+    player.play(script.steps[setup_size..])
+    sleep(@settle)
+    checked = @run_check(scratch)
+    Outcome { ..checked, report: checked.report + report_on(watcher, watcher_log, player.blocked) }
+  } catch e {
+    stop(watcher)
+    fail e
+  }
 
-  checked = @run_check(scratch)
-  var report = checked.report + labeled("watcher", end_of(watcher_log))
-  if Exec.has_ended(watcher) { report.push("the watcher had ended before the check did") }
-  if player.blocked.first() is some(step) {
+  stop(watcher)
+  outcome
+}
+
+fn report_on(watcher: exec.Child, log: Path, blocked: [Step]) -> List<Text> {
+  var report = labeled("watcher", end_of(log))
+  if has_ended(watcher) { report.push("the watcher had ended before the check did") }
+  if blocked.first() is some(step) {
     report.push(
       "the watcher changed the folder, which blocked "
-        + "{player.blocked.size.with_noun("step", "steps")}, from: {notation.format_step(step)}"
+        + "{blocked.size.with_noun("step", "steps")}, from: {notation.format_step(step)}"
     )
   }
 
-  _ = exec.stop(watcher, :term, grace)
-  Outcome { ..checked, report }
+  report
 }
 
-// Starts a shell line. Whatever it starts in turn is killed along with it.
-fn start(line: cli.Setting, scratch: Path, output: exec.Stdio, error: exec.Stdio) -> exec.Child {
+// A watcher has ended once its shell has, even while what that left behind is cleaning up.
+fn has_ended(watcher: exec.Child) -> Bool {
+  Exec.has_ended(watcher) or Machine.process(Exec.pid(watcher)) is :failed(:missing)
+}
+
+// This works after a signal too.
+fn stop(watcher: exec.Child) {
+  // What a shell leaves behind has had its SIGTERM, and a second could cut its cleaning up short.
+  if has_ended(watcher) {
+    _ = tasks.uncanceled(grace, () => exec.wait_for_end(watcher))
+  }
+
+  _ = exec.stop(watcher, :term, grace)
+}
+
+// Starts a shell line. Whatever it starts in turn is killed along with it, as `ends_group` says.
+fn start(
+  line: cli.Setting,
+  scratch: Path,
+  output: exec.Stdio,
+  error: exec.Stdio,
+  ends_group: exec.GroupEnding = :at_once,
+) -> exec.Child {
   top = io.real_path(scratch)
   options = exec.Start {
     output,
     error,
     group: :tree(0s),
+    ends_group,
     env: [
       exec.Variable { name: "STORM_FOLDER", value: "{top}/{steps.watched}" },
       exec.Variable { name: "STORM_STATE", value: "{top}/state" },
@@ -173,7 +206,7 @@ fn Rig.wait_until_ready(self, watcher: exec.Child, log: Path) {
     :after(time) => sleep(time)
     :printed(text) => {
       deadline = Clock.monotonic() + @timeout
-      while not Exec.has_ended(watcher) and not io.read(log).contains(text) {
+      while not has_ended(watcher) and not io.read(log).contains(text) {
         if Clock.monotonic() >= deadline {
           fail trouble("the watcher didn't print \"{text}\" within {@timeout}", end_of(log))
         }
@@ -183,7 +216,7 @@ fn Rig.wait_until_ready(self, watcher: exec.Child, log: Path) {
     }
   }
 
-  if Exec.has_ended(watcher) {
+  if has_ended(watcher) {
     fail trouble("the watcher ended before the first step", end_of(log))
   }
 }
