@@ -136,6 +136,22 @@ def test_a_link_into_the_folder_leads_into_the_copy():
     assert recorded.stdout == "setup mkdir d\nsetup symlink ../form d/link\n", recorded
 
 
+def test_a_link_through_the_given_path_leads_into_the_copy():
+    here = os.fsdecode(b"h\xe9re")
+    os.makedirs(f"{here}/in/d")
+    os.symlink("in", f"{here}/alias")
+    alias = os.path.realpath(here) + "/alias"
+    os.symlink(f"{alias}/f", f"{here}/in/l")
+    os.symlink(f"{alias}/f", f"{here}/in/d/m")
+    os.symlink("/no/alias/f", f"{here}/in/n")
+    for given in ["alias", "./alias/", f"../{here}/alias", alias]:
+        recorded = subprocess.run(
+            [PROGRAM, "record", given, "--for", "1ms"], cwd=here, capture_output=True, check=True)
+        assert recorded.stdout.decode().splitlines() == [
+            "setup mkdir d", "setup symlink ../f d/m", "setup symlink f l",
+            "setup symlink /no/alias/f n"], recorded
+
+
 def test_a_path_too_long_for_one_call():
     name = "d" * 255
     os.makedirs("/".join(["long"] + [name] * 15))
