@@ -91,6 +91,37 @@ test "a link to a place inside the folder is made relative, and others keep thei
     == ["setup mkdir d", "setup symlink ../form d/inside", "setup symlink /here/form d/outside"]
 }
 
+// The current folder is /here. Both alias and other lead to the recorded one, and site to /here.
+test "however it's spelled, a target is made relative if it goes through the real or the given path" {
+  var player = new_player("live")
+  for name in ["alias", "other"] { file_details.make_symlink("live/watched", "./{name}") }
+  file_details.make_symlink(".", "site")
+  name = each("alias", "site/live/watched", "site/alias")
+  given =
+    each("", "./", "/here/", "../here/", "../../here/", "//here/") + name + each("", "/", "/.")
+  inside: List<Text> = [
+    "/here/{name}",
+    "/here/live/watched",
+    "/here/./{name}/",
+    "//here//{name}",
+    "/here/../here/{name}",
+  ]
+  apart: List<Text> = [
+    "/here/other",
+    "/here/{name}2",
+    "/no/here/{name}",
+    "/{name}",
+    "here/{name}",
+    "/here/site/../{name}",
+  ]
+  folder = each(inside + apart)
+  player.play(notation.parse("mkdir d\nsymlink {folder}/f d/link").steps)
+
+  target = if inside.has(folder) { "../f" } else { "{folder}/f" }
+  expect notation.format(Recorder.start(system.any_path(given)).into_script())
+    == "setup mkdir d\nsetup symlink {target} d/link\n"
+}
+
 test "a recording that meets a contradiction goes on, and infers what it missed" {
   io.make_folders("up")
   var recorder = Recorder.start("up")
