@@ -84,7 +84,8 @@
   the folder, or inside an ignored one, those steps may only come at the end.
 - A pipe, a socket or a device is recorded as an empty file.
 - A symbolic link keeps its target, even one that leads out of the folder. But an absolute target
-  inside the recorded folder is made relative, so that it leads to the scratch copy.
+  through the recorded folder's real or given path is made relative, so that it leads to the scratch
+  copy.
 - If part of the folder can't be watched, the rest is recorded. If the folder itself is removed or
   moved, or its path leads to another, the recording ends. Either way the script is given, and the
   exit code is 2.

@@ -109,13 +109,20 @@ Sizes are in bytes, and the contents are filler. A file stays open from `create`
 `close`, or the end of the script. ../outside isn't watched, so a rename from or to it is a move
 into or out of the folder. A space, a % or an odd byte in a name is written as %XX.
 
-A symbolic link with an absolute target inside the recorded folder is made relative. So in a replay,
-it dangles if it's renamed to another depth, until inferred steps mend it at the end. A target that
-reaches the folder through another link is kept, and leads to the real folder.
-
 A step is `inferred` if it was worked out from the disk: after Linux's event queue overflowed, in a
 new folder before it could be watched, or for a file that was gone before it could be examined. So
 is a move into or out of the folder that may have been half of a rename inside it.
+
+### Symbolic links
+An absolute target is made relative if it goes through the recorded folder's real path, or through
+its path as you gave it. A relative path is taken from the current folder, as `pwd -P` prints it.
+- A target that reaches the folder through any other link is kept, and leads to the real folder. So
+  does one through `$PWD`, if that has a link in it and you gave a relative path.
+- Paths are compared name by name, apart from `.` and extra slashes. A `..` is only resolved from
+  the current folder or one above it. Elsewhere, as in `x/../inbox`, the target has to have it too.
+- A relative target is always kept, even one that climbs far enough to reach the real folder.
+- In a replay, a link that was made relative dangles if it's renamed to another depth, until inferred
+  steps mend it at the end.
 
 ### Hard links
 Linux reports a hard link as it does a new file, and doesn't say what it was made from. A `link` has

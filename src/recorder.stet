@@ -11,6 +11,7 @@ import ./script { Script }
 import ./survey {
   Answer, Ending, Identity, Kind, Listing, Look, Notice, Question, Sighting, Survey,
 }
+import ./targets { Routes }
 import ./transcript { Transcript }
 
 // The two halves of a rename aren't queued at once, so the second gets this long to come.
@@ -27,7 +28,7 @@ const max_catch_up_rounds = 100
 
 pub type Recorder {
   top: Path,
-  real_top: Text,
+  routes: Routes,
   top_identity: Identity,
   began: MonotonicTime,
   watcher: unix.Watcher,
@@ -73,9 +74,12 @@ pub fn Recorder.start(top: Path, clutter: Clutter = Clutter {}) -> Recorder {
   ]
 
   top_identity = identity_of(file_details.metadata_of(io.Folder.open_to_read(top)))
+
+  // The current folder may be gone or unreadable, which doesn't stand in the way of a recording.
+  here: Text? = io.real_path(".") catch io.Error(_) { none }
   var recorder = Recorder {
     top,
-    real_top: io.real_path(top),
+    routes: Routes.new(here, io.real_path(top), top.display()),
     top_identity,
     began: Clock.monotonic(),
     watcher: open_watcher(),
@@ -321,7 +325,7 @@ fn Recorder.sight(self, top: io.Folder, path: Str) -> Sighting? {
         return none
       }
 
-      :symlink(portable_target(system.decode_file_name(target), @real_top, path))
+      :symlink(@routes.portable_target(system.decode_file_name(target), path))
     }
     else => :file
   }
@@ -338,15 +342,3 @@ fn Recorder.sight(self, top: io.Folder, path: Str) -> Sighting? {
 fn identity_of(metadata: unix.Metadata) -> Identity {
   Identity { device: metadata.device, inode: metadata.inode }
 }
-
-// An absolute link into the recorded folder would still lead there from the scratch folder.
-fn portable_target(target: Str, real_top: Str, link_path: Str) -> Text {
-  below = "{target}/".strip_prefix("{real_top}/").map(rest => copy rest.trim_chars("/"))
-    else return target
-  relative = "../".repeat(link_path.count("/")) + below
-  if relative.is_empty() { "." } else { relative }
-}
-
-expect portable_target("/up/a/b", "/up", "d/link") == "../a/b"
-expect portable_target("/up", "/up", "link") == "."
-expect portable_target("/upper/a", "/up", "link") == "/upper/a"
