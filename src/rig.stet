@@ -120,6 +120,7 @@ fn Rig.replay_in(self, scratch: Path, script: Script) -> Outcome {
     last Rig.run_check returned checked
       and checked.code == result.code
       and checked.lacks_text == result.lacks_text
+      and is_an_answer(result.code)
   }
 
   setup_size = script.steps.count(step => step.origin is :setup)
