@@ -6,15 +6,11 @@ import ./survey { Identity, Measure, Node, Record, Survey }
 // The removal of a link's source is looked for among this many records after the link.
 const records_to_search = 1000
 
-// If a new name has bytes, and no write is reported for this long, they may not be a write's.
-const slow_write = 250ms
-
 // Returns the survey's nodes, with what's been worked out about links.
 pub fn worked_out(survey: Survey) -> List<Node> {
   var nodes = copy survey.nodes
   trace_sources(edit nodes, survey)
   doubt_unseen_names(edit nodes)
-  doubt_slow_writes(edit nodes, survey.records)
   order_found_files(edit nodes, survey.records)
   nodes
 }
@@ -90,21 +86,6 @@ fn doubt_unseen_names(edit nodes: List<Node>) {
   for edit node in nodes {
     if node.has_other_names() and node.sighting is some(seen) {
       node.may_be_link = names_seen[seen.identity] < seen.links
-    }
-  }
-}
-
-// It may also be a link whose bytes happen to look like those of a first write that's under way.
-fn doubt_slow_writes(edit nodes: List<Node>, records: [Record]) {
-  var waiting_since = Map<Id, Duration>()
-  for record in records {
-    match record.event {
-      :created(id, _) if (nodes[id].first_size() else 0) > 0 => waiting_since[id] = record.time
-      :written(id) => if waiting_since.swap_remove(id) is some(time)
-          and record.time - time > slow_write {
-        nodes[id].may_be_link = true
-      }
-      else => {}
     }
   }
 }

@@ -21,6 +21,9 @@ const max_failed_looks = 3
 // A write that's under way adds to a file's size in multiples of this, until its last piece.
 const page_bytes = 4096
 
+// A write that isn't large is reported within this long of its bytes, even on a busy machine.
+const max_report_delay = 250ms
+
 pub type Kind = folder | file | symlink(target: Text)
 pub data Identity { device: Int, inode: Int }
 
@@ -72,6 +75,8 @@ pub data Node {
   is_listed: Bool = false,
   writes: Size = 0,
   was_opened: Bool = false,
+  // Whether its first write was reported long after it was made.
+  was_quiet: Bool = false,
   // Whether it has been written since it was last closed.
   is_open: Bool = false,
   measures: List<Measure> = [],
@@ -107,16 +112,19 @@ pub fn Node.has_other_names(self) -> Bool {
   not @is_folder and @sighting is some(seen) and seen.links > 1
 }
 
-// A new name is a hard link if it has other names and was never opened, or had bytes before any
-// write.
+// A new name is a hard link if it has other names and was never opened, or had bytes that can't be
+// its first write's. Linux only reports a write once it's over, so a look can see it before that.
 pub fn Node.is_hard_link(self) -> Bool {
   if @kind() is not :file { return false }
   if @has_other_names() and not @was_opened { return true }
   size = @first_size() else return false
+  size > 0 and (@writes == 0 or (@was_quiet and size % page_bytes != 0))
+}
 
-  // Linux only reports a write once it's over, so a look can see some or all of it before that.
-  may_be_first_write = @writes > 0 and (size % page_bytes == 0 or @measures.get(1)?.size == size)
-  size > 0 and not may_be_first_write
+// Whether a new name had bytes that weren't plainly some or all of a prompt first write.
+pub fn Node.had_odd_bytes(self) -> Bool {
+  size = @first_size() else return false
+  size > 0 and (@was_quiet or (size % page_bytes != 0 and @measures.get(1)?.size != size))
 }
 
 // Whether it's known to have been the same file as a link, as that was made in that round. A name
@@ -387,6 +395,11 @@ fn Survey.follow_all(edit self, notices: [Notice], edit round: Round) -> Ending?
       if known is :left(_) { @exits[notice.change.move_id] = @records.size }
       if is_inferred and known is :left(id) and @nodes[id].sighting is some(seen) {
         if seen.kind is not :folder { @strays[seen.identity] = (id, @records.size) }
+      }
+
+      if known is :written(id) and @nodes[id].writes == 1 and not @nodes[id].is_found {
+        made = @records[@nodes[id].first_record - 1].time
+        @nodes[id].was_quiet = notice.time - made > max_report_delay
       }
 
       @records.push(Record { time: notice.time, round: @rounds, event: known, is_inferred })

@@ -146,7 +146,7 @@ fn Transcript.create(edit self, nodes: [Node], id: Id, place: Place, origin: Ori
   } else {
     is_known =
       node.is_folder or (node.sighting.map(seen => not seen.is_special) else node.was_opened)
-    is_guess = node.may_be_link
+    is_guess = node.may_be_link or node.had_odd_bytes()
     @make(node, id, place, if is_known and not is_guess { origin } else { :inferred })
     @fill_folder(nodes, id, :inferred)
   }

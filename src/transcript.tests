@@ -204,17 +204,31 @@ fn lines_of_late_write(first: Size, delay: Duration, second: Size) -> List<Text>
 }
 
 test "a new name that has bytes before its first write is a link, unless that write was under way" {
-  expect lines_of_late_write(2000, 1ms, 2005) == [
+  expect lines_of_late_write(2000, 1s, 2005) == [
     "inferred create ../outside/1",
     "inferred append ../outside/1 2000",
     "inferred link ../outside/1 a",
-    "+1ms append a 5",
+    "+1000ms append a 5",
   ]
 
-  seen = each(8192, 9000)
-  expect lines_of_late_write(seen, 250ms, 9000) == ["create a", "+250ms append a 9000"]
-  expect lines_of_late_write(seen, 251ms, 9000)
-    == ["inferred create a", "+251ms inferred append a 9000"]
+  expect lines_of_late_write(each(8192, 9000), 250ms, 9000) == ["create a", "+250ms append a 9000"]
+  expect lines_of_late_write(9000, 251ms, 9000)[2..]
+    == ["inferred link ../outside/1 a", "+251ms overwrite a 4096"]
+
+  // These could be either.
+  (seen, delay) = each((8192, 251), (2000, 1))
+  expect lines_of_late_write(seen, delay * 1ms, 9000)
+    == ["inferred create a", "+{delay}ms inferred append a 9000"]
+}
+
+test "an upload isn't taken for a link because a look saw its bytes just before their event" {
+  var survey = started_with([])
+  _ = survey.advance([], uploaded("lock") + uploaded("tmp")[..1])
+  rest = [on_file(:created, "pdf"), on_file(:removed, "lock"), on_file(:removed, "tmp")]
+  _ = survey.advance([sighted(survey, "tmp", file(7, 2000))], [])
+  _ = survey.advance([], uploaded("tmp")[1..] + rest)
+  _ = survey.advance([sighted(survey, "pdf", file(7, 2000))], [])
+  expect lines_of([survey])[3..7] == ["create tmp", "append tmp 2000", "close tmp", "link tmp pdf"]
 }
 
 test "a new file is a guess if it has a name that was never seen, or may be an empty file's link" {
