@@ -413,6 +413,34 @@ def test_uploads_that_are_linked_beside_locks():
         assert not made_up, (len(made_up), made_up[:10])
 
 
+def rename_beside_locks(students):
+    for n in students:
+        os.makedirs(f"live/s{n}/forms")
+        write(f"live/s{n}.lock", 0)
+        write(f"live/t{n}", 2000)
+        os.remove(f"live/s{n}.lock")
+        os.rename(f"live/t{n}", f"live/s{n}/forms/form.pdf")
+
+
+def test_no_sure_link_where_nobody_made_one():
+    lines, _ = record(lambda: in_parallel(rename_beside_locks, [range(n, 3000, 3) for n in range(3)]))
+    assert not [line for line in lines if line.startswith("link")]
+
+
+def test_a_link_from_outside_that_is_written_later():
+    def activity():
+        write("live/a.part", 2000)
+        os.link("live/a.part", "live/a.pdf")
+        os.remove("live/a.part")
+        time.sleep(2)
+        write("live/a.pdf", 5, "ab")
+
+    lines, _ = record(activity, ignore=["*.part"])
+    assert lines[:3] == [
+        "inferred create ../outside/1", "inferred append ../outside/1 2000",
+        "inferred link ../outside/1 a.pdf"], lines
+
+
 def upload(students):
     for student in students:
         os.mkdir(f"live/{student}")
