@@ -13,10 +13,12 @@
    A step without a mark had an event of its own.
 5. Replaying a recording leaves the same names, kinds and sizes as the recorded folder ended with,
    apart from what `--ignore` leaves out.
-6. Recording never changes the folder or reads what's in a file, so no student's form is in a script.
+6. Recording never changes the folder or reads what's in a file, so no student's form is in a
+   script.
 7. A replay's steps touch nothing outside its scratch folder, and it leaves no watcher running. But
    a file that's open is still written wherever the watcher moved it, as a real upload is.
-8. A watcher gets its whole `--warmup` (or its `--ready`) and `--settle`, so a slow one isn't blamed.
+8. A watcher gets its whole `--warmup` (or its `--ready`) and `--settle`, so a slow one isn't
+   blamed.
 9. Any script that `shrink` gives, even after Ctrl-C, has with those very steps and pauses failed
    the check under the watcher, with the `--expect` text if it's given, and passed it under the
    `--control` if there is one.

@@ -39,10 +39,10 @@ files in `$STORM_STATE`.
   either.
 - However a replay ends, the watcher gets SIGTERM, and a second to clean up before SIGKILL. A second
   Ctrl-C doesn't wait for that.
-- A check that's killed gives no verdict, which is trouble. A shell reports that by an exit code from
-  129 to 192, so those always mean killed, under the control too. Don't use them for failures, as
-  `exit $lost_count` could. If your check hides a kill behind another code, as a pipeline or
-  `|| exit 1` does, that code counts.
+- A check that's killed gives no verdict, which is trouble. A shell reports that by an exit code
+  from 129 to 192, so those always mean killed, under the control too. Don't use them for failures,
+  as `exit $lost_count` could. If your check hides a kill behind another code, as a pipeline or `||
+  exit 1` does, that code counts.
 
 ## Leaving clutter out
 Swap files, logs and caches can be most of a recording, and they slow every replay. Give `record`
@@ -111,7 +111,8 @@ into or out of the folder. A space, a % or an odd byte in a name is written as %
 
 A step is `inferred` if it was worked out from the disk: after Linux's event queue overflowed, in a
 new folder before it could be watched, or for a file that was gone before it could be examined. So
-is a move into or out of the folder that may have been half of a rename inside it.
+is a move into or out of the folder that may have been half of a rename inside it, and a step that
+rests on a guess about a hard link or a file's first size.
 
 ### Symbolic links
 An absolute target is made relative if it goes through the recorded folder's real path, or through
@@ -121,8 +122,8 @@ its path as you gave it. A relative path is taken from the current folder, as `p
 - Paths are compared name by name, apart from `.` and extra slashes. A `..` is only resolved from
   the current folder or one above it. Elsewhere, as in `x/../inbox`, the target has to have it too.
 - A relative target is always kept, even one that climbs far enough to reach the real folder.
-- In a replay, a link that was made relative dangles if it's renamed to another depth, until inferred
-  steps mend it at the end.
+- In a replay, a link that was made relative dangles if it's renamed to another depth, until
+  inferred steps mend it at the end.
 
 ### Hard links
 Linux reports a hard link as it does a new file, and doesn't say what it was made from. A `link` has
@@ -130,17 +131,22 @@ no mark only if its source was seen to be the same file, was surely there by the
 file's only name in the script. Otherwise these rules guess, and the steps that rest on them are
 inferred.
 - If the file has several names, the link is from the newest.
-- If a file is found in a new folder, and is the same as one that was made or written meanwhile, it's
-  linked from that one afterward. If the other name was gone by then, it's made as a file of its own.
+- If a file is found in a new folder, and is the same as one that was made or written meanwhile,
+  it's linked from that one afterward. If the other name was gone by then, it's made as a file of
+  its own.
 - If the source was gone before it could be examined, it's taken to be the first such file that's
-  removed within 1,000 events of the link, and gets the link's bytes. That may be the wrong one, such
-  as a lock. If there's none, or an ignored file is removed first, the link is from ../outside.
-- A new file is inferred if it may really be a link: it has a name that was never seen, or it's empty
-  and never closed while a possible source goes, or it has bytes over 250 ms before its first write.
+  removed within 1,000 events of the link, unless that's known to be empty. It gets the link's
+  bytes, and may be the wrong one, such as a lock. If there's none, or an ignored file is removed
+  first, the link is from ../outside.
+- A new name that has bytes over 250 ms before its first write is a link too, unless they're a
+  multiple of 4,096, as those of a large write that's under way are.
+- A new file is inferred if it may really be a link: it has a name that was never seen, or it's
+  empty and never closed while a possible source goes, or it has bytes before its first write is
+  reported.
 
 Some links can't be told from a new file, and are recorded as one with no mark.
 - One that's written before it's examined, if its source is gone or was only found in a new folder.
-- One whose source is gone, if it's written within 250 ms, and that keeps its size or it had a
+- One whose source is gone, if it's written within 250 ms, and either keeps its size or had a
   multiple of 4,096 bytes. A first write that's under way looks the same.
 - One to an empty file, whose source was outside the folder and is gone.
 
@@ -205,6 +211,7 @@ command, or read its output.
 - That with `--ignore`, no step acts on an ignored path, nothing else is left out, and the pauses
   are kept. That an ignored folder isn't watched, and that a bad pattern is refused.
 - That an append is recorded as one.
+- The rules above for symbolic links, hard links and first sizes, and that their guesses are marked.
 - That the waits last as long as `--warmup`, `--settle` and the script's pauses say, and that
   `--ready`, `--timeout` and `--seed` are obeyed.
 - That the search is given all that the check printed, and nothing else. That the watcher and the
