@@ -41,8 +41,8 @@ files in `$STORM_STATE`.
   Ctrl-C doesn't wait for that.
 - A check that's killed gives no verdict, which is trouble. A shell reports that by an exit code
   from 129 to 192, so those always mean killed, under the control too. Don't use them for failures,
-  as `exit $lost_count` could. If your check hides a kill behind another code, as a pipeline or `||
-  exit 1` does, that code counts.
+  as `exit $lost_count` could. If your check hides a kill behind another code, as a pipeline or
+  `|| exit 1` does, that code counts.
 
 ## Leaving clutter out
 Swap files, logs and caches can be most of a recording, and they slow every replay. Give `record`
@@ -141,8 +141,8 @@ inferred.
 - A new name that has bytes over 250 ms before its first write is a link too, unless they're a
   multiple of 4,096, as those of a large write that's under way are.
 - A new file is inferred if it may really be a link: it has a name that was never seen, or it's
-  empty and never closed while a possible source goes, or it has bytes before its first write is
-  reported.
+  empty and never closed while a possible source goes, or it has bytes that its first write
+  doesn't plainly explain.
 
 Some links can't be told from a new file, and are recorded as one with no mark.
 - One that's written before it's examined, if its source is gone or was only found in a new folder.
