@@ -34,6 +34,8 @@ fn Transcript.adopt(edit self, node: Node, id: Id, place: Place) -> Bool {
 }
 
 fn Item.could_be(self, node: Node) -> Bool {
+  // One that was never seen may still have a size, as a link's guessed source.
+  if not node.measures.is_empty() and @kind is not :file { return false }
   seen = node.sighting else return node.is_folder == (@kind is :folder)
   @kind == seen.kind and (@identity is none or @identity == seen.identity)
 }

@@ -377,6 +377,24 @@ test "what was set aside in a gap, and didn't turn up, isn't taken for a newer f
   expect lines_of([first, second]).last_items(2) == ["create new", "close new"]
 }
 
+test "a link's guessed source isn't taken for a symbolic link that had its name before a gap" {
+  first = started_with([("tmp", Sighting { ..file(7), kind: :symlink("b") })])
+  var second = Survey.new(0s)
+  _ = second.advance(
+    [listed(second, "", 1, [])],
+    [on_file(:created, "a"), on_file(:removed, "tmp")],
+  )
+  _ = second.advance([sighted(second, "a", file(8, 90))], [])
+  expect lines_of([first, second])[1..] == [
+    "inferred remove tmp",
+    "inferred create tmp",
+    "inferred append tmp 90",
+    "inferred close tmp",
+    "inferred link tmp a",
+    "remove tmp",
+  ]
+}
+
 test "a folder that wasn't listed after a gap keeps what it had" {
   var first = started_with([("d", folder(2))])
   _ = first.advance([listed(first, "d", 2, [("x", file(7))])], [])
