@@ -496,7 +496,12 @@ fn Survey.follow(edit self, change: Change, edit round: Round) -> Event? {
       }
 
       @check_replaceable(to, change.is_folder)
-      if @layout.at(to) is not none { round.replacements.add((id, place)) }
+      if @layout.at(to) is some(replaced) {
+        // A folder that held what was moved wasn't empty either.
+        if @layout.is_within(place.folder, replaced) { fail Ending.confused }
+        round.replacements.add((id, place))
+      }
+
       round.finished_moves.add(change.move_id)
       @layout.put(id, to)
       if not change.is_folder { @in_question.add(id) }

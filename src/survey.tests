@@ -141,6 +141,13 @@ test "a rename of a name to itself is a contradiction" {
   expect survey.advance([], [on_file(:moved_away, "a"), on_file(:moved_here, "a")]) == :confused
 }
 
+test "a rename of a folder over the one that it's in is a contradiction" {
+  var survey = started_with([("d", folder(2))])
+  _ = survey.advance([listed(survey, "d", 2, [("e", folder(3))])], [])
+  halves = [on_folder(:moved_away, "e", watch: 2), on_folder(:moved_here, "d")]
+  expect survey.advance([], halves) == :confused
+}
+
 test "a symbolic link gets no size from a file that took its name unseen" {
   var survey = started_with([("a", Sighting { ..file(7), kind: :symlink("b") })])
   _ = survey.advance([], [on_file(:closed_after_write, "a")])
