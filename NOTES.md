@@ -1,114 +1,109 @@
 # Notes
 
-## Open questions about the spec
-- A link that's written before it's examined has the same events as a new file. If its source is
-  gone, or was only found in a new folder, it's recorded as a new file with no mark, as the ticket's
-  `up0` has to be. Marking it would mark nearly every upload. Is that the right limit for rule 13?
-
 ## Rules that must always hold
 1. Every script can be performed: nothing is renamed, written, linked or removed before it exists.
-2. A shorter script is kept only after the failure has recurred on a replay of that very script.
+2. A shorter script is kept only after the failure has recurred. So any script that `shrink` gives,
+   even after Ctrl-C, has with those very steps and pauses failed the check under the watcher, with
+   the `--expect` text if it's given, and passed it under the `--control` if there is one.
 3. Shrinking only removes steps and changes pauses. It never invents, alters or reorders a step.
-4. A step that was worked out after events were lost is marked as inferred, and keeps its mark.
-   A step without a mark had an event of its own.
+4. A step is marked as inferred, and keeps its mark, if it was worked out after events were lost or
+   rests on a guess about a link or a file's first size. README.md says which links can't be told
+   from a new file. A step without a mark had an event of its own.
 5. Replaying a recording leaves the same names, kinds and sizes as the recorded folder ended with,
-   apart from what `--ignore` leaves out.
+   apart from what `--ignore` leaves out. No step acts on a path in the recorded folder that has an
+   ignored name in it.
 6. Recording never changes the folder or reads what's in a file, so no student's form is in a
    script.
-7. A replay's steps touch nothing outside its scratch folder, and it leaves no watcher running. But
-   a file that's open is still written wherever the watcher moved it, as a real upload is.
+7. A replay's steps touch nothing outside its scratch folder. But a file that's open is still
+   written wherever the watcher moved it, as a real upload is.
 8. A watcher gets its whole `--warmup` (or its `--ready`) and `--settle`, so a slow one isn't
    blamed.
-9. Any script that `shrink` gives, even after Ctrl-C, has with those very steps and pauses failed
-   the check under the watcher, with the `--expect` text if it's given, and passed it under the
-   `--control` if there is one.
+9. A replay leaves no watcher running. Short of a second Ctrl-C, every watcher that storm stops gets
+   its chance to clean up.
 10. `replay` exits with 0 only if the check passed on every try, and with 1 only if a try showed the
-    failure.
+    failure. A killed check is never the failure.
 11. The control is run only after the watcher has failed, with the text if that's given. The two
     never run at once.
-12. No step acts on a path in the recorded folder that has an ignored name in it.
-13. A step that rests on a guess about a link, or about a file's first size, is marked. README.md
-    says which cases can't be told from a new file.
-14. A killed check is never the failure.
-15. Short of a second Ctrl-C, every watcher that storm stops gets its chance to clean up.
 
 ## Other rules
-- The failure is the check's exit code, narrowed by `--expect` and `--control`. A shorter script
-  has to fail with the first failure's code, on `--confirm` replays in a row, which is 2 by default.
-- `--expect` matches bytes exactly, anywhere in the check's standard output or error. What a watcher
-  prints doesn't count, and exit code 0 is a pass whatever was printed. An empty text is refused.
-- With `--expect`, the two streams are pipes that are searched apart, so a text can't begin in one
-  and end in the other. A report has the end of the output, and then the end of the errors. The
-  check has only ended once both pipes are closed.
-- The control has a replay of its own, with the same options. One pass is enough, and `--confirm`
-  and `--tries` count only the watcher's replays. A failure's report is from the watcher's replay.
-- Trouble in the control's replay is never a pass. It's handled as the watcher's is, and its message
-  says "control".
-- A check that fails without the text, or under the control too, has failed "in another way". The
-  try's line says which, and the next try follows. If no try shows the failure and some failed in
-  another way, both commands report the last of those, print no script, and exit with 2.
-- The five closing replays of `shrink` count those with the same exit code and text, and don't run
-  the control.
+
+### Recording
 - Removals, closes and moves into and out of the folder are recorded too. Changes of mode, owner and
   time aren't.
-- What's ignored counts as outside the folder. A file or folder that's renamed to an ignored name
-  moves out. One that's renamed from there is built in ../outside by inferred steps, without the
-  ignored names in it, and moves in. A hard link from an ignored name comes from ../outside too, and
-  a write through one has no event.
-- Patterns aren't compared with the names that a script makes up, such as ../outside/1. A symbolic
-  link keeps a target that's ignored, and so dangles in a replay.
-- An ignored name is never examined, and an ignored folder isn't watched, so neither can be trouble.
-  But events for an ignored name in a recorded folder still take room in Linux's queue.
-- Ignored activity before the first live step, or after the last, adds no pause.
-- A pause is a minimum. Each is about 0.05 ms longer than it's written, and a replay never cuts one
-  short to catch up.
-- Files are filled in full on every replay, even a sparse file or one in the setup.
-- Linux doesn't report a write's size or position. A file's growth between two looks is shared among
-  the writes between them, and a write that keeps the size becomes an overwrite of up to 4,096
-  bytes. Those steps aren't marked, since the writes were seen, unless the size that they start from
-  is a guess. A write that was never measured is an inferred append of 1 byte.
-- An append can still pass for an overwrite, if a look sees its bytes before Linux has queued its
-  event, or if the file is being written through two names at once.
-- A file that seems to leave, and whose inode is then found in a new folder, is taken to have been
-  renamed there. That step is inferred, and so are the writes whose size rests on it.
-- Linux merges writes to one file that come in a row before they're read, so they're one step.
+- A pipe, a socket or a device is recorded as an empty file.
 - Pauses are measured as events are read, so events that were read together have none between them.
-- A change that has no event, such as a write through a hard link outside the folder, is counted
-  with the file's next write, or else inferred at the end.
+- Linux doesn't report a write's size or position, and merges writes to one file that come in a row
+  before they're read, so those are one step. A file's growth between two looks is shared among the
+  writes between them, and a write that keeps the size becomes an overwrite of up to 4,096 bytes.
+  Those steps aren't marked, since the writes were seen, unless the size that they start from is a
+  guess. A write that was never measured is an inferred append of 1 byte.
+- An append can pass for an overwrite, if a look sees its bytes before Linux has queued its event,
+  or if the file is being written through two names at once.
+- A change that has no event, such as a write through a hard link that's outside the folder or
+  ignored, is counted with the file's next write, or else inferred at the end.
 - While events are lost, only changes to names, kinds and sizes can be inferred. A file that came
   and went in that time is missed, and so is a write that kept the size.
 - A move into or out of the folder is inferred while some recorded folder has no watch, unless its
-  other half was seen at an ignored name. A move out is also inferred if it's read along with an
-  overflow, which may have taken its second half.
+  other half was seen at an ignored name.
+- A file that seems to leave, and whose inode is then found in a new folder, is taken to have been
+  renamed there. That step is inferred, and so are the writes whose size rests on it.
 - A rename whose halves are read far apart becomes an inferred move out and an inferred move in. If
   the recording ends or events are lost at that very moment, the move out has no mark.
 - An exchange of two names is a rename, and then inferred steps for the rest. If one name is outside
   the folder, or inside an ignored one, those steps may only come at the end.
-- A pipe, a socket or a device is recorded as an empty file.
-- A symbolic link keeps its target, even one that leads out of the folder. But an absolute target
-  through the recorded folder's real or given path is made relative, so that it leads to the scratch
-  copy.
 - If part of the folder can't be watched, the rest is recorded. If the folder itself is removed or
   moved, or its path leads to another, the recording ends. Either way the script is given, and the
   exit code is 2.
 - A script's path may have any length, and each name up to 255 bytes. But a folder whose path has
   more than about 4,000 bytes can't be watched.
+
+### Ignored names
+- A file or folder that's renamed to an ignored name moves out. One that's renamed from there is
+  built in ../outside by inferred steps, without the ignored names in it. A hard link from an
+  ignored name comes from ../outside too.
+- Patterns aren't compared with the names that a script makes up, such as ../outside/1. A symbolic
+  link keeps a target that's ignored, and so dangles in a replay.
+- An ignored name is never examined, and an ignored folder isn't watched, so neither can be trouble.
+  But events for an ignored name in a recorded folder take room in Linux's queue.
+- Ignored activity before the first live step, or after the last, adds no pause.
+
+### Replaying
+- A pause is a minimum. Each is about 0.05 ms longer than it's written, and a replay never cuts one
+  short to catch up.
+- Files are filled in full on every replay, even a sparse file or one in the setup.
 - If the watcher moves or deletes a file and so blocks a step, the replay goes on without that step.
   The check decides, and a failure's report says what was blocked. It's the same if the watcher dies
   after the steps have begun.
-- These are trouble, and never count as the failure: a watcher that ends before the first step, and
-  a check that times out, is killed, or exits with 126, 127 or 129 to 192.
+- A watcher that ends before the first step is trouble, and so is a check that times out. Neither
+  counts as the failure.
+- A watcher has ended once its shell has. What that left running then gets SIGTERM, and SIGKILL a
+  second later.
+- The scratch folder stays until the watcher or the control has been stopped, and the next replay
+  waits for that. But Stet gives up on a killed process after about a second, so one that's stuck on
+  a disk, or is freeing tens of gigabytes, may still hold its port then.
+- A check that times out or is interrupted is killed at once. So is the watcher if storm itself dies
+  at once, as by SIGKILL, SIGQUIT or a second Ctrl-C.
+
+### The failure
+- `--expect` matches bytes exactly. What a watcher prints doesn't count, and exit code 0 is a pass
+  whatever was printed. An empty text is refused.
+- With `--expect`, the two streams are pipes that are searched apart, so a text can't begin in one
+  and end in the other. A report has the end of the output, and then the end of the errors. The
+  check has only ended once both pipes are closed.
+- One pass under the control is enough, and `--confirm` and `--tries` count only the watcher's
+  replays. A failure's report is from the watcher's replay.
+- Trouble in the control's replay is never a pass. It's handled as the watcher's is, and its message
+  says "control".
+- If a try fails in another way, its line says which way. If no try shows the failure, `shrink`
+  prints no script.
+
+### Shrinking and ending
+- `--confirm` is 2 by default.
+- `shrink` refuses a check that shows the failure with no steps at all. It may fail in another way.
 - `shrink` passes over a shorter script that has trouble, and says so. It only stops if the shortest
   so far then has trouble too, under the watcher or, once that has failed, under the control.
-- However a replay ends, the watcher or the control gets SIGTERM, and SIGKILL a second later. Its
-  scratch folder stays until then, and the next replay waits for it to end. But Stet gives up on a
-  killed process after about a second, so one that's stuck on a disk, or is freeing tens of
-  gigabytes, may still hold its port then.
-- A watcher has ended once its shell has. What that left running then gets the same two signals.
-- If storm itself dies at once, as by SIGKILL, SIGQUIT or a second Ctrl-C, the watcher is killed at
-  once too. So is a check that times out or is interrupted.
+- The five closing replays of `shrink` count those with the same exit code and text.
 - If `shrink` is stopped before it has removed a step, it prints no script.
-- `shrink` refuses a check that shows the failure with no steps at all. It may fail in another way.
 - A second Ctrl-C ends the program at once, even if it hasn't given its script yet. Two that come
   within 200 ms count as one.
 - A script that can't be saved to `-o` is printed instead.
