@@ -26,6 +26,30 @@ test "verify counts the steps, or names the first that isn't possible" with scen
   })
 }
 
+const annotated = """
+  # Ann sends her form.
+  setup mkdir forms
+
+  create forms/ann%20lee.tmp
+  +0.25ms append forms/ann%20lee.tmp 4096
+  close forms/ann%20lee.tmp
+  +12ms inferred link forms/ann%20lee.tmp forms/ann.pdf
+  remove forms/ann%20lee.tmp
+  symlink forms/ann.pdf latest
+  inferred create ../outside/1
+  rename ../outside/1 forms/bo.pdf
+  """
+
+test "verify counts a comment or a blank line as a line, but not as a step" with scenarios {
+  moved = "mkdir ann\ncreate ann/form\n\nrename ann bo\nappend bo/form 1\nappend ann/form 1\n"
+  scenarios.run(main, autostart: false, files: [("good", annotated), ("bad", moved)], () => {
+    expect run_command("verify good")
+      == CommandResult { stdout: "9 steps (1 setup, 2 inferred), all possible\n" }
+    stderr = "storm: bad:6: can't append ann/form 1: it doesn't exist yet, or no longer does\n"
+    expect run_command("verify bad") == CommandResult { exit_code: 2, stderr }
+  })
+}
+
 test "record runs until a signal, and then saves its script" with scenarios {
   scenarios.run(main, autostart: false, files: [("up/a", "abc")], () => {
     recorder = start_command("record up -o script")

@@ -25,6 +25,13 @@ test "$(cat out)" = 'create b.part'
 expect_exit 0 storm shrink --watcher "$(room 1)" --check 'sh check.sh' --expect 'lost a form'
 diff two_forms out
 
+# A space at the end is part of the text. Without it, student13 would do.
+printf 'create student13\ncreate student1\n' > students
+expect_exit 0 "$PROGRAM" shrink students --ready go --settle 0s --watcher "$(room 1)" \
+  --expect 'student1 ' \
+  --check 'code=0; for name in $(ls "$STORM_FOLDER"); do echo "$name was lost"; code=1; done; exit $code'
+test "$(cat out)" = 'create student1'
+
 expect_exit 2 storm replay --watcher "echo wrong size; $(room 1)" --check 'sh check.sh' \
   --expect 'wrong size'
 expect_text err 'in another way: without the expected text'

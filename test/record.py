@@ -127,6 +127,18 @@ def test_each_kind_of_step():
     ], lines
 
 
+def test_a_hard_link_and_a_pipe_in_the_setup():
+    def before():
+        write("live/a", 4)
+        os.link("live/a", "live/b")
+        os.mkfifo("live/p")
+
+    lines, _ = record(lambda: None, before)
+    assert lines == [
+        "setup create a", "setup append a 4", "setup close a", "setup link a b",
+        "setup create p", "setup close p"], lines
+
+
 def test_a_link_into_the_folder_leads_into_the_copy():
     os.makedirs("real/d")
     os.symlink("real", "alias")

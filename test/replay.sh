@@ -51,6 +51,11 @@ expect_text err 'the watcher ended before the first step: no config'
 expect_exit 2 "$PROGRAM" replay script --watcher 'sleep 60' --ready up --timeout 100ms --check false
 expect_text err "the watcher didn't print"
 
+# A link has the size that each kind of write has left.
+printf 'create a\nappend a 10\noverwrite a 4\ntruncate a 7\nclose a\nlink a b\n' > writes
+expect_exit 0 "$PROGRAM" replay writes --watcher "$watcher" --ready up --settle 0s --tries 1 \
+  --check 'test "$(stat -c "%s %h" "$STORM_FOLDER/b")" = "7 2"'
+
 # A signal in the middle of a replay cleans up too.
 rm pid
 "$PROGRAM" replay script --watcher "$watcher" --warmup 60s --check true 2> err &

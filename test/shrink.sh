@@ -22,6 +22,7 @@ expect_exit 2 "$PROGRAM" shrink expected --watcher "$watcher" $options --check "
 diff expected out
 
 expect_exit 1 "$PROGRAM" shrink long --watcher "$watcher" $options --check true
+expect_text err 'never failed'
 test ! -s out
 expect_exit 2 "$PROGRAM" shrink long --watcher "$watcher" $options --check false
 expect_text err 'with no steps at all'
@@ -37,6 +38,26 @@ test ! -s out
 expect_exit 0 "$PROGRAM" shrink three --watcher "$watcher" $options \
   --check 'if test -e "$STORM_FOLDER/b"; then exit 193; fi'
 test "$(cat out)" = 'create b'
+
+# Without a, the check would fail with another exit code.
+expect_exit 0 "$PROGRAM" shrink three --watcher "$watcher" $options \
+  --check 'cd "$STORM_FOLDER"; test -e c || exit 0; test -e a && exit 3; exit 4'
+printf 'create a\ncreate c\n' | diff - out
+
+# A form that moves in needs its making outside, and its folder from the setup.
+cat > arrival <<'END'
+setup mkdir forms
+setup create old
++5ms create forms/ann.pdf
++5ms inferred create ../outside/1
+inferred append ../outside/1 10
++5ms rename ../outside/1 forms/bo.pdf
+remove old
+END
+expect_exit 0 "$PROGRAM" shrink arrival --watcher "$watcher" $options \
+  --check 'test ! -e "$STORM_FOLDER/forms/bo.pdf"'
+printf 'setup mkdir forms\ninferred create ../outside/1\nrename ../outside/1 forms/bo.pdf\n' | diff - out
+expect_text err 'from 7 to 3 steps'
 
 # This watcher can't start without a folder that the setup makes.
 printf 'setup mkdir in\ncreate in/a\ncreate in/b\ncreate in/c\n' > needy
