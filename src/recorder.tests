@@ -555,6 +555,22 @@ test "an ignored folder needs no watch" {
   expect recorder.problems.is_empty() and recorder.into_script().steps.is_empty()
 }
 
+// The names below a folder whose metadata has been asked for so far.
+fn examined_names() -> List<Text> {
+  FileInfo.stat.calls.filter_map(call => {
+    if call.args.at is :below(_, name) { name.utf8_lossy() } else { none }
+  })
+}
+
+test "an ignored name is never examined, whether it's listed or has an event" {
+  for path in ["form", "a.tmp", "d/b.tmp"] { Fs.write_file("up/{path}", "") }
+  var recorder = Recorder.start("up", Clutter { patterns: ["*.tmp"] })
+  for name in ["photo", "c.tmp"] { io.open_to_write("up/{name}", durable: false).close() }
+  tasks.limit_waits(1s, () => recorder.follow())
+  expect examined_names().has("form") and examined_names().has("photo")
+  expect not examined_names().any(name => name.ends_with(".tmp"))
+}
+
 test "the recording stops if the folder is removed, even if every name is ignored" {
   io.make_folders("up/d")
   var recorder = Recorder.start("up", Clutter { patterns: ["*"] })

@@ -188,6 +188,15 @@ test "a rename to or from an ignored name is no guess, even while some folder ha
   expect survey.records.map(record => record.is_inferred) == [false, false, false]
 }
 
+test "a rename to or from an ignored name doesn't spare the marks of other moves in its round" {
+  var survey = started_with([("a", file(7)), ("b", file(8))])
+  _ = survey.advance([], [on_folder(:created, "d")])
+  (from, to) = each(("a", "a~"), ("x~", "x"))
+  others = [on_file(:moved_away, "b", move_id: 6), on_file(:moved_here, "c", move_id: 7)]
+  _ = survey.advance([], renamed(from, to, 5) + others)
+  expect survey.records.map(record => record.is_inferred) == [false, false, true, true]
+}
+
 test "a move out is no guess if its second half comes late, at an ignored name" {
   var survey = started_with([("a", file(7))])
   for half in renamed("a", "a~", 5) { _ = survey.advance([], [half]) }

@@ -288,6 +288,14 @@ test "a link's source is never a file that was made after it" {
     == ["create tmp", "inferred append tmp 1", "remove tmp"]
 }
 
+test "a link's source is sought among the next 1,000 events, and no further" {
+  (distance, source) = each((1000, "tmp"), (1001, "../outside/1"))
+  between = List.filled(distance - 1, on_file(:written, "log"))
+  notices = uploaded("tmp") + [on_file(:created, "a")] + between + [on_file(:removed, "tmp")]
+  expect lines_after([("log", file(8))], notices, [("a", file(7, 90))])
+    .has("inferred link {source} a")
+}
+
 test "a file that's moved out and comes back is built again, since it may have changed" {
   notices = [on_file(:moved_away, "a", move_id: 5), on_file(:moved_here, "b", move_id: 6)]
   expect lines_after([("a", file(7, 5, 2))], notices, [("b", file(7, 8, 2))]) == [
