@@ -55,9 +55,9 @@ fn Transcript.clear_away(edit self, item: Id) {
 fn Transcript.match_size(edit self, item: Id, node: Node) {
   claim all_are_marked(old @script.steps, @script.steps)
 
-  wanted = node.starting_size() else return
+  wanted = first_size(node) else return
   path = @path(item)
-  size = @size(path)
+  size = @size(@inode(path))
   if wanted == size { return }
   @emit(
     if wanted > size { :append(path, wanted - size) } else { :truncate(path, wanted) },

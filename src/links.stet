@@ -22,7 +22,7 @@ fn trace_sources(edit nodes: List<Node>, survey: Survey) {
     :created(id, _) = record.event else continue
     link = survey.nodes[id]
     if link.has_other_names() or (link.was_opened and not link.is_hard_link()) { continue }
-    if link.first_size() is none { continue }
+    if link.size_before_writes() is none { continue }
     later = survey.records[index + 1..].first_items(records_to_search)
     source_id =
       likely_source(nodes, link, later, until_ignored_removal(survey, index + 1)) else continue

@@ -95,17 +95,9 @@ pub fn Node.kind(self) -> Kind {
 }
 
 // The size before the first write, if a look came in time.
-pub fn Node.first_size(self) -> Size? {
+pub fn Node.size_before_writes(self) -> Size? {
   measure = try @measures.first()
   if measure.writes == 0 { measure.size } else { none }
-}
-
-// The size to give a file that no event saw being made. All that its first look showed was there
-// already, apart from a byte for each write that would otherwise add nothing.
-pub fn Node.starting_size(self) -> Size? {
-  first = try @measures.first()
-  seen = @sighting?.size else first.size
-  if seen == first.size { max(seen - first.writes, 0) } else { seen }
 }
 
 pub fn Node.has_other_names(self) -> Bool {
@@ -117,13 +109,13 @@ pub fn Node.has_other_names(self) -> Bool {
 pub fn Node.is_hard_link(self) -> Bool {
   if @kind() is not :file { return false }
   if @has_other_names() and not @was_opened { return true }
-  size = @first_size() else return false
+  size = @size_before_writes() else return false
   size > 0 and (@writes == 0 or (@was_quiet and size % page_bytes != 0))
 }
 
 // Whether a new name had bytes that weren't plainly some or all of a prompt first write.
 pub fn Node.had_odd_bytes(self) -> Bool {
-  size = @first_size() else return false
+  size = @size_before_writes() else return false
   size > 0 and (@was_quiet or (size % page_bytes != 0 and @measures.get(1)?.size != size))
 }
 

@@ -1,5 +1,5 @@
 // Turns what surveys saw into steps.
-part gaps
+part gaps, sizes
 
 import ./evidence { Deed, all_are_marked, in_records, in_steps }
 import ./layout { Id, Layout, Place }
@@ -7,12 +7,6 @@ import ./links
 import ./script { Script }
 import ./steps { Action, Location, Origin, Pause, Step }
 import ./survey { Identity, Kind, Node, Record, Survey }
-
-// Linux doesn't say how much was written in place, so an overwrite is given this size at most.
-const overwrite_bytes = 4096
-
-// The round of a look that never came.
-const no_round = Int.max_value()
 
 // A name that the script has made, the number of the last survey that knew of it, and its node
 // there.
@@ -38,8 +32,8 @@ pub type Transcript {
   surveys: Size = 0,
   // These are for the survey that's being added.
   round: Size = 0,
-  // The last round in which each file's size in the script is a guess, by its inode.
-  sizes_guessed_until: Map<Int, Int> = Map(),
+  // How long each file's size in the script is a guess, by its inode.
+  size_doubts: Map<Int, Doubt> = Map(),
   // The found files that wait to be built, by the record that they come after.
   postponed: Map<Size, List<(Id, Place)>> = Map(),
   identities_in_survey: Set<Identity> = Set(),
@@ -73,7 +67,7 @@ pub fn Transcript.add(edit self, survey: Survey) {
   @surveys += 1
   @now = survey.start
   @round = 0
-  @sizes_guessed_until = Map()
+  @size_doubts = Map()
   @identities_in_survey = Set.of(nodes.filter_map(node => node.sighting?.identity))
   @items_by_node = Map.of_pairs([(layout.top, watched)])
   @writes_by_node = Map()
@@ -115,7 +109,7 @@ fn Transcript.follow(edit self, nodes: [Node], record: Record) {
     :moved(node, place) => {
       @rename(@items_by_node[node], @translate(place), origin)
       if nodes[node].absences.first_where(each => each.first_round == @round) is some(absence) {
-        @doubt_size(node, absence.size, absence.last_round)
+        @doubt_size_on_entry(node, absence.size, absence.last_round)
       }
     }
     :left(node) => {
@@ -151,7 +145,7 @@ fn Transcript.create(edit self, nodes: [Node], id: Id, place: Place, origin: Ori
     @fill_folder(nodes, id, :inferred)
   }
 
-  if is_guess { @doubt_size(id, node.starting_size(), node.sighting_round) }
+  if is_guess { @doubt_first_size(node, id) }
 }
 
 // The script may know the guess to be wrong, from an earlier survey.
@@ -176,7 +170,7 @@ fn Transcript.build(edit self, nodes: [Node], id: Id, place: Place, origin: Orig
   node = nodes[id]
   if not @adopt(node, id, place) { @make_whole(node, id, place, origin) }
   @fill_folder(nodes, id, origin)
-  @doubt_size(id, node.starting_size(), node.sighting_round)
+  @doubt_first_size(node, id)
 }
 
 fn Transcript.make_whole(edit self, node: Node, id: Id, place: Place, origin: Origin) {
@@ -192,19 +186,10 @@ fn Transcript.make_whole(edit self, node: Node, id: Id, place: Place, origin: Or
   @make(node, id, place, origin)
   if node.kind() is not :file { return }
   path = @path(@items_by_node[id])
-  if node.starting_size() is some(size) and size > 0 { @emit(:append(path, size), origin) }
+  if first_size(node) is some(size) and size > 0 { @emit(:append(path, size), origin) }
 
   // A file that went on to be written was probably still open, and its close has an event.
   if origin is :setup or not node.was_opened { @emit(:close(path), origin) }
-}
-
-// No event says how large a file was as it came into view. So that's a guess until the round of the
-// look that gave this size, or for longer if the script has taken it for a file of another size.
-fn Transcript.doubt_size(edit self, id: Id, size: Size?, round: Size) {
-  item = @items_by_node[id]
-  if @items[item].kind is not :file { return }
-  path = @path(item)
-  @sizes_guessed_until[@inode(path)] = if size == @size(path) { round } else { no_round }
 }
 
 fn Transcript.fill_folder(edit self, nodes: [Node], id: Id, origin: Origin) {
@@ -268,36 +253,6 @@ fn Transcript.identify(edit self, item: Id, identity: Identity) {
   @items_by_identity.get_or_insert(identity, []).push(item)
 }
 
-// An event has no size, so a file's growth between two looks is shared among the writes between
-// them. If the file was gone before any look, all that's known is that there was a write.
-fn Transcript.write(edit self, node: Node, id: Id, origin: Origin) {
-  @writes_by_node.get_or_insert(id, 0) += 1
-  number = @writes_by_node[id]
-  if @items[@items_by_node[id]].kind is not :file { return }
-  path = @path(@items_by_node[id])
-  inode = @inode(path)
-  measure = node.measures.get(node.measures.partition_point(each => each.writes < number)) else {
-    @sizes_guessed_until[inode] = no_round
-    return @emit(:append(path, 1), :inferred)
-  }
-
-  size = @size(path)
-  writes_left = measure.writes - number + 1
-  action: Action = if measure.size > size {
-    :append(path, (measure.size - size).ceil_div(writes_left))
-  } else if measure.size == size and size > 0 {
-    :overwrite(path, min(size, overwrite_bytes))
-  } else {
-    :truncate(path, if writes_left == 1 { measure.size } else { 0 })
-  }
-
-  is_guess = measure.is_guess or @round <= (@sizes_guessed_until.get(inode) else 0)
-  @emit(action, if is_guess { :inferred } else { origin })
-
-  // The look may also have seen later writes of its round, through another name.
-  if writes_left == 1 { @sizes_guessed_until[inode] = measure.round }
-}
-
 fn Transcript.rename(edit self, item: Id, to: Place, origin: Origin) {
   // What the script thinks is there may not be something that a rename can replace.
   if @layout.at(to) is some(replaced) {
@@ -340,11 +295,7 @@ fn Transcript.emit(edit self, action: Action, origin: Origin) {
     panic("the layout matches the script, but a step was refused as {refusal}")
   }
 
-  match action {
-    :append(path, size) => @sizes[@inode(path)] = @size(path) + size
-    :truncate(path, size) => @sizes[@inode(path)] = size
-    else => {}
-  }
+  @track_size(action)
 }
 
 // Takes an action that's about to be added.
@@ -375,6 +326,3 @@ fn Transcript.path_of(self, place: Place) -> Location { @path(place.folder) + [p
 fn Transcript.inode(self, path: [Text]) -> Int {
   @script.at(path)?.inode else panic("the layout matches the script")
 }
-
-// A file that hasn't been written is empty.
-fn Transcript.size(self, path: [Text]) -> Size { @sizes.get(@inode(path)) else 0 }
