@@ -4,7 +4,6 @@ import ./notation
 import ./notices { file, folder, listed, on_file, on_folder, sighted, started_with }
 import ./steps { Step }
 import ./survey { Look, Notice, Sighting }
-import ./transcript { Transcript }
 
 // The folder d is made when it's first needed. A name that ends with a tilde is ignored.
 const paths: List<Text> = ["a", "b", "d/x", "c", "d/y", "e~"]

@@ -18,12 +18,6 @@ import ./layout { Id, Layout, Place }
 // A look can fail because a name is changing, a moment before that event is queued.
 const max_failed_looks = 3
 
-// A write that's under way adds to a file's size in multiples of this, until its last piece.
-const page_bytes = 4096
-
-// A write that isn't large is reported within this long of its bytes, even on a busy machine.
-const max_report_delay = 250ms
-
 pub type Kind = folder | file | symlink(target: Text)
 pub data Identity { device: Int, inode: Int }
 
@@ -75,18 +69,13 @@ pub data Node {
   is_listed: Bool = false,
   writes: Size = 0,
   was_opened: Bool = false,
-  // Whether its first write was reported long after it was made.
-  was_quiet: Bool = false,
+  // How long after it was made its first write was reported.
+  first_write_delay: Duration = 0s,
   // Whether it has been written since it was last closed.
   is_open: Bool = false,
   measures: List<Measure> = [],
   failed_looks: Size = 0,
   absences: List<Absence> = [],
-  // The rest is guessed afterward, in src/links.stet.
-  guessed_source: Id? = none,
-  may_be_link: Bool = false,
-  // The record that a found file comes after, if it doesn't come with its folder.
-  made_after: Size? = none,
 }
 
 // What was gone before any look is taken for a file, unless its events said that it's a folder.
@@ -94,37 +83,8 @@ pub fn Node.kind(self) -> Kind {
   if @is_folder { :folder } else { @sighting?.kind else :file }
 }
 
-// The size before the first write, if a look came in time.
-pub fn Node.size_before_writes(self) -> Size? {
-  measure = try @measures.first()
-  if measure.writes == 0 { measure.size } else { none }
-}
-
 pub fn Node.has_other_names(self) -> Bool {
   not @is_folder and @sighting is some(seen) and seen.links > 1
-}
-
-// A new name is a hard link if it has other names and was never opened, or had bytes that can't be
-// its first write's. Linux only reports a write once it's over, so a look can see it before that.
-pub fn Node.is_hard_link(self) -> Bool {
-  if @kind() is not :file { return false }
-  if @has_other_names() and not @was_opened { return true }
-  size = @size_before_writes() else return false
-  size > 0 and (@writes == 0 or (@was_quiet and size % page_bytes != 0))
-}
-
-// Whether a new name had bytes that weren't plainly some or all of a prompt first write.
-pub fn Node.had_odd_bytes(self) -> Bool {
-  size = @size_before_writes() else return false
-  size > 0 and (@was_quiet or (size % page_bytes != 0 and @measures.get(1)?.size != size))
-}
-
-// Whether it's known to have been the same file as a link, as that was made in that round. A name
-// that was found later may not have been there yet, and its inode may have been another file's.
-pub fn Node.is_sure_source(self, link: Node, round: Size) -> Bool {
-  @sighting?.identity == link.sighting?.identity
-    and (not @is_found or @sighting_round < round)
-    and not @absences.any(absence => absence.first_round <= round <= absence.last_round)
 }
 
 // A file arrives when it's moved in from a folder that isn't watched, and leaves in the same way.
@@ -391,7 +351,7 @@ fn Survey.follow_all(edit self, notices: [Notice], edit round: Round) -> Ending?
 
       if known is :written(id) and @nodes[id].writes == 1 and not @nodes[id].is_found {
         made = @records[@nodes[id].first_record - 1].time
-        @nodes[id].was_quiet = notice.time - made > max_report_delay
+        @nodes[id].first_write_delay = notice.time - made
       }
 
       @records.push(Record { time: notice.time, round: @rounds, event: known, is_inferred })

@@ -1,12 +1,11 @@
 // Turns what surveys saw into steps.
-part gaps, sizes
+part gaps, links, sizes
 
 import ./evidence { Deed, all_are_marked, in_records, in_steps }
 import ./layout { Id, Layout, Place }
-import ./links
 import ./script { Script }
 import ./steps { Action, Location, Origin, Pause, Step }
-import ./survey { Identity, Kind, Node, Record, Survey }
+import ./survey { Identity, Kind, Measure, Node, Record, Survey }
 
 // A name that the script has made, the number of the last survey that knew of it, and its node
 // there.
@@ -32,6 +31,7 @@ pub type Transcript {
   surveys: Size = 0,
   // These are for the survey that's being added.
   round: Size = 0,
+  clues: Clues = Clues {},
   // How long each file's size in the script is a guess, by its inode.
   size_doubts: Map<Int, Doubt> = Map(),
   // The found files that wait to be built, by the record that they come after.
@@ -63,7 +63,8 @@ pub fn Transcript.add(edit self, survey: Survey) {
   claim before Script.add(_, step) { step.origin is not :setup or old @surveys == 0 }
   claim @surveys == old @surveys + 1
 
-  nodes = links.worked_out(survey)
+  var nodes = copy survey.nodes
+  @clues = gather_clues(edit nodes, survey)
   @surveys += 1
   @now = survey.start
   @round = 0
@@ -125,42 +126,6 @@ fn Transcript.follow(edit self, nodes: [Node], record: Record) {
   }
 }
 
-// Linux reports a new file, a hard link and a symbolic link in the same way.
-fn Transcript.create(edit self, nodes: [Node], id: Id, place: Place, origin: Origin) {
-  node = nodes[id]
-  var is_guess = true
-  if not node.is_folder and (@twin_of(node) else @guessed_source_of(node)) is some(source) {
-    is_guess = not @is_sure_source(nodes, source, node)
-    @link(source, node, id, place, if is_guess { :inferred } else { origin })
-  } else if node.is_hard_link() {
-    @build(nodes, id, @new_outside_place(), :inferred)
-    source = @items_by_node[id]
-    @link(source, node, id, place, :inferred)
-    @layout.take_out(source)
-  } else {
-    is_known =
-      node.is_folder or (node.sighting.map(seen => not seen.is_special) else node.was_opened)
-    is_guess = node.may_be_link or node.had_odd_bytes()
-    @make(node, id, place, if is_known and not is_guess { origin } else { :inferred })
-    @fill_folder(nodes, id, :inferred)
-  }
-
-  if is_guess { @doubt_first_size(node, id) }
-}
-
-// The script may know the guess to be wrong, from an earlier survey.
-fn Transcript.guessed_source_of(self, link: Node) -> Id? {
-  source = @items_by_node[try link.guessed_source]
-  if @items[source].could_be(link) { source } else { none }
-}
-
-// If the file has several names, no event says which of them was linked.
-fn Transcript.is_sure_source(self, nodes: [Node], source: Id, link: Node) -> Bool {
-  not @is_left_over(source)
-    and nodes[@items[source].node].is_sure_source(link, @round)
-    and (@extra_names.get(@inode(@path(source))) else 0) == 0
-}
-
 // Builds something that no event saw being made.
 fn Transcript.build(edit self, nodes: [Node], id: Id, place: Place, origin: Origin) {
   proved require origin is not :observed
@@ -200,10 +165,7 @@ fn Transcript.fill_folder(edit self, nodes: [Node], id: Id, origin: Origin) {
   folder = @items_by_node[id]
   for (name, child) in nodes[id].found {
     place = Place { folder, name }
-
-    // A file that an earlier survey knew isn't new.
-    if nodes[child].made_after is some(record)
-        and not (@twin_of(nodes[child]) is some(twin) and @is_left_over(twin)) {
+    if @record_to_wait_for(nodes[child], child) is some(record) {
       @postponed.get_or_insert(record, []).push((child, place))
     } else {
       @build(nodes, child, place, origin)
@@ -211,7 +173,7 @@ fn Transcript.fill_folder(edit self, nodes: [Node], id: Id, origin: Origin) {
   }
 }
 
-// Returns an item that exists now, and was seen to be the same file.
+// Returns the newest item that exists now, and was seen to be the same file.
 fn Transcript.twin_of(edit self, node: Node) -> Id? {
   identity = try node.sighting?.identity
   while @items_by_identity.get(identity)?.last() is some(item) {
@@ -296,18 +258,6 @@ fn Transcript.emit(edit self, action: Action, origin: Origin) {
   }
 
   @track_size(action)
-}
-
-// Takes an action that's about to be added.
-fn Transcript.count_names(edit self, action: Action) {
-  match action {
-    :link(from, _) => @extra_names.increment(@inode(from))
-    :remove(lost) | :rename(_, lost) => {
-      entry = @script.at(lost) else return
-      if edit @extra_names.get(entry.inode) is some(count) { count -= 1 }
-    }
-    else => {}
-  }
 }
 
 fn Transcript.new_outside_place(edit self) -> Place {
