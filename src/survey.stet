@@ -146,6 +146,12 @@ spec fn avoids(event: Event, clutter: Clutter) -> Bool {
 
 // What's known only during one round.
 type Round {
+  // The names that the round's events made, removed or renamed. They're kept by watch, for the
+  // round's listings, and by place, for the folders that had a watch before it.
+  changed_names: Set<(Int, Text)> = Set(),
+  changed_places: Set<Place> = Set(),
+  // The sizes that the looks showed. They wait until the round's writes have been counted.
+  measures: List<(Id, Measure)> = [],
   // The folders whose listing was believed in this round.
   fresh_folders: Set<Id> = Set(),
   vacated: Set<Place> = Set(),
@@ -208,61 +214,80 @@ pub fn Survey.advance(edit self, looks: [Look], notices: [Notice]) -> Ending? {
     has_no_new_sure_exit(old @records, @records)
   }
 
+  var round = @begin_round(notices)
+  for look in looks {
+    invariant adds_nothing_sure(old @records, @records)
+
+    if @can_believe(look, round) { @take_in(look, edit round) }
+  }
+
+  ending = @follow_all(notices, edit round)
+  for (id, seen) in round.measures { @nodes[id].measure(seen) }
+  @in_question = Set.of(@in_question.keys().filter(id => @layout.is_within(id, layout.top)))
+  ending
+}
+
+// Indexes the notices, since a look or an event can depend on one that comes later.
+fn Survey.begin_round(edit self, notices: [Notice]) -> Round {
   @rounds += 1
   var round = Round {
     has_blind_spot: @in_question.any(id => @nodes[id].is_folder) or not @problems.is_empty(),
     has_overflowed: notices.any(notice => notice.change.kind is :events_lost),
   }
 
-  var changed_names = Set<(Int, Text)>()
   for notice in notices {
     change = notice.change
     if change.kind is :moved_here { round.destinations[change.move_id] = change }
     if change.kind is :created | :removed | :moved_away | :moved_here {
-      changed_names.add((change.id, system.decode_file_name(change.name)))
+      round.changed_names.add((change.id, system.decode_file_name(change.name)))
     }
   }
 
-  var changed_places = Set<Place>(), sizes = List<(Id, Measure)>()
-  for (watch, name) in changed_names {
-    if @folders_by_watch.get(watch) is some(folder) { changed_places.add(Place { folder, name }) }
+  for (watch, name) in round.changed_names {
+    folder = @folders_by_watch.get(watch) else continue
+    round.changed_places.add(Place { folder, name })
   }
 
-  for look in looks {
-    invariant adds_nothing_sure(old @records, @records)
+  round
+}
 
-    // A lost event may have changed any name.
-    if round.has_overflowed and look.id != layout.top { continue }
-    if @layout.any_place(look.id, place => changed_places.has(place)) { continue }
-    match look.answer {
-      :sighted(sighting) => @believe(look.id, sighting, edit sizes)
-      :listed(sighting, listing) => {
-        @believe(look.id, sighting, edit sizes)
-        @folders_by_watch[listing.watch] = look.id
-        @nodes[look.id].is_listed = true
-        round.fresh_folders.add(look.id)
-        for (name, entry) in listing.entries {
-          if changed_names.has((listing.watch, name)) or @clutter.has(name) { continue }
-          place = Place { folder: look.id, name }
-          id = @take_back(entry, place) else @find(place, entry.kind is :folder)
-          @believe(id, entry, edit sizes)
-          if entry.kind is :folder { @in_question.add(id) }
-        }
-      }
-      :unreadable(problem) => {
-        @nodes[look.id].failed_looks += 1
-        if @nodes[look.id].failed_looks >= max_failed_looks {
-          _ = @in_question.swap_remove(look.id)
-          @problems.push(problem)
-        }
-      }
+fn Survey.can_believe(self, look: Look, round: Round) -> Bool {
+  // A lost event may have changed any name.
+  if round.has_overflowed and look.id != layout.top { return false }
+  not @layout.any_place(look.id, place => round.changed_places.has(place))
+}
+
+fn Survey.take_in(edit self, look: Look, edit round: Round) {
+  match look.answer {
+    :sighted(sighting) => @believe(look.id, sighting, edit round)
+    :listed(sighting, listing) => {
+      @believe(look.id, sighting, edit round)
+      @take_in_listing(look.id, listing, edit round)
     }
+    :unreadable(problem) => @count_failed_look(look.id, problem)
   }
+}
 
-  ending = @follow_all(notices, edit round)
-  for (id, seen) in sizes { @nodes[id].measure(seen) }
-  @in_question = Set.of(@in_question.keys().filter(id => @layout.is_within(id, layout.top)))
-  ending
+fn Survey.take_in_listing(edit self, folder: Id, listing: Listing, edit round: Round) {
+  @folders_by_watch[listing.watch] = folder
+  @nodes[folder].is_listed = true
+  round.fresh_folders.add(folder)
+  for (name, entry) in listing.entries {
+    if round.changed_names.has((listing.watch, name)) or @clutter.has(name) { continue }
+    place = Place { folder, name }
+    id = @take_back(entry, place) else @find(place, entry.kind is :folder)
+    @believe(id, entry, edit round)
+    if entry.kind is :folder { @in_question.add(id) }
+  }
+}
+
+// Gives up on a name once its looks have failed too often.
+fn Survey.count_failed_look(edit self, id: Id, problem: Str) {
+  @nodes[id].failed_looks += 1
+  if @nodes[id].failed_looks >= max_failed_looks {
+    _ = @in_question.swap_remove(id)
+    @problems.push(problem)
+  }
 }
 
 // `seen` counts the writes that were known before the look. Its size may include this round's too.
@@ -282,7 +307,7 @@ fn Node.measure(edit self, seen: Measure) {
   @measures.push(Measure { ..seen, writes: @writes, is_early, is_guess })
 }
 
-fn Survey.believe(edit self, id: Id, sighting: Sighting, edit sizes: List<(Id, Measure)>) {
+fn Survey.believe(edit self, id: Id, sighting: Sighting, edit round: Round) {
   _ = @in_question.swap_remove(id)
   if @nodes[id].sighting is none {
     @nodes[id].sighting = sighting
@@ -290,7 +315,8 @@ fn Survey.believe(edit self, id: Id, sighting: Sighting, edit sizes: List<(Id, M
   }
 
   if @nodes[id].kind() is :file and sighting.kind is :file {
-    sizes.push((id, Measure { writes: @nodes[id].writes, size: sighting.size, round: @rounds }))
+    seen = Measure { writes: @nodes[id].writes, size: sighting.size, round: @rounds }
+    round.measures.push((id, seen))
   }
 }
 
