@@ -6,6 +6,8 @@
 // a name on its path. Otherwise it's taken again in the next round, wherever the file is by then.
 //
 // Clutter counts as outside the folder. It has no nodes, so a folder of it is never watched.
+part moves
+
 import system
 import unix { Change }
 import ./clutter { Clutter, is_ignored }
@@ -167,17 +169,6 @@ type Round {
   has_overflowed: Bool,
 }
 
-// Whether what looks like a move into or out of the folder may be half of a rename inside it.
-// Linux's queue can fill between the two halves, which loses only the second.
-fn Round.may_be_half(self, event: Event, move_id: Int) -> Bool {
-  is_blind = @has_blind_spot and not @ignored_ends.has(move_id)
-  match event {
-    :arrived(_, _) => is_blind
-    :left(_) => is_blind or @has_overflowed
-    :created(_, _) | :moved(_, _) | :removed(_) | :written(_) | :closed(_) => false
-  }
-}
-
 pub fn Survey.new(start: Duration, take clutter: Clutter = Clutter {}) -> Survey {
   Survey { start, clutter }
 }
@@ -320,6 +311,7 @@ fn Survey.believe(edit self, id: Id, sighting: Sighting, edit round: Round) {
   }
 }
 
+// The record of the event that adds a node is the next one, so `first_record` is the one after.
 fn Survey.add_node(edit self, place: Place, is_folder: Bool) -> Id {
   id = @layout.add()
   @nodes.push(Node { is_folder, first_record: @records.size + 1 })
@@ -335,21 +327,6 @@ fn Survey.find(edit self, place: Place, is_folder: Bool) -> Id {
   @nodes[id].is_found = true
   @nodes[id].first_record = @nodes[place.folder].first_record
   @nodes[place.folder].found.push((place.name, id))
-  id
-}
-
-// If a file that seemed to leave turns up in a new folder, that's where it was moved to.
-fn Survey.take_back(edit self, entry: Sighting, place: Place) -> Id? {
-  proved require not is_ignored(@clutter.patterns, place.name)
-  claim adds_nothing_sure(old @records, @records)
-
-  (id, record) = try @strays.get(entry.identity)
-  if @nodes[id].kind() != entry.kind or record < @nodes[place.folder].first_record { return none }
-  _ = @strays.swap_remove(entry.identity)
-  @records[record].event = :moved(id, place)
-  (first_round, writes) = (@records[record].round, @nodes[id].writes)
-  @nodes[id].absences.push(Absence { first_round, last_round: @rounds, writes, size: entry.size })
-  @layout.put(id, place)
   id
 }
 
@@ -370,38 +347,33 @@ fn Survey.follow_all(edit self, notices: [Notice], edit round: Round) -> Ending?
     event = @follow(notice.change, edit round) catch ending { return ending }
     if event is some(known) {
       is_inferred = is_late_half or round.may_be_half(known, notice.change.move_id)
-      if known is :left(_) { @exits[notice.change.move_id] = @records.size }
-      if is_inferred and known is :left(id) and @nodes[id].sighting is some(seen) {
-        if seen.kind is not :folder { @strays[seen.identity] = (id, @records.size) }
-      }
-
-      if known is :written(id) and @nodes[id].writes == 1 and not @nodes[id].is_found {
-        made = @records[@nodes[id].first_record - 1].time
-        @nodes[id].first_write_delay = notice.time - made
-      }
-
-      @records.push(Record { time: notice.time, round: @rounds, event: known, is_inferred })
-      if notice.change.is_folder and known is :created(_, _) | :arrived(_, _) {
-        round.has_blind_spot = true
-      }
+      record = Record { time: notice.time, round: @rounds, event: known, is_inferred }
+      @add_record(record, notice.change.move_id, edit round)
     }
   }
 
   none
 }
 
-// A round's last read can come between the halves of a rename. Returns true if this is the second
-// half of what was taken for a move out, which then becomes a guess.
-fn Survey.doubt_first_half(edit self, change: Change) -> Bool {
-  claim has_no_new_sure_exit(old @records, @records)
-  claim every deed: Deed { in_records(@records, deed) <= in_records(old @records, deed) }
+// Adds a record, and notes what later events and looks will need to know of it.
+fn Survey.add_record(edit self, take record: Record, move_id: Int, edit round: Round) {
+  index = @records.size
+  @records.push(record)
+  match @records[index].event {
+    :created(id, _) | :arrived(id, _) => if @nodes[id].is_folder { round.has_blind_spot = true }
+    :left(id) => @note_exit(id, index, move_id)
+    :written(id) => @time_first_write(id, @records[index].time)
+    :moved(_, _) | :removed(_) | :closed(_) => {}
+  }
+}
 
-  if change.kind is not :moved_here { return false }
-  to = @place_of(change) else return false
-  if @clutter.has(to.name) { return false }
-  record = @exits.swap_remove(change.move_id) else return false
-  @records[record].is_inferred = true
-  true
+fn Survey.time_first_write(edit self, id: Id, time: Duration) {
+  edit node = @nodes[id]
+  if node.writes != 1 or node.is_found { return }
+
+  // A node that wasn't found was added by an event, and `first_record` comes right after that one.
+  making = @records[node.first_record - 1]
+  node.first_write_delay = time - making.time
 }
 
 // Returns none for a folder that has left, or whose look wasn't believed. The next look at that one
@@ -435,13 +407,7 @@ fn Survey.follow(edit self, change: Change, edit round: Round) -> Event? {
 
   place = try @place_of(change)
   if @clutter.has(place.name) {
-    if change.kind is :moved_away { round.ignored_ends[change.move_id] = place }
-    if change.kind is :removed
-        and not change.is_folder
-        and @ignored_removals.last() != @records.size {
-      @ignored_removals.push(@records.size)
-    }
-
+    @note_ignored(change, place, edit round)
     return none
   }
 
@@ -450,56 +416,37 @@ fn Survey.follow(edit self, change: Change, edit round: Round) -> Event? {
       if @layout.at(place) is not none { fail Ending.confused }
       :created(@add_node(place, change.is_folder), place)
     }
-    :moved_here => {
-      if round.finished_moves.has(change.move_id) { return none }
-      @check_replaceable(place, change.is_folder)
-      is_replacement = @layout.at(place) is not none
-      id = @add_node(place, change.is_folder)
-      if is_replacement and round.ignored_ends.get(change.move_id) is some(from) {
-        round.replacements.add((id, from))
-      }
-
-      :arrived(id, place)
-    }
-    :moved_away => {
-      id = @vacate(place, change.is_folder, edit round)
-      destination = round.destinations.get(change.move_id) else return :left(id)
-      to = @place_of(destination) else return :left(id)
-
-      // Going straight back is how an exchange looks, and then what seemed replaced is still there.
-      if to == place or round.replacements.has((id, to)) { fail Ending.confused }
-      if @clutter.has(to.name) {
-        round.ignored_ends[change.move_id] = to
-        return :left(id)
-      }
-
-      @check_replaceable(to, change.is_folder)
-      if @layout.at(to) is some(replaced) {
-        // A folder that held what was moved wasn't empty either.
-        if @layout.is_within(place.folder, replaced) { fail Ending.confused }
-        round.replacements.add((id, place))
-      }
-
-      round.finished_moves.add(change.move_id)
-      @layout.put(id, to)
-      if not change.is_folder { @in_question.add(id) }
-      :moved(id, to)
-    }
+    :moved_away => @move_away(change, place, edit round)
+    :moved_here => @move_in(change, place, edit round)
     :removed => :removed(@vacate(place, change.is_folder, edit round))
-    :written | :closed_after_write => {
-      if change.is_folder { return none }
-
-      // A write that races with a rename can be reported under a name that the file doesn't have.
-      id = try @occupant(place, false, round)
-      @in_question.add(id)
-      @nodes[id].was_opened = true
-      @nodes[id].is_open = change.kind is :written
-      if change.kind is :closed_after_write { return :closed(id) }
-      @nodes[id].writes += 1
-      :written(id)
-    }
+    :written | :closed_after_write => @write_or_close(change, place, round)
     :metadata_changed | :watch_ended | :events_lost | :unreadable => none
   }
+}
+
+// An ignored name gets no record, but it may be where a move or a link came from.
+fn Survey.note_ignored(edit self, change: Change, place: Place, edit round: Round) {
+  if change.kind is :moved_away { round.ignored_ends[change.move_id] = place }
+  if change.kind is :removed
+      and not change.is_folder
+      and @ignored_removals.last() != @records.size {
+    @ignored_removals.push(@records.size)
+  }
+}
+
+fn Survey.write_or_close(edit self, change: Change, place: Place, round: Round) -> Event? {
+  proved require not is_ignored(@clutter.patterns, place.name)
+
+  if change.is_folder { return none }
+
+  // A write that races with a rename can be reported under a name that the file doesn't have.
+  id = try @occupant(place, false, round)
+  @in_question.add(id)
+  @nodes[id].was_opened = true
+  @nodes[id].is_open = change.kind is :written
+  if change.kind is :closed_after_write { return :closed(id) }
+  @nodes[id].writes += 1
+  :written(id)
 }
 
 fn Survey.vacate(edit self, place: Place, is_folder: Bool, edit round: Round) -> Id {
@@ -509,12 +456,4 @@ fn Survey.vacate(edit self, place: Place, is_folder: Bool, edit round: Round) ->
   @layout.take_out(id)
   round.vacated.add(place)
   id
-}
-
-// Linux reports an exchange of two names as two renames, which may be ones that it would refuse.
-fn Survey.check_replaceable(self, place: Place, is_folder: Bool) {
-  id = @layout.at(place) else return
-  if @nodes[id].is_folder != is_folder or not @layout.children(id).is_empty() {
-    fail Ending.confused
-  }
 }
