@@ -1,4 +1,7 @@
-// The real bench: a scratch folder, the developer's watcher and the developer's check.
+// The real bench: a scratch folder, the developer's watcher and the developer's check. This has the
+// order of a replay, and its verdict.
+part output, shells
+
 import cli
 import exec
 import io
@@ -28,17 +31,6 @@ pub data Rig {
   timeout: Duration,
 }
 
-// How long the watcher has to clean up, between SIGTERM and SIGKILL.
-const grace = 1s
-
-// How much of the end of each command's output is shown. One more byte is kept, to tell whether
-// any were left out.
-const shown_bytes = 2000
-const kept_bytes = shown_bytes + 1
-
-// As much as a pipe holds.
-const piece_bytes = 1 << 16
-
 // Whether a shell's exit code can only be the check's own. A shell exits with 126 or 127 if it
 // can't run a command, and with 128 more than the signal, of which Linux has 64, if one is killed.
 spec fn is_an_answer(code: Int) -> Bool {
@@ -61,9 +53,7 @@ pub Rig is Bench {
 
     claim before Rig.replay_in(rig, _, _) { identical(rig, self) }
 
-    :checked(io.with_temp_folder(scratch => @replay_in(scratch, script)) catch e {
-      return if tasks.is_canceled() { :interrupted } else { :trouble("{e}") }
-    })
+    @replay_in_new_folder(script)
   }
 
   fn replay_control(self, script: Script) -> Bench.replay_control {
@@ -78,10 +68,21 @@ pub Rig is Bench {
     }
 
     rig = Rig { ..self, watcher: @control else return :no_control }
-    :checked(io.with_temp_folder(scratch => rig.replay_in(scratch, script)) catch e {
-      return if tasks.is_canceled() { :interrupted } else { :trouble("{e}") }
-    })
+
+    // The two operations have the same answers, but each has a type of its own.
+    match rig.replay_in_new_folder(script) {
+      :checked(outcome) => :checked(outcome)
+      :trouble(message) => :trouble(message)
+      :interrupted => :interrupted
+      :canceled | :timed_out | :malformed => panic("only a call through the port can end so")
+    }
   }
+}
+
+fn Rig.replay_in_new_folder(self, script: Script) -> Bench.replay {
+  :checked(io.with_temp_folder(scratch => @replay_in(scratch, script)) catch e {
+    return if tasks.is_canceled() { :interrupted } else { :trouble("{e}") }
+  })
 }
 
 fn Rig.replay_in(self, scratch: Path, script: Script) -> Outcome {
@@ -158,48 +159,6 @@ fn report_on(watcher: exec.Child, log: Path, blocked: [Step]) -> List<Text> {
   report
 }
 
-// A watcher has ended once its shell has, even while what that left behind is cleaning up.
-fn has_ended(watcher: exec.Child) -> Bool {
-  Exec.has_ended(watcher) or Machine.process(Exec.pid(watcher)) is :failed(:missing)
-}
-
-// This works after a signal too.
-fn stop(watcher: exec.Child) {
-  // What a shell leaves behind has had its SIGTERM, and a second could cut its cleaning up short.
-  if has_ended(watcher) {
-    _ = tasks.uncanceled(grace, () => exec.wait_for_end(watcher))
-  }
-
-  _ = exec.stop(watcher, :term, grace)
-}
-
-// Starts a shell line. Whatever it starts in turn is killed along with it, as `ends_group` says.
-fn start(
-  line: cli.Setting,
-  scratch: Path,
-  output: exec.Stdio,
-  error: exec.Stdio,
-  ends_group: exec.GroupEnding = :at_once,
-) -> exec.Child {
-  top = io.real_path(scratch)
-  options = exec.Start {
-    output,
-    error,
-    group: :tree(0s),
-    ends_group,
-    env: [
-      exec.Variable { name: "STORM_FOLDER", value: "{top}/{steps.watched}" },
-      exec.Variable { name: "STORM_STATE", value: "{top}/state" },
-    ],
-  }
-
-  match exec.start(exec.any_program("sh", ["-c", line.text()]), options) {
-    :started(child) => child
-    :not_runnable => fail Trouble { message: "sh can't be run" }
-    :failed(reason) => fail Trouble { message: "sh didn't start: {reason}" }
-  }
-}
-
 fn Rig.wait_until_ready(self, watcher: exec.Child, log: Path) {
   claim if succeeds and @readiness is :after(warmup) { sleep(warmup) returned _ }
 
@@ -209,7 +168,7 @@ fn Rig.wait_until_ready(self, watcher: exec.Child, log: Path) {
       deadline = Clock.monotonic() + @timeout
       while not has_ended(watcher) and not io.read(log).contains(text) {
         if Clock.monotonic() >= deadline {
-          fail trouble("the watcher didn't print \"{text}\" within {@timeout}", end_of(log))
+          fail with_last_line("the watcher didn't print \"{text}\" within {@timeout}", end_of(log))
         }
 
         sleep(2ms)
@@ -218,12 +177,9 @@ fn Rig.wait_until_ready(self, watcher: exec.Child, log: Path) {
   }
 
   if has_ended(watcher) {
-    fail trouble("the watcher ended before the first step", end_of(log))
+    fail with_last_line("the watcher ended before the first step", end_of(log))
   }
 }
-
-// How a check ended, and the last lines that it printed.
-data Ending { status: exec.StopResult, lines: List<Text>, lacks_text: Bool = false }
 
 // Only an answer from the check counts as a pass or a failure.
 fn Rig.run_check(self, scratch: Path) -> Outcome {
@@ -237,90 +193,23 @@ fn Rig.run_check(self, scratch: Path) -> Outcome {
     result.lacks_text != any listen(_, sought) returned heard { sought == text and heard.has_text }
   }
 
-  Ending { status, lines, lacks_text } = if @expected is some(text) {
+  FinishedCheck { status, lines, lacks_text } = if @expected is some(text) {
     @listen_to_check(scratch, text)
   } else {
     @log_check(scratch)
   }
 
   match status {
-    :exited(126 | 127) => fail trouble("the check can't be run", lines)
+    :exited(126 | 127) => fail with_last_line("the check can't be run", lines)
     :exited(code) if 129 <= code <= 192 =>
-      fail trouble("the check was killed by signal {code - 128} (exit code {code})", lines)
+      fail with_last_line("the check was killed by signal {code - 128} (exit code {code})", lines)
     :exited(code) => Outcome { code, lacks_text, report: labeled("check", lines) }
-    :killed(signal) => fail trouble("the check was killed by signal {signal}", lines)
-    :timed_out => fail trouble("the check didn't end within {@timeout}", lines)
+    :killed(signal) => fail with_last_line("the check was killed by signal {signal}", lines)
+    :timed_out => fail with_last_line("the check didn't end within {@timeout}", lines)
     :gone => panic("the check is only waited for once")
   }
 }
 
-fn Rig.log_check(self, scratch: Path) -> Ending {
-  log: Path = "{scratch}/check.log"
-  check = start(@check, scratch, :file(log, :append), :same_as_output)
-  status = tasks.limit_waits(@timeout, () => exec.wait_for_end(check))
-  Ending { status, lines: end_of(log) }
-}
-
-// Each stream has a pipe of its own. In one log, the other stream could split the text or complete
-// it, and `echo > /dev/stderr` would erase what came before.
-fn Rig.listen_to_check(self, scratch: Path, text: [u8]) -> Ending {
-  check = start(@check, scratch, :pipe, :pipe)
-  output_pipe = Exec.stream(check, :output) else panic("the output is a pipe")
-  error_pipe = Exec.stream(check, :error) else panic("the error stream is a pipe")
-  (status, output, error) = tasks.limit_waits(@timeout, () => {
-    (heard_output, heard_error) =
-      tasks.all(() => listen(output_pipe, text), () => listen(error_pipe, text))
-
-    (exec.wait_for_end(check), heard_output, heard_error)
-  })
-
-  Ending {
-    status: if output.is_whole and error.is_whole { status } else { :timed_out },
-    lines: output.lines + error.lines,
-    lacks_text: not output.has_text and not error.has_text,
-  }
-}
-
-// What came through a pipe. It isn't whole if the wait for its end was cut short.
-data Heard { has_text: Bool, lines: List<Text>, is_whole: Bool }
-
-fn listen(pipe: net.ConnId, text: [u8]) -> Heard {
-  var search = Search.new(text), end = List<u8>(), is_whole = false
-  while not is_whole {
-    var piece = List<u8>()
-    match Net.read(pipe, edit piece, piece_bytes) {
-      :ok(_) => {
-        search.add(piece)
-        end = (end + piece).last_items(kept_bytes)
-      }
-      :closed => is_whole = true
-      :timed_out | :canceled | :malformed => break
-    }
-  }
-
-  Heard { has_text: search.is_found, lines: last_lines(end), is_whole }
-}
-
 fn sleep(time: Duration) {
   if tasks.sleep(time) is not :woke { fail Interrupted {} }
-}
-
-fn trouble(message: Str, output: [Text]) -> Trouble {
-  last_line = output.last().map(line => ": {line}")
-  Trouble { message: message + (last_line else "") }
-}
-
-fn labeled(label: Str, lines: [Text]) -> List<Text> { lines.map(line => "{label}: {line}") }
-
-fn end_of(log: Path) -> List<Text> {
-  file = io.open(log)
-  skipped = max(file.size() - kept_bytes, 0)
-  var bytes = List<u8>()
-  file.read_with(at: skipped, max_bytes: kept_bytes, chunk => bytes.extend(chunk))
-  last_lines(bytes)
-}
-
-fn last_lines(output: [u8]) -> List<Text> {
-  mark = if output.size > shown_bytes { "..." } else { "" }
-  (mark + output.last_items(shown_bytes).trim().utf8_lossy()).lines().map(line => copy line)
 }
