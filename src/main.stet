@@ -147,20 +147,24 @@ fn Replay.rig(self) -> Rig {
   }
 }
 
-fn find_failure(script: Script, tries: Count, edit rng: random.Rng) -> Failure? {
-  trials.find_failure(script, tries, edit rng, (try_number, failure, other_way) => {
+// Looks for the failure, and tells the user how each try went.
+fn run_tries(script: Script, tries: Count, edit rng: random.Rng) -> Failure? {
+  trials.find_failure(script, tries, edit rng, (try_number, verdict) => {
     pacing = trials.pacing_of(try_number)
-    say("try {try_number + 1}, with {pacing.description}: the check {verdict(failure, other_way)}")
+    say("try {try_number + 1}, with {pacing.description}: the check {describe(verdict)}")
   }) catch trials.OnlyOtherWays(last) {
     for line in last.report { say(line) }
     fail Trouble { message: "no try showed the failure" }
   }
 }
 
-fn verdict(failure: Failure?, other_way: trials.OtherWay?) -> Text {
-  code = failure?.outcome.code else return "passed"
-  way = other_way else return "failed with exit code {code}"
-  "failed with exit code {code}, but in another way: {way.description}"
+fn describe(verdict: trials.Verdict) -> Text {
+  match verdict {
+    :passed => "passed"
+    :showed_failure(failure) => "failed with exit code {failure.outcome.code}"
+    :failed_otherwise(failure, way) =>
+      "failed with exit code {failure.outcome.code}, but in another way: {way.description}"
+  }
 }
 
 fn replay(script: Script, options: Replay) -> u8 {
@@ -187,7 +191,7 @@ fn replay(script: Script, options: Replay) -> u8 {
   }
 
   var rng = random.new(options.seed)
-  failure = find_failure(script, options.tries, edit rng) else return 0
+  failure = run_tries(script, options.tries, edit rng) else return 0
   for line in failure.outcome.report { say(line) }
   1
 }
@@ -196,7 +200,7 @@ fn shrink_script(script: Script, options: Replay, extras: Shrink) -> u8 {
   // Even if it's stopped early, the user only gets a part of their script, whose very steps and
   // pauses have failed the check on a replay, in the way that it first failed.
   claim before deliver(short, _) {
-    is_part_of(short.steps, script.steps) and any find_failure(_, _, _) returned some(first) {
+    is_part_of(short.steps, script.steps) and any run_tries(_, _, _) returned some(first) {
       trials.has_failed(short.steps, first.outcome.code)
     }
   }
@@ -207,7 +211,7 @@ fn shrink_script(script: Script, options: Replay, extras: Shrink) -> u8 {
   // If it isn't the script that first failed, it has failed --confirm times in a row.
   claim before deliver(short, _) {
     shrink.was_confirmed(short.steps, extras.confirm)
-      or any find_failure(_, _, _) returned some(first) { first.script.steps == short.steps }
+      or any run_tries(_, _, _) returned some(first) { first.script.steps == short.steps }
   }
 
   // The control only gets a script that the watcher has just failed.
@@ -218,7 +222,7 @@ fn shrink_script(script: Script, options: Replay, extras: Shrink) -> u8 {
   claim if succeeds { (result == 0) == deliver returned _ }
 
   var rng = random.new(options.seed)
-  first = find_failure(script, options.tries, edit rng) else {
+  first = run_tries(script, options.tries, edit rng) else {
     say("the check never failed, so there's nothing to shrink")
     return 1
   }

@@ -93,7 +93,7 @@ pub fn Shrinker.count_failures(self, replays: Size) -> Size {
 
   var failures: Size = 0
   for _ in 0..replays {
-    if @attempt(@best.script) is not none { failures += 1 }
+    if @watcher_failure(@best.script) is not none { failures += 1 }
   }
 
   failures
@@ -195,29 +195,31 @@ fn Shrinker.keep_if_it_fails(edit self, candidate: Script) -> Bool {
   true
 }
 
-// A watcher may not start, or a check not end, once a step that it needs is gone. Such trouble only
-// stops the shrinking if the best script has it too. The same goes for the control.
+// A script shows the same failure if the watcher fails as it did at first, that many times in a
+// row, and the check then passes once under any control. One that has trouble is passed over.
 fn Shrinker.same_failure(self, candidate: Script, times: Count) -> Failure? {
-  @confirm(candidate, times) catch Trouble(trouble) {
-    if trials.attempt(@best.script) is some(again) { _ = again.try_other_ways() }
+  {
+    for _ in 1..times {
+      if @watcher_failure(candidate) is none { return none }
+    }
+
+    failure = try @watcher_failure(candidate)
+    if failure.passes_control_replay() { failure } else { none }
+  } catch Trouble(trouble) {
+    @stop_if_best_has_trouble()
     say("a shorter script got no verdict: {trouble.message}")
     none
   }
 }
 
-// The watcher has to fail that many times in a row, but one pass is enough from the control.
-fn Shrinker.confirm(self, candidate: Script, times: Count) -> Failure? {
-  for _ in 1..times {
-    if @attempt(candidate) is none { return none }
-  }
-
-  failure = try @attempt(candidate)
-  if failure.try_other_ways() is none { failure } else { none }
-}
-
-// Replays the script against the watcher. Only a failure with the first one's exit code, and with
-// any text that's expected, is returned.
-fn Shrinker.attempt(self, script: Script) -> Failure? {
+// Replays the script once against the watcher. Only a failure with the first one's exit code, and
+// with any text that's expected, is returned.
+fn Shrinker.watcher_failure(self, script: Script) -> Failure? {
   failure = try trials.attempt(script)
   if failure.outcome.code == @code and not failure.outcome.lacks_text { failure } else { none }
 }
+
+// A watcher or a control may not start, or a check not end, once a step that it needs is gone. If
+// the best script has trouble too, the steps aren't the cause, and this fails with that trouble.
+// Any verdict means that replays still work, so it doesn't matter which one comes.
+fn Shrinker.stop_if_best_has_trouble(self) { _ = trials.judge(@best.script) }

@@ -27,6 +27,9 @@ pub table OtherWay | description: Str {
   under_control    | "under the control too"
 }
 
+// What one try came to.
+pub type Verdict = passed | showed_failure(Failure) | failed_otherwise(Failure, OtherWay)
+
 // No try showed the failure, and this is the report of the last that failed in another way.
 pub data OnlyOtherWays { report: List<Text> }
 
@@ -81,16 +84,25 @@ pub fn attempt(take script: Script) -> Failure? {
   }
 }
 
-// Returns none if this is the failure that the user means. That takes a replay against any control.
-pub fn Failure.try_other_ways(self) -> OtherWay? {
-  if @outcome.lacks_text { return :without_text }
+// Replays the script against the control, and returns whether the check passed. It's true at once
+// if there's no control.
+pub fn Failure.passes_control_replay(self) -> Bool {
   match Bench.replay_control(@script) {
-    :checked(outcome) => if outcome.code == 0 { none } else { :under_control }
-    :no_control => none
+    :checked(outcome) => outcome.code == 0
+    :no_control => true
     :trouble(message) => fail Trouble { message: "in the control's replay, {message}" }
     :interrupted | :canceled | :timed_out => fail Interrupted {}
     :malformed => fail Trouble { message: "the control's replay gave no answer" }
   }
+}
+
+// Replays the script against the watcher and then, if that fails with any expected text, against
+// the control.
+pub fn judge(take script: Script) -> Verdict {
+  failure = attempt(script) else return :passed
+  if failure.outcome.lacks_text { return :failed_otherwise(failure, :without_text) }
+  if not failure.passes_control_replay() { return :failed_otherwise(failure, :under_control) }
+  :showed_failure(failure)
 }
 
 pub table Pacing | description: Str {
@@ -151,7 +163,7 @@ pub fn find_failure(
   script: Script,
   tries: Int,
   edit rng: random.Rng,
-  on_result: fn(Size, Failure?, OtherWay?),
+  on_verdict: fn(Size, Verdict),
 ) -> Failure? {
   claim if succeeds and result is some(found) {
     is_part_of(found.script.steps, script.steps)
@@ -170,12 +182,13 @@ pub fn find_failure(
 
   var last_other: Failure? = none
   for try_number in 0..tries {
-    failure = attempt(paced(script, pacing_of(try_number), edit rng))
-    other_way = if failure is some(found) { found.try_other_ways() } else { none }
-    on_result(try_number, failure, other_way)
-    if failure is none { continue }
-    if other_way is none { return failure }
-    last_other = failure
+    verdict = judge(paced(script, pacing_of(try_number), edit rng))
+    on_verdict(try_number, verdict)
+    match take verdict {
+      :passed => {}
+      :showed_failure(failure) => return failure
+      :failed_otherwise(failure, _) => last_other = failure
+    }
   }
 
   if last_other is some(other) { fail OnlyOtherWays { report: other.outcome.report } }

@@ -16,7 +16,7 @@ const text = "setup mkdir d\n+100ms create a\n+100ms inferred close a\nrename a 
 
 fn search(tries: Size) -> Text? {
   var rng = random.new(1)
-  find_failure(notation.parse(text), tries, edit rng, (_, _, _) => {})
+  find_failure(notation.parse(text), tries, edit rng, (_, _) => {})
     .map(found => { notation.format(found.script) })
 }
 
