@@ -36,7 +36,7 @@ test "many stars don't make a near miss slow" {
   expect not matches("{"*a".repeat(100)}*b", "a".repeat(255))
 }
 
-// The ticket's rule, a character at a time.
+// README.md's rule for a pattern, a character at a time.
 fn matches_slowly(pattern: [Char], name: [Char]) -> Bool {
   [first, ..] = pattern else return name.is_empty()
   if first != '*' {

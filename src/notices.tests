@@ -34,6 +34,9 @@ pub fn listed(survey: Survey, path: Str, watch: Int, entries: List<(Text, Sighti
   Look { id: asked(survey, path), answer: :listed(folder(watch), Listing { watch, entries }) }
 }
 
+// It hasn't had a round yet, and ignores nothing.
+pub fn new_survey() -> Survey { Survey.new(0s, Clutter {}) }
+
 // It ignores the names that end with a tilde.
 pub fn started_with(entries: List<(Text, Sighting)>) -> Survey {
   var survey = Survey.new(0s, Clutter { patterns: ["*~"] })

@@ -63,7 +63,7 @@ fn open_watcher() -> unix.Watcher {
 }
 
 // Returns once what's already in the folder is being watched.
-pub fn Recorder.start(top: Path, clutter: Clutter = Clutter {}) -> Recorder {
+pub fn Recorder.start(top: Path, clutter: Clutter) -> Recorder {
   claim if succeeds { result.survey.clutter == clutter }
   claim never uses files except [
     Recorder.round,

@@ -11,13 +11,15 @@ with Fs, Disk, Disks, FileInfo, FileControl = FakeDisk.new(),
   Watch = FakeWatch.new(),
   Log = FakeLog.new()
 
+const no_clutter = Clutter {}
+
 fn new_player(scratch: Path) -> Player {
   io.make_folders(scratch)
   Player.new(scratch)
 }
 
 // Records the folder live/watched while the script is played in it.
-fn record(script: Script, clutter: Clutter = Clutter {}) -> Script {
+fn record(script: Script, clutter: Clutter = no_clutter) -> Script {
   setup_size = script.steps.count(step => step.origin is :setup)
   var player = new_player("live")
   player.play(script.steps[..setup_size])
@@ -61,7 +63,7 @@ test "contents aren't recorded, and the folder isn't changed" {
   io.make_folders("up")
   io.save("up/form", "secret")
   changes = Fs.changes_tried
-  recorded = notation.format(Recorder.start("up").into_script())
+  recorded = notation.format(Recorder.start("up", no_clutter).into_script())
   expect recorded == "setup create form\nsetup append form 6\nsetup close form\n"
   expect Fs.changes_tried == changes
 }
@@ -69,13 +71,13 @@ test "contents aren't recorded, and the folder isn't changed" {
 test "all that's there at the start is setup, however deep it is" {
   io.make_folders("up")
   io.Folder.open_to_edit("up").make_folders(List.filled(150, "d").join("/"))
-  recorded = Recorder.start("up").into_script()
+  recorded = Recorder.start("up", no_clutter).into_script()
   expect recorded.steps.size == 150 and recorded.steps.all(step => step.origin is :setup)
 }
 
 test "the last survey finds a change that had no event, at any depth" {
   io.make_folders("up")
-  var recorder = Recorder.start("up")
+  var recorder = Recorder.start("up", no_clutter)
   depth = each(1, 99, 100, 101, 250)
   Fs.write_file("up/{"d/".repeat(depth)}form", "")
   tasks.limit_waits(1s, () => recorder.follow())
@@ -86,7 +88,8 @@ test "a link to a place inside the folder is made relative, and others keep thei
   io.make_folders("up/d")
   file_details.make_symlink("/here/up/form", "up/d/inside")
   file_details.make_symlink("/here/form", "up/d/outside")
-  lines = notation.format(Recorder.start("up").into_script()).lines().map(line => copy line)
+  lines =
+    notation.format(Recorder.start("up", no_clutter).into_script()).lines().map(line => copy line)
   expect lines.sorted()
     == ["setup mkdir d", "setup symlink ../form d/inside", "setup symlink /here/form d/outside"]
 }
@@ -118,13 +121,13 @@ test "however it's spelled, a target is made relative if it goes through the rea
   player.play(notation.parse("mkdir d\nsymlink {folder}/f d/link").steps)
 
   target = if inside.has(folder) { "../f" } else { "{folder}/f" }
-  expect notation.format(Recorder.start(system.any_path(given)).into_script())
+  expect notation.format(Recorder.start(system.any_path(given), no_clutter).into_script())
     == "setup mkdir d\nsetup symlink {target} d/link\n"
 }
 
 test "a recording that meets a contradiction goes on, and infers what it missed" {
   io.make_folders("up")
-  var recorder = Recorder.start("up")
+  var recorder = Recorder.start("up", no_clutter)
   Watch.read.answer_next(:ok([unix.Change { id: 1, kind: :removed, name: "unknown" }]))
   Fs.files["up/missed"] = []
   (_, _) = tasks.all(
@@ -142,7 +145,7 @@ test "a recording that meets a contradiction goes on, and infers what it missed"
 test "a folder that can't be watched is reported, and the rest is recorded" {
   io.make_folders("up/d/e")
   Fs.max_watches = 2
-  recorder = Recorder.start("up")
+  recorder = Recorder.start("up", no_clutter)
   expect recorder.problems.size == 1 and Log.lines.size == 1 and Log.lines[0].contains("d/e")
   expect notation.format(recorder.into_script()) == "setup mkdir d\nsetup mkdir d/e\n"
 }
@@ -151,7 +154,7 @@ test "a move into a folder that can't be watched isn't taken for a sure move out
   io.make_folders("up/d")
   io.save("up/a", "")
   Fs.max_watches = 1
-  var recorder = Recorder.start("up")
+  var recorder = Recorder.start("up", no_clutter)
   io.rename("up/a", "up/d/a")
   tasks.limit_waits(1s, () => recorder.follow())
   expect notation.format(recorder.into_script()).ends_with("\ninferred rename a ../outside/1\n")
@@ -177,7 +180,7 @@ test "an event that comes as the recording ends is recorded once" {
   late = each(0..40) * 1ms
   (recorded, _) = tasks.all(
     () => with Watch = SlowToOpen {} {
-      var recorder = Recorder.start("up")
+      var recorder = Recorder.start("up", no_clutter)
       tasks.limit_waits(1s, () => recorder.follow())
       recorder.into_script()
     },
@@ -194,7 +197,7 @@ test "an event that comes as the recording ends is recorded once" {
 
 test "the recording stops if the folder is removed" {
   io.make_folders("up/d")
-  var recorder = Recorder.start("up")
+  var recorder = Recorder.start("up", no_clutter)
   io.remove_tree("up")
   expect recorder.follow() fails Trouble { .. }
   expect notation.format(recorder.into_script()) == "setup mkdir d\nremove d\n"
@@ -205,7 +208,7 @@ test "however its path comes to lead elsewhere, the recording stops with only wh
   for site in ["real", "other"] { io.make_folders("./{site}/up") }
   io.save("other/up/stranger", "")
   file_details.make_symlink("real", "site")
-  var recorder = Recorder.start("site/up")
+  var recorder = Recorder.start("site/up", no_clutter)
   io.make_folders("real/up/d")
   if each(true, false) { recorder.catch_up() }
 
@@ -262,7 +265,7 @@ test "whatever happened while events were lost is inferred" (before: List<Move>,
   script = Script.of_possible(kept + lost.map(step_of))
   var player = new_player("live")
   player.play(kept)
-  var recorder = Recorder.start("live/watched")
+  var recorder = Recorder.start("live/watched", no_clutter)
   Watch.read.answer_next(:ok([unix.Change { id: -1, kind: :events_lost }]))
   player.play(script.steps[kept.size..])
   tasks.limit_waits(1s, () => recorder.follow())
@@ -275,7 +278,7 @@ test "whatever happened while events were lost is inferred" (before: List<Move>,
 test "the halves of a rename are joined, even if they're read apart" {
   io.make_folders("up")
   io.save("up/a", "")
-  var recorder = Recorder.start("up")
+  var recorder = Recorder.start("up", no_clutter)
   Watch.read.answer_next(:ok([unix.Change { id: 1, kind: :moved_away, name: "a", move_id: 9 }]))
   Watch.read.answer_next(:canceled)
   Watch.read.answer_next(:ok([unix.Change { id: 1, kind: :moved_here, name: "b", move_id: 9 }]))
@@ -287,7 +290,7 @@ test "a rename that stalls between its halves is waited for, by reading its fold
   sim.set_max_delay(0ms)
   io.make_folders("up")
   io.save("up/a", "")
-  var recorder = Recorder.start("up")
+  var recorder = Recorder.start("up", no_clutter)
   Watch.emit(1, :moved_away, false, 9, "a")
   with FileInfo = EndsRenameOnRead {} { recorder.round() }
   expect notation.format(recorder.into_script()).ends_with("\nrename a b\n")
@@ -334,7 +337,7 @@ test "whatever two names are exchanged, what happens next is recorded under the 
 
   var player = new_player("live")
   player.play(notation.parse("mkdir d\n{made.join("\n")}").steps)
-  var recorder = Recorder.start("live/watched")
+  var recorder = Recorder.start("live/watched", no_clutter)
   top = io.Folder.open_to_edit("live/watched")
   expect top.swap("a", "d/b", durable: false)
   recorder.catch_up()
@@ -356,7 +359,7 @@ test "however folders come and go, the recorder keeps a watch on just those that
   sim.set_max_delay(0ms)
   var truth = notation.parse("mkdir a\nmkdir a/a\nmkdir b"), player = new_player("live")
   player.play(truth.steps)
-  var recorder = Recorder.start("live/watched")
+  var recorder = Recorder.start("live/watched", no_clutter)
   leaving: List<(Move, Bool)> = [(:rename(each(:a, :a_a, :b), :out), each(true, false))]
   for (move, has_round) in turns + leaving + turns {
     if truth.add(step_of(move)) is none { player.play([step_of(move)]) }
@@ -374,7 +377,7 @@ test "a rename whose halves are read in two rounds doesn't pass for a move out a
   sim.set_max_delay(0ms)
   io.make_folders("up")
   for name in ["a", "c"] { io.save("up/{name}", "") }
-  var recorder = Recorder.start("up")
+  var recorder = Recorder.start("up", no_clutter)
   io.rename("up/c", "elsewhere")
   io.rename("up/a", "up/b")
   recorder.round_with_a_stalled_rename()

@@ -22,7 +22,8 @@ pub type Action =
 
 // - setup: it builds what was there before the recording, so it's done before the watcher starts.
 // - observed: Linux reported it.
-// - inferred: it was worked out from what was on the disk, because events were lost.
+// - inferred: it had no event, as when events were lost, and was worked out from what was on the
+//   disk. Or else it had one, but rests on a guess, as about a link, a size or half of a rename.
 pub type Origin = setup | observed | inferred
 
 pub type Pause = Duration where it >= 0s

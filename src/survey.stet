@@ -169,9 +169,7 @@ type Round {
   has_overflowed: Bool,
 }
 
-pub fn Survey.new(start: Duration, take clutter: Clutter = Clutter {}) -> Survey {
-  Survey { start, clutter }
-}
+pub fn Survey.new(start: Duration, take clutter: Clutter) -> Survey { Survey { start, clutter } }
 
 pub fn Survey.has_questions(self) -> Bool { not @in_question.is_empty() }
 

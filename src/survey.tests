@@ -1,4 +1,6 @@
-import ./notices { asked, file, folder, listed, on_file, on_folder, sighted, started_with }
+import ./notices {
+  asked, file, folder, listed, new_survey, on_file, on_folder, sighted, started_with,
+}
 
 fn Survey.asked_paths(self) -> List<Text> { @questions().map(question => question.path).sorted() }
 
@@ -49,7 +51,7 @@ test "a watch that was put on the wrong folder isn't used" {
 }
 
 test "events that overlap a listing say what was there before the watch" {
-  var survey = Survey.new(0s)
+  var survey = new_survey()
   _ = survey.advance(
     [listed(survey, "", 1, [("old", file(7)), ("new", file(8))])],
     [on_file(:created, "new"), on_file(:removed, "gone"), on_file(:written, "gone")],

@@ -1,6 +1,6 @@
 import unix
 import ./notation
-import ./notices { file, folder, listed, on_file, on_folder, sighted, started_with }
+import ./notices { file, folder, listed, new_survey, on_file, on_folder, sighted, started_with }
 import ./survey { Notice, Sighting }
 
 fn lines_of(surveys: [Survey]) -> List<Text> {
@@ -70,7 +70,7 @@ test "a look that came before a write isn't taken for the size after it" {
 }
 
 test "a file that's written as it's first seen already had its bytes" {
-  var survey = Survey.new(0s)
+  var survey = new_survey()
   _ = survey.advance([listed(survey, "", 1, [("up", file(7, 5000))])], [on_file(:written, "up")])
   _ = survey.advance([sighted(survey, "up", file(7, 5000))], [])
   expect lines_of([survey])
@@ -387,7 +387,7 @@ test "what was set aside in a gap, and didn't turn up, isn't taken for a newer f
 
 test "a link's guessed source isn't taken for a symbolic link that had its name before a gap" {
   first = started_with([("tmp", Sighting { ..file(7), kind: :symlink("b") })])
-  var second = Survey.new(0s)
+  var second = new_survey()
   _ = second.advance(
     [listed(second, "", 1, [])],
     [on_file(:created, "a"), on_file(:removed, "tmp")],
@@ -461,7 +461,7 @@ test "however a file comes into view, it has its bytes, and a write that's guess
 ) {
   is_new_survey = entrance is :at_start | :after_a_gap
   is_nested = entrance is :in_a_new_folder | :in_a_moved_folder
-  var survey = if is_new_survey { Survey.new(0s) } else { started_with([]) }
+  var survey = if is_new_survey { new_survey() } else { started_with([]) }
   _ = survey.advance([], match entrance {
     :at_start | :after_a_gap => []
     :moved_in => [on_file(:moved_here, "a", move_id: 5)]
@@ -549,7 +549,7 @@ test "whatever the events and the looks say, the steps can be performed" (turns:
 
     if current.advance(looks, notices) is not none {
       transcript.add(current)
-      current = Survey.new(0s)
+      current = new_survey()
     }
   }
 
