@@ -355,6 +355,8 @@ fn Survey.follow_all(edit self, notices: [Notice], edit round: Round) -> Ending?
 
 // Adds a record, and notes what later events and looks will need to know of it.
 fn Survey.add_record(edit self, take record: Record, move_id: Int, edit round: Round) {
+  proved require avoids(record.event, @clutter)
+
   index = @records.size
   @records.push(record)
   match @records[index].event {
