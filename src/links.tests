@@ -1,8 +1,7 @@
 // Records a small model of a folder, which reuses inodes at once, as ext4 does.
 import unix
-import ./notation
+import ./helpers { line_without_pause }
 import ./notices { file, folder, listed, on_file, on_folder, sighted, started_with }
-import ./steps { Step }
 import ./survey { Look, Notice, Sighting }
 
 // The folder d is made when it's first needed. A name that ends with a tilde is ignored.
@@ -155,7 +154,7 @@ fn expect_no_unmarked_guess(acts: [Act]) {
       continue
     }
 
-    line = notation.format_step(Step { ..step, pause: 0s })
+    line = line_without_pause(step)
     expect happened.has(line)
     if happened.find(line) is some(at) { happened = happened[at + 1..] }
   }

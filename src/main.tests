@@ -4,8 +4,8 @@ import system { FakeDisk, FakeEnv, FakeLog, FakeStdout }
 import tasks
 import server/scenarios { CommandResult, main_host, read_file, run_command, start_command }
 import ./benches { FakeBench, Fault, storm }
+import ./helpers { line_without_pause }
 import ./messages { Interrupted }
-import ./steps { Step }
 import ./trials { Outcome }
 
 const files: List<(Str, [u8])> = [
@@ -284,9 +284,7 @@ test "a shorter script that has passed isn't tried again" {
 }
 
 fn without_pauses(text: Str) -> Text {
-  notation.parse(text).steps
-    .map(step => "{notation.format_step(Step { ..step, pause: 0s })}\n")
-    .join("")
+  notation.parse(text).steps.map(step => "{line_without_pause(step)}\n").join("")
 }
 
 // With the first fault, only the search for a failure varies the pauses. With the second, only the

@@ -13,6 +13,15 @@ pub fn on_folder(kind: ChangeKind, name: Str, watch: Int = 1, move_id: Int = 0) 
   Notice { time: 0s, change: Change { ..change, is_folder: true } }
 }
 
+// Both halves of a file's rename in the top folder.
+pub fn renamed(from: Str, to: Str, move_id: Int) -> List<Notice> {
+  [on_file(:moved_away, from, move_id: move_id), on_file(:moved_here, to, move_id: move_id)]
+}
+
+pub fn renamed_folder(from: Str, to: Str, move_id: Int) -> List<Notice> {
+  [on_folder(:moved_away, from, move_id: move_id), on_folder(:moved_here, to, move_id: move_id)]
+}
+
 pub fn file(inode: Int, size: Size = 0, links: Int = 1) -> Sighting {
   Sighting { kind: :file, identity: Identity { device: 1, inode }, size, links }
 }

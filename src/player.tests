@@ -2,15 +2,11 @@ import file_details
 import sim
 import system { Disks, FakeDisk }
 import unix { FakeWatch }
+import ./helpers { new_player }
 import ./notation
 import ./samples { Move, Spot, location, step_below, step_of }
 
 with Fs, Disk, Disks, FileInfo, FileControl = FakeDisk.new(), Watch = FakeWatch.new()
-
-fn new_player() -> Player {
-  io.make_folders("scratch")
-  Player.new("scratch")
-}
 
 fn play_text(text: Str) -> Player {
   var player = new_player()

@@ -2,8 +2,8 @@ import file_details
 import sim
 import system { Disks, FakeDisk, FakeLog }
 import unix { FakeWatch }
+import ./helpers { Few, line_without_pause, new_player }
 import ./notation
-import ./player { Player }
 import ./samples { Move, step_of }
 import ./steps { Step }
 
@@ -12,11 +12,6 @@ with Fs, Disk, Disks, FileInfo, FileControl = FakeDisk.new(),
   Log = FakeLog.new()
 
 const no_clutter = Clutter {}
-
-fn new_player(scratch: Path) -> Player {
-  io.make_folders(scratch)
-  Player.new(scratch)
-}
 
 // Records the folder live/watched while the script is played in it.
 fn record(script: Script, clutter: Clutter = no_clutter) -> Script {
@@ -138,7 +133,7 @@ test "a recording that meets a contradiction goes on, and infers what it missed"
     },
   )
 
-  expect recorder.into_script().steps.map(step => notation.format_step(Step { ..step, pause: 0s }))
+  expect recorder.into_script().steps.map(line_without_pause)
     == ["inferred create missed", "inferred close missed", "mkdir later"]
 }
 
@@ -349,8 +344,7 @@ test "whatever two names are exchanged, what happens next is recorded under the 
   closes = recorder.into_script().steps
     .filter(step => { step.origin is :observed and step.action is :close(_) })
 
-  expect closes.map(step => notation.format_step(Step { ..step, pause: 0s }))
-    == paths.map(path => "close {path}")
+  expect closes.map(line_without_pause) == paths.map(path => "close {path}")
 }
 
 test "however folders come and go, the recorder keeps a watch on just those that are there" (
@@ -408,7 +402,6 @@ fn are_halves(first: Notice, second: Notice) -> Bool {
 // A turn changes the folder, gives the recorder a round, parts a rename between two rounds, or
 // loses all but the first few of the events that are waiting.
 type Turn = act(Move) | round | stall | overflow(kept: Few)
-type Few = Int where 0 <= it < 4
 
 const furnished = """
   mkdir a

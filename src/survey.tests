@@ -1,5 +1,6 @@
 import ./notices {
-  asked, file, folder, listed, new_survey, on_file, on_folder, sighted, started_with,
+  asked, file, folder, listed, new_survey, on_file, on_folder, renamed, renamed_folder, sighted,
+  started_with,
 }
 
 fn Survey.asked_paths(self) -> List<Text> { @questions().map(question => question.path).sorted() }
@@ -12,11 +13,7 @@ test "a look at a name that has changed hands is taken again" {
   first = asked(survey, "tmp")
   _ = survey.advance(
     [sighted(survey, "tmp", file(8, 999))],
-    [
-      on_file(:moved_away, "tmp", move_id: 5),
-      on_file(:moved_here, "a", move_id: 5),
-      on_file(:created, "tmp"),
-    ],
+    renamed("tmp", "a", 5) + [on_file(:created, "tmp")],
   )
   expect survey.nodes[first].sighting is none and survey.asked_paths() == ["a", "tmp"]
 
@@ -29,8 +26,7 @@ test "a look at a name that has changed hands is taken again" {
 test "a file that's renamed is looked at again" {
   var survey = started_with([("a", file(7))])
   expect not survey.has_questions()
-  halves = [on_file(:moved_away, "a", move_id: 5), on_file(:moved_here, "b", move_id: 5)]
-  _ = survey.advance([], halves)
+  _ = survey.advance([], renamed("a", "b", 5))
   expect survey.asked_paths() == ["b"]
 }
 
@@ -39,12 +35,7 @@ test "a watch that was put on the wrong folder isn't used" {
   _ = survey.advance([], [on_folder(:created, "d")])
   _ = survey.advance(
     [listed(survey, "d", 2, [("x", file(7))])],
-    [
-      on_folder(:moved_away, "d", move_id: 5),
-      on_folder(:moved_here, "e", move_id: 5),
-      on_folder(:created, "d"),
-      on_file(:created, "x", watch: 2),
-    ],
+    renamed_folder("d", "e", 5) + [on_folder(:created, "d"), on_file(:created, "x", watch: 2)],
   )
   expect survey.records.size == 3 and survey.asked_paths() == ["d", "e"]
   expect survey.found_in(asked(survey, "e")).is_empty()
@@ -85,9 +76,7 @@ test "a move in is a guess while some folder has no watch" {
 
 test "a move out is a guess if its second half may have been lost" {
   var survey = started_with([("a", file(7)), ("b", file(8))])
-  notices = [
-    on_file(:moved_away, "a", move_id: 5),
-    on_file(:moved_here, "c", move_id: 5),
+  notices = renamed("a", "c", 5) + [
     on_file(:moved_here, "d", move_id: 6),
     on_file(:moved_away, "b", move_id: 7),
     on_file(:events_lost, "", watch: -1),
@@ -140,7 +129,7 @@ fn ending_by(notice: Notice) -> Ending? {
 
 test "a rename of a name to itself is a contradiction" {
   var survey = started_with([("a", file(7))])
-  expect survey.advance([], [on_file(:moved_away, "a"), on_file(:moved_here, "a")]) == :confused
+  expect survey.advance([], renamed("a", "a", 5)) == :confused
 }
 
 test "a rename of a folder over the one that it's in is a contradiction" {
@@ -161,10 +150,7 @@ test "a name is given up on only after several failed looks that were believed" 
   var survey = started_with([("d", folder(2))])
   look = Look { id: asked(survey, "d"), answer: :unreadable("denied") }
   for _ in 1..max_failed_looks { _ = survey.advance([look], []) }
-  _ = survey.advance(
-    [look],
-    [on_folder(:moved_away, "d", move_id: 5), on_folder(:moved_here, "e", move_id: 5)],
-  )
+  _ = survey.advance([look], renamed_folder("d", "e", 5))
   expect survey.problems.is_empty() and survey.asked_paths() == ["e"]
   _ = survey.advance([look], [])
   expect survey.problems == ["denied"] and not survey.has_questions()
@@ -177,10 +163,6 @@ test "how a survey ends" {
   expect ending_by(on_file(:removed, "b")) == :confused
   expect ending_by(on_folder(:moved_here, "a")) == :confused
   expect ending_by(on_file(:written, "b")) is none
-}
-
-fn renamed(from: Str, to: Str, move_id: Int) -> List<Notice> {
-  [on_file(:moved_away, from, move_id: move_id), on_file(:moved_here, to, move_id: move_id)]
 }
 
 test "a rename to or from an ignored name is no guess, even while some folder has no watch" {

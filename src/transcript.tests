@@ -1,6 +1,10 @@
 import unix
+import ./helpers { Few }
 import ./notation
-import ./notices { file, folder, listed, new_survey, on_file, on_folder, sighted, started_with }
+import ./notices {
+  file, folder, listed, new_survey, on_file, on_folder, renamed, renamed_folder, sighted,
+  started_with,
+}
 import ./survey { Notice, Sighting }
 
 fn lines_of(surveys: [Survey]) -> List<Text> {
@@ -37,11 +41,10 @@ test "an upload keeps its pauses, and its size is shared among its writes" {
     Notice { ..on_file(:written, "tmp"), time: 5001ms },
     Notice { ..on_file(:written, "tmp"), time: 5003ms },
     Notice { ..on_file(:closed_after_write, "tmp"), time: 5003ms },
-    Notice { ..on_file(:moved_away, "tmp", move_id: 5), time: 6s },
-    Notice { ..on_file(:moved_here, "a", move_id: 5), time: 6s },
   ]
 
-  expect lines_after([], notices, [("a", file(7, 101))]) == [
+  halves = renamed("tmp", "a", 5).map(half => Notice { ..half, time: 6s })
+  expect lines_after([], notices + halves, [("a", file(7, 101))]) == [
     "create tmp",
     "+1ms append tmp 51",
     "+2ms append tmp 50",
@@ -96,8 +99,7 @@ test "a file that's written as soon as it has moved in doesn't arrive empty" {
 test "a write through one link doesn't change the size that another had before it" {
   var survey = started_with([("a", file(7, 3, 2)), ("b", file(7, 3, 2))])
   _ = survey.advance([], [on_file(:written, "b")])
-  halves = [on_file(:moved_away, "a", move_id: 5), on_file(:moved_here, "c", move_id: 5)]
-  _ = survey.advance([sighted(survey, "b", file(7, 103, 2))], halves)
+  _ = survey.advance([sighted(survey, "b", file(7, 103, 2))], renamed("a", "c", 5))
   _ = survey.advance([sighted(survey, "c", file(7, 103, 2))], [])
   lines = lines_of([survey])
   expect lines[1] == "setup append a 3" and lines[4..] == ["append b 100", "rename a c"]
@@ -106,9 +108,8 @@ test "a write through one link doesn't change the size that another had before i
 test "a write that a rename hid is found if the file is still open" {
   var survey = started_with([("a", file(7))])
   _ = survey.advance([], [on_file(:written, "a")])
-  halves = [on_file(:moved_away, "a", move_id: 5), on_file(:moved_here, "b", move_id: 5)]
   _ = survey.advance([sighted(survey, "a", file(7, 10))], [])
-  _ = survey.advance([], halves)
+  _ = survey.advance([], renamed("a", "b", 5))
   _ = survey.advance([sighted(survey, "b", file(7, 20))], [])
   expect lines_of([survey])[2..] == ["append a 20", "rename a b"]
 }
@@ -415,21 +416,15 @@ test "a folder that wasn't listed after a gap keeps what it had" {
 
 test "what the script has in the way of a rename is removed by inferred steps" {
   twins: List<(Text, Sighting)> = [("a", file(7, 0, 2)), ("b", file(7, 0, 2))]
-  halves = [on_file(:moved_away, "a", move_id: 5), on_file(:moved_here, "b", move_id: 5)]
-  expect lines_after(twins, halves, []) == ["inferred remove b", "rename a b"]
+  expect lines_after(twins, renamed("a", "b", 5), []) == ["inferred remove b", "rename a b"]
 
   folders: List<(Text, Sighting)> = [("d", folder(2)), ("e", folder(3))]
   var first = started_with(folders), second = started_with(folders)
   _ = first.advance([listed(first, "d", 2, [("x", file(7))])], [])
-  _ = second.advance(
-    [],
-    [on_folder(:moved_away, "e", move_id: 5), on_folder(:moved_here, "d", move_id: 5)],
-  )
+  _ = second.advance([], renamed_folder("e", "d", 5))
   expect lines_of([first, second]).last_items(3)
     == ["inferred remove d/x", "inferred remove d", "rename e d"]
 }
-
-type Few = Int where 0 <= it < 4
 
 // In each round, some writes come before the look, and some between the look and the events' read.
 test "a file that only grows is recorded with appends, however the looks race with its writes" (
