@@ -45,6 +45,22 @@ def paths_in_folder(line):
     return [path for path in paths if not path.startswith("../")]
 
 
+def run_recorder(folder, meanwhile, ignore=()):
+    """Records into the file `script` for as long as `meanwhile` takes, and returns the messages."""
+    command = [PROGRAM, "record", folder, "-o", "script", "--for", "5m"]
+    command += [word for pattern in ignore for word in ["--ignore", pattern]]
+    with subprocess.Popen(command, stderr=subprocess.PIPE, text=True) as recorder:
+        try:
+            assert f"recording {folder}" in recorder.stderr.readline()
+            meanwhile(recorder)
+        finally:
+            recorder.send_signal(signal.SIGCONT)
+            recorder.send_signal(signal.SIGTERM)
+        messages = recorder.stderr.read()
+    assert recorder.returncode == 0, messages
+    return messages
+
+
 def record(activity, before=lambda: None, is_stalled=False, ignore=()):
     """Returns the script's lines and the messages, after checking the script by replaying it."""
     for folder in ["live", "elsewhere", "copy"]:
@@ -52,20 +68,14 @@ def record(activity, before=lambda: None, is_stalled=False, ignore=()):
     os.mkdir("live")
     os.mkdir("elsewhere")
     before()
-    command = [PROGRAM, "record", "live", "-o", "script", "--for", "5m"]
-    command += [word for pattern in ignore for word in ["--ignore", pattern]]
-    with subprocess.Popen(command, stderr=subprocess.PIPE, text=True) as recorder:
-        try:
-            assert "recording live" in recorder.stderr.readline()
-            if is_stalled:
-                recorder.send_signal(signal.SIGSTOP)
-                os.waitpid(recorder.pid, os.WUNTRACED)
-            activity()
-        finally:
-            recorder.send_signal(signal.SIGCONT)
-            recorder.send_signal(signal.SIGTERM)
-        messages = recorder.stderr.read()
-    assert recorder.returncode == 0, messages
+
+    def meanwhile(recorder):
+        if is_stalled:
+            recorder.send_signal(signal.SIGSTOP)
+            os.waitpid(recorder.pid, os.WUNTRACED)
+        activity()
+
+    messages = run_recorder("live", meanwhile, ignore)
 
     # The check fails on purpose, so that there's one replay and its report is shown.
     replay = subprocess.run(
@@ -175,24 +185,23 @@ def test_a_path_too_long_for_one_call():
         + ["--settle", "0s", "--check", 'find "$STORM_FOLDER" -type f | grep -q ff'], check=True)
 
 
-def test_a_folder_that_has_left_is_not_watched():
-    os.makedirs("inbox/student/forms")
-    command = [PROGRAM, "record", "inbox", "-o", "script", "--for", "5m"]
-    with subprocess.Popen(command, stderr=subprocess.PIPE, text=True) as recorder:
-        def watches():
-            infos = pathlib.Path(f"/proc/{recorder.pid}/fdinfo").iterdir()
-            found = subprocess.run(["grep", "-sh", "^inotify", *infos], capture_output=True)
-            return len(found.stdout.splitlines())
+def count_watches(recorder):
+    infos = pathlib.Path(f"/proc/{recorder.pid}/fdinfo").iterdir()
+    found = subprocess.run(["grep", "-sh", "^inotify", *infos], capture_output=True)
+    return len(found.stdout.splitlines())
 
-        try:
-            assert "recording inbox" in recorder.stderr.readline() and watches() == 3
-            os.rename("inbox/student", "uploaded")
-            deadline = time.monotonic() + 20
-            while watches() != 1:
-                assert time.monotonic() < deadline, watches()
-                time.sleep(0.01)
-        finally:
-            recorder.terminate()
+
+def test_a_folder_that_has_left_is_not_watched():
+    def meanwhile(recorder):
+        assert count_watches(recorder) == 3
+        os.rename("inbox/student", "uploaded")
+        deadline = time.monotonic() + 20
+        while count_watches(recorder) != 1:
+            assert time.monotonic() < deadline, count_watches(recorder)
+            time.sleep(0.01)
+
+    os.makedirs("inbox/student/forms")
+    run_recorder("inbox", meanwhile)
 
 
 def max_queued_events():
@@ -200,13 +209,18 @@ def max_queued_events():
         return int(file.read())
 
 
+def flood(folder):
+    """Makes more events than the queue holds. Two files take turns, so that Linux merges none."""
+    with open(f"{folder}/a.log", "ab", 0) as a, open(f"{folder}/b.log", "ab", 0) as b:
+        for _ in range(max_queued_events()):
+            a.write(b"a")
+            b.write(b"b")
+
+
 def test_overflow():
     def activity():
         write("live/seen", 5)
-        with open("live/a", "ab", 0) as a, open("live/b", "ab", 0) as b:
-            for _ in range(max_queued_events()):
-                a.write(b"a")
-                b.write(b"b")
+        flood("live")
         write("live/unseen", 7)
         os.rename("live/old", "live/new")
 
@@ -306,15 +320,12 @@ def test_an_ignored_name_that_is_not_utf8():
 
 
 def test_clutter_that_is_too_busy_for_the_queue():
-    def flood(folder):
-        with open(f"{folder}/a.log", "ab", 0) as a, open(f"{folder}/b.log", "ab", 0) as b:
-            for _ in range(max_queued_events()):
-                a.write(b"a")
-                b.write(b"b")
-        write("live/form", 0)
-
     def record_flood(folder):
-        return record(lambda: flood(folder), lambda: os.mkdir("live/cache"), True, ["cache", "*.log"])[0]
+        def activity():
+            flood(folder)
+            write("live/form", 0)
+
+        return record(activity, lambda: os.mkdir("live/cache"), True, ["cache", "*.log"])[0]
 
     # An ignored folder has no events. Those for ignored names beside a form can still overflow.
     assert record_flood("live/cache") == ["create form", "close form"]
