@@ -98,7 +98,6 @@
   prints no script.
 
 ### Shrinking and ending
-- `--confirm` is 2 by default.
 - `shrink` refuses a check that shows the failure with no steps at all. It may fail in another way.
 - `shrink` passes over a shorter script that has trouble, and says so. It only stops if the shortest
   so far then has trouble too, under the watcher or, once that has failed, under the control.

@@ -1,20 +1,33 @@
 # storm
 
-`storm` records what happens in a folder as a script, replays the script against your file watcher
-with varied pauses, and shrinks it to the few steps that make your check fail. It runs on Linux.
+`storm` helps you find out why a file watcher fails only in a rush. It records what happens in a
+folder as a script of creations, writes, links and renames, with none of the files' contents. It
+replays that script against your watcher in a scratch folder, with varied pauses, and runs a check
+that you supply. When the check fails, it removes steps until only the few that cause the failure
+are left. It runs on Linux.
 
-Build it with `stet build`, which writes tmp/main. Then try the demo, whose watcher loses a form in
-a rush. It needs Python 3.
+## Try it
+The demo has an upload watcher that sometimes loses a student's form. It needs Python 3. Run
+`stet build` in this folder, which writes tmp/main, and then put that on your path as `storm`:
 
     cp tmp/main tmp/storm && PATH="$PWD/tmp:$PATH"
-    mkdir tmp/inbox
-    storm record tmp/inbox -o tmp/rush.storm --for 5s &
-    sleep 1; sh demo/rush.sh tmp/inbox; wait
+
+First, record an inbox while twenty students send their forms. A recording goes on until you press
+Ctrl-C or, as here, send it SIGTERM.
+
+    rm -rf tmp/inbox && mkdir tmp/inbox
+    storm record tmp/inbox -o tmp/rush.storm &
+    sleep 1; sh demo/rush.sh tmp/inbox
+    kill $!; wait $!
+
+Then shrink the recording. `--watcher` starts the faulty watcher, which prints "watching" when it's
+ready, and `--check` fails if that has missed a file.
 
     storm shrink tmp/rush.storm --ready watching --settle 0s --check 'sh demo/check.sh' \
       --watcher 'python3 demo/watcher.py "$STORM_FOLDER" "$STORM_STATE"'
 
-After a few seconds, 140 steps have become two like these:
+After a few seconds, about 140 steps have become two like these. They show that the watcher misses a
+file that comes right after its folder.
 
     mkdir student1
     create student1/form.pdf
@@ -22,13 +35,14 @@ After a few seconds, 140 steps have become two like these:
 ## Commands
 | Command | What it does | Exit code |
 |-|-|-|
-| `record FOLDER` | Records until Ctrl-C or `--for`, and prints the script, or saves it with `-o` | 0 |
-| `verify SCRIPT` | Checks that each step can be performed | 0 |
-| `replay SCRIPT` | Replays with the pauses as written, then none, then varied ones, up to `--tries` in all | 1 if a try shows the failure, or 0 if every try passes |
-| `shrink SCRIPT` | Prints a short script that fails in the same way. After Ctrl-C, it prints the shortest so far | 0, or 1 if the check never failed |
+| `record FOLDER` | It records until Ctrl-C or `--for`, and prints the script, or saves it with `-o`. | 0 |
+| `verify SCRIPT` | It checks that each step can be performed. | 0 |
+| `replay SCRIPT` | It replays with the pauses as written, then none, then varied ones, up to `--tries` in all. | 1 if a try shows the failure, or 0 if every try passes |
+| `shrink SCRIPT` | It prints a short script that fails in the same way. After Ctrl-C, it prints the shortest so far. | 0, or 1 if the check never failed |
 
-Any other trouble exits with 2. `storm COMMAND --help` lists the options.
+After any other trouble, a command exits with 2. `storm COMMAND --help` lists the options.
 
+## Using your own watcher
 Each replay has a new scratch folder in $TMPDIR, and a new run of `--watcher`. That and `--check` are
 shell lines. They find the folder to watch in `$STORM_FOLDER`, and an empty one for the watcher's own
 files in `$STORM_STATE`.
@@ -37,6 +51,7 @@ files in `$STORM_STATE`.
 - The check passes by exiting with 0. Have it compare the watcher's work with the folder, and not
   with a fixed list, since shrinking changes what's in the folder. With `--control`, it may do
   either.
+- A shorter script is kept only if it fails `--confirm` times in a row, which is twice by default.
 - However a replay ends, the watcher gets SIGTERM, and a second to clean up before SIGKILL. A second
   Ctrl-C doesn't wait for that.
 - A check that's killed gives no verdict, which is trouble. A shell reports that by an exit code
@@ -112,58 +127,14 @@ into or out of the folder. A space, a % or an odd byte in a name is written as %
 A step is `inferred` if it was worked out from the disk: after Linux's event queue overflowed, in a
 new folder before it could be watched, or for a file that was gone before it could be examined. So
 is a move into or out of the folder that may have been half of a rename inside it, and a step that
-rests on a guess about a hard link or a file's first size.
+rests on a guess about a hard link or a file's first size. The
+[fine print](#fine-print-on-links-and-sizes) has the rules for those.
 
-### Symbolic links
-An absolute target is made relative if it goes through the recorded folder's real path, or through
-its path as you gave it. A relative path is taken from the current folder, as `pwd -P` prints it.
-- A target that reaches the folder through any other link is kept, and leads to the real folder. So
-  does one through `$PWD`, if that has a link in it and you gave a relative path.
-- Paths are compared name by name, apart from `.` and extra slashes. A `..` is only resolved from
-  the current folder or one above it. Elsewhere, as in `x/../inbox`, the target has to have it too.
-- A relative target is always kept, even one that climbs far enough to reach the real folder.
-- In a replay, a link that was made relative dangles if it's renamed to another depth, until
-  inferred steps mend it at the end.
+## What is proved and what is only tested
+It's proved that every script is possible to perform, and that a shortened one has failed your check
+on a replay. It's only tested that a recording is true to what happened in the folder.
 
-### Hard links
-Linux reports a hard link as it does a new file, and doesn't say what it was made from. A `link` has
-no mark only if its source was seen to be the same file, was surely there by then, and is that
-file's only name in the script. Otherwise these rules guess, and the steps that rest on them are
-inferred.
-- If the file has several names, the link is from the newest.
-- If a file is found in a new folder, and is the same as one that was made or written meanwhile,
-  it's linked from that one afterward. If the other name was gone by then, it's made as a file of
-  its own.
-- If the source was gone before it could be examined, it's taken to be the first such file that's
-  removed within 1,000 events of the link, unless that's known to be empty. It gets the link's
-  bytes, and may be the wrong one, such as a lock. If there's none, or an ignored file is removed
-  first, the link is from ../outside.
-- A new name that has bytes over 250 ms before its first write is a link too, unless they're a
-  multiple of 4,096, as those of a large write that's under way are.
-- A new file is inferred if it may really be a link: it has a name that was never seen, or it's
-  empty and never closed while a possible source goes, or it has bytes that its first write
-  doesn't plainly explain.
-
-Some links can't be told from a new file, and are recorded as one with no mark.
-- One that's written before it's examined, if its source is gone or was only found in a new folder.
-- One whose source is gone, if it's written within 250 ms, and either keeps its size or had a
-  multiple of 4,096 bytes. A first write that's under way looks the same.
-- One to an empty file, whose source was outside the folder and is gone.
-
-An unmarked link has the right file, but may have been made from a name of it that was never seen.
-
-### A file's first size
-Linux doesn't say what a write added. So if a file was there at the start or moved in, the bytes
-that it has when it's first examined count as already there. The writes up to then are inferred, and
-add one byte each unless the file is seen to change further. It's the same for a file that's found
-in a new folder, or after an overflow.
-- The first size may be too large by all that those writes really added. If one of them cut the
-  file or replaced its contents, the earlier size is lost.
-- In the setup, that size has no mark but `setup`. The inferred writes after it show it's a guess.
-- A file that's gone before it can be examined starts empty.
-
-## How sure it is
-**Proved**
+### Proved
 - Every script, whether it's recorded, read or shortened, has only steps that are possible in their
   order. Whatever a step writes, closes, links, renames or removes was made by an earlier step, and
   has that name at the time. "Possible" means the rules in src/linux.stet, which leave out limits
@@ -202,29 +173,85 @@ The proofs don't cover reading the options, or that a replay uses the very comma
 that you gave. They end at the calls that format and write a script, perform a step, sleep, run a
 command, or read its output.
 
-**Only tested.** REVIEWS.md has cases where some of these fail.
-- That Linux agrees with src/linux.stet, and that a script's text reads back as the same steps.
-- That an unmarked step has the right action and names, and comes in the right place. Also that no
-  event is left out, that steps aren't marked needlessly, and that replaying a recording ends with
-  the same names, kinds and sizes. The tests include several writers at once, real queue overflows,
-  and a rush of 10,000 students. NOTES.md has the intended exceptions.
-- That with `--ignore`, no step acts on an ignored path, nothing else is left out, and the pauses
-  are kept. That an ignored folder isn't watched, and that a bad pattern is refused.
-- That an append is recorded as one.
-- The rules above for symbolic links, hard links and first sizes, and that their guesses are marked.
-- That the waits last as long as `--warmup`, `--settle` and the script's pauses say, and that
-  `--ready`, `--timeout` and `--seed` are obeyed.
-- That the search is given all that the check printed, and nothing else. That the watcher and the
-  control never run at once, apart from the exception in NOTES.md. What's said and done about the
-  control's trouble, and about a try that fails in another way.
-- Performing the steps, running your commands, reporting the check's result, printing or saving a
-  script, exiting with the right code, and cleaning up.
-- That shrinking gets anywhere: no single step of the result can be spared when the failure is a
-  steady one, even if some shorter scripts get no verdict.
+### Only tested
+REVIEWS.md has cases where some of these fail.
+- Linux agrees with src/linux.stet, and a script's text reads back as the same steps.
+- An unmarked step has the right action and names, and comes in the right place. No event is left
+  out, steps aren't marked needlessly, and replaying a recording ends with the same names, kinds and
+  sizes. The tests include several writers at once, real queue overflows, and a rush of 10,000
+  students. NOTES.md has the intended exceptions.
+- With `--ignore`, no step acts on an ignored path, nothing else is left out, and the pauses are
+  kept. An ignored name isn't examined, an ignored folder isn't watched, and a bad pattern is
+  refused.
+- An append is recorded as one.
+- Symbolic links, hard links and first sizes follow the fine print below, and their guesses are
+  marked.
+- The waits last as long as `--warmup`, `--settle` and the script's pauses say, and `--ready`,
+  `--timeout` and `--seed` are obeyed.
+- The search for the `--expect` text is given all that the check printed, and nothing else.
+- The watcher and the control never run at once, apart from the exception in NOTES.md. The control's
+  trouble, and a try that fails in another way, are handled and reported as this page and NOTES.md
+  say.
+- The steps are performed, your commands are run, and the check's result is reported. The script is
+  printed or saved, the exit code is right, and the scratch folder is cleaned up.
+- Shrinking gets somewhere. No single step of the result can be spared when the failure is a steady
+  one, even if some shorter scripts get no verdict.
 
-**Checked as it runs:** a step can't open anything outside the scratch folder or follow a link, and
-the recorder panics sooner than write a step that isn't possible. Your watcher and check aren't
-confined, and a file that's open is still written wherever the watcher moves it.
+### Checked as it runs
+A step can't open anything outside the scratch folder or follow a link, and the recorder panics
+sooner than write a step that isn't possible. Your watcher and check aren't confined, and a file
+that's open is still written wherever the watcher moves it.
 
 A recording is kept in memory until it ends, at about 600 bytes a step. On four cores it kept up
 with three writers that made 2.7 million steps in eight seconds.
+
+## Fine print on links and sizes
+
+### Symbolic links
+An absolute target is made relative if it goes through the recorded folder's real path, or through
+its path as you gave it. A relative path is taken from the current folder, as `pwd -P` prints it.
+- A target that reaches the folder through any other link is kept, and leads to the real folder. So
+  does one through `$PWD`, if that has a link in it and you gave a relative path.
+- Paths are compared name by name, apart from `.` and extra slashes. A `..` is only resolved from
+  the current folder or one above it. Elsewhere, as in `x/../inbox`, the target has to have it too.
+- A relative target is always kept, even one that climbs far enough to reach the real folder.
+- In a replay, a link that was made relative dangles if it's renamed to another depth, until
+  inferred steps mend it at the end.
+
+### Hard links
+Linux reports a hard link as it does a new file, and doesn't say what it was made from. A `link` has
+no mark only if its source was seen to be the same file, was surely there by then, and is that
+file's only name in the script. Otherwise these rules guess, and the steps that rest on them are
+inferred.
+- If the file has several names, the link is from the newest.
+- If a file is found in a new folder, and is the same as one that was made or written meanwhile,
+  it's linked from that one afterward. If the other name was gone by then, it's made as a file of
+  its own.
+- If the source was gone before it could be examined, it's taken to be the first such file that's
+  removed within 1,000 events of the link, unless that's known to be empty. It gets the link's
+  bytes, and may be the wrong one, such as a lock. If there's none, or an ignored file is removed
+  first, the link is from ../outside.
+- A new name that has bytes over 250 ms before its first write is a link too, unless they're a
+  multiple of 4,096, as those of a large write that's under way are.
+- A new file is inferred if it may really be a link: it has a name that was never seen, or it's
+  empty and never closed while a possible source goes, or it has bytes that its first write
+  doesn't plainly explain.
+
+In three cases, a link can't be told from a new file, and is recorded as one with no mark.
+- The link is written before it's examined, and its source is gone or was only found in a new
+  folder. Marking it would mark nearly every upload.
+- Its source is gone, it's written within 250 ms, and it either keeps its size or had a multiple of
+  4,096 bytes. A first write that's under way looks the same.
+- It's a link to an empty file, and its source was outside the folder and is gone.
+
+An unmarked link has the right file, but may have been made from a name of it that was never seen.
+
+### A file's first size
+Linux doesn't say what a write added. So if a file was there at the start or moved in, the bytes
+that it has when it's first examined count as already there. The writes up to then are inferred, and
+add one byte each unless the file is seen to change further. It's the same for a file that's found
+in a new folder, or after an overflow.
+- The first size may be too large by all that those writes really added. If one of them cut the
+  file or replaced its contents, the earlier size is lost.
+- In the setup, that size has no mark but `setup`. The inferred writes after it show it's a guess.
+- A file that's gone before it can be examined starts empty.
