@@ -26,17 +26,18 @@
     never run at once.
 
 ## Other rules
+README.md's known limits are exceptions to some of these.
 
 ### Recording
 - Removals, closes and moves into and out of the folder are recorded too. Changes of mode, owner and
-  time aren't.
+  time aren't, unless Linux reports one as a write.
 - A pipe, a socket or a device is recorded as an empty file.
 - Pauses are measured as events are read, so events that were read together have none between them.
 - Linux doesn't report a write's size or position, and merges writes to one file that come in a row
   before they're read, so those are one step. A file's growth between two looks is shared among the
   writes between them, and a write that keeps the size becomes an overwrite of up to 4,096 bytes.
   Those steps aren't marked, since the writes were seen, unless the size that they start from is a
-  guess. A write that was never measured is an inferred append of 1 byte.
+  guess.
 - An append can pass for an overwrite, if a look sees its bytes before Linux has queued its event,
   or if the file is being written through two names at once.
 - A change that has no event, such as a write through a hard link that's outside the folder or
@@ -51,9 +52,9 @@
   the recording ends or events are lost at that very moment, the move out has no mark.
 - An exchange of two names is a rename, and then inferred steps for the rest. If one name is outside
   the folder, or inside an ignored one, those steps may only come at the end.
-- If part of the folder can't be watched, the rest is recorded. If the folder itself is removed or
-  moved, or its path leads to another, the recording ends. Either way the script is given, and the
-  exit code is 2.
+- If part of the folder can't be watched, the rest is recorded. If the folder itself is found to
+  have been removed or moved, or its path to lead to another, the recording ends. Either way the
+  script is given, and the exit code is 2.
 - A script's path may have any length, and each name up to 255 bytes. But a folder whose path has
   more than about 4,000 bytes can't be watched.
 
@@ -63,14 +64,13 @@
   ignored name comes from ../outside too.
 - Patterns aren't compared with the names that a script makes up, such as ../outside/1. A symbolic
   link keeps a target that's ignored, and so dangles in a replay.
-- An ignored name is never examined, and an ignored folder isn't watched, so neither can be trouble.
-  But events for an ignored name in a recorded folder take room in Linux's queue.
+- An ignored name is never examined, and an ignored folder isn't watched, so neither can fail to be
+  read. But events for an ignored name in a recorded folder take room in Linux's queue, and time.
 - Ignored activity before the first live step, or after the last, adds no pause.
 
 ### Replaying
 - A pause is a minimum. Each is about 0.05 ms longer than it's written, and a replay never cuts one
   short to catch up.
-- Files are filled in full on every replay, even a sparse file or one in the setup.
 - If the watcher moves or deletes a file and so blocks a step, the replay goes on without that step.
   The check decides, and a failure's report says what was blocked. It's the same if the watcher dies
   after the steps have begun.
@@ -88,8 +88,8 @@
 - `--expect` matches bytes exactly. What a watcher prints doesn't count, and exit code 0 is a pass
   whatever was printed. An empty text is refused.
 - With `--expect`, the two streams are pipes that are searched apart, so a text can't begin in one
-  and end in the other. A report has the end of the output, and then the end of the errors. The
-  check has only ended once both pipes are closed.
+  and end in the other. A report has the end of the output, and then the end of the errors. Both
+  pipes are read until they're closed, but what the check's shell leaves running is killed at once.
 - One pass under the control is enough, and `--confirm` and `--tries` count only the watcher's
   replays. A failure's report is from the watcher's replay.
 - Trouble in the control's replay is never a pass. It's handled as the watcher's is, and its message

@@ -40,14 +40,16 @@ file that comes right after its folder.
 | `replay SCRIPT` | It replays with the pauses as written, then none, then varied ones, up to `--tries` in all. | 1 if a try shows the failure, or 0 if every try passes |
 | `shrink SCRIPT` | It prints a short script that fails in the same way. After Ctrl-C, it prints the shortest so far. | 0, or 1 if the check never failed |
 
-After any other trouble, a command exits with 2. `storm COMMAND --help` lists the options.
+After any other trouble, a command exits with 2. `storm COMMAND --help` lists the options. A flood
+of writes can make `record` stop late, which is one of the [known limits](#known-limits).
 
 ## Using your own watcher
-Each replay has a new scratch folder in $TMPDIR, and a new run of `--watcher`. That and `--check` are
-shell lines. They find the folder to watch in `$STORM_FOLDER`, and an empty one for the watcher's own
-files in `$STORM_STATE`.
+Each replay has a new scratch folder in $TMPDIR, and a new run of `--watcher`. That and `--check`
+are shell lines. They find the folder to watch in `$STORM_FOLDER`, and an empty one for the
+watcher's own files in `$STORM_STATE`.
 - The steps begin once the watcher has printed the `--ready` text, or else after `--warmup`. The
   check runs `--settle` after the last one. If those are too short, a slow watcher looks faulty.
+  Don't print the text by `> /dev/stderr`, which can lose it.
 - The check passes by exiting with 0. Have it compare the watcher's work with the folder, and not
   with a fixed list, since shrinking changes what's in the folder. With `--control`, it may do
   either.
@@ -71,7 +73,8 @@ Swap files, logs and caches can be most of a recording, and they slow every repl
 - `*` stands for any run of characters, even an empty one or one that begins with a dot. Every other
   character stands for itself, and case matters.
 - A file, a link or a folder whose name matches is left out, and so is all that's in such a folder.
-  A symbolic link goes by its own name. The steps that stay keep their distance in time.
+  A symbolic link goes by its own name. The steps that stay keep their distance in time, unless the
+  clutter is a flood of writes.
 - What's ignored counts as outside the folder. So with `--ignore '*.part'`, an upload that's renamed
   from ann.part to ann.pdf is still there, as a whole file that moves in from ../outside, without
   the steps that made it.
@@ -83,8 +86,8 @@ shrinking can slip to another failure, such as an unfinished upload that no watc
 from the demo.
 
 **Use `--expect TEXT` if your check says what went wrong.** A failure then only counts if the check
-printed that exact text, anywhere in its standard output or error. It costs no extra replay. The
-demo's check names each lost file, so this gives a script that loses a photo:
+printed that exact text, anywhere in its standard output or error, before its shell ended. It costs
+no extra replay. The demo's check names each lost file, so this gives a script that loses a photo:
 
     storm shrink tmp/rush.storm --ready watching --settle 0s --check 'sh demo/check.sh' \
       --watcher 'python3 demo/watcher.py "$STORM_FOLDER" "$STORM_STATE"' \
@@ -121,8 +124,9 @@ You can write or edit a script. A line is a step, which may begin with a pause a
     rename ../outside/1 forms/bo.pdf
 
 Sizes are in bytes, and the contents are filler. A file stays open from `create` or a write until
-`close`, or the end of the script. ../outside isn't watched, so a rename from or to it is a move
-into or out of the folder. A space, a % or an odd byte in a name is written as %XX.
+`close`, the removal of its name, or the end of the script. ../outside isn't watched, so a rename
+from or to it is a move into or out of the folder. A space, a % or an odd byte in a name is written
+as %XX.
 
 A step is `inferred` if it was worked out from the disk: after Linux's event queue overflowed, in a
 new folder before it could be watched, or for a file that was gone before it could be examined. So
@@ -174,7 +178,7 @@ that you gave. They end at the calls that format and write a script, perform a s
 command, or read its output.
 
 ### Only tested
-REVIEWS.md has cases where some of these fail.
+These hold in the tests. The [known limits](#known-limits) are cases where some of them don't.
 - Linux agrees with src/linux.stet, and a script's text reads back as the same steps.
 - An unmarked step has the right action and names, and comes in the right place. No event is left
   out, steps aren't marked needlessly, and replaying a recording ends with the same names, kinds and
@@ -202,8 +206,49 @@ A step can't open anything outside the scratch folder or follow a link, and the 
 sooner than write a step that isn't possible. Your watcher and check aren't confined, and a file
 that's open is still written wherever the watcher moves it.
 
-A recording is kept in memory until it ends, at about 600 bytes a step. On four cores it kept up
-with three writers that made 2.7 million steps in eight seconds.
+## Known limits
+
+### In recording
+- **A flood of writes, even ignored ones, can delay the start and end of a recording,** and lose its
+  pauses. Keep busy files out of the folder, or in a folder that you ignore, which isn't watched.
+- **`record .` doesn't notice that its folder was removed.** Name the folder from outside it. If
+  another program is still in the folder, the removal is only noticed when the recording ends.
+- **A link under /tmp that leads out of /tmp is refused as the folder to record.** Give the real
+  path.
+- **A folder that's unreadable for a moment isn't watched again.** There's a warning, and what
+  happens in it is only inferred at the end. Make it readable from the start.
+- **An exchange of two names loses the events that were read along with it,** with no warning. So
+  can `mv a b; mv b a`, if `b` existed. Only their lasting changes are inferred.
+- **A write's kind and size can be wrong, with no mark.** A form that's rewritten with more bytes is
+  recorded as appends, so a replay never empties it. Add `truncate PATH 0` to the script, and mend
+  the sizes. And `touch -m` is recorded as an overwrite, which you can delete.
+- **A file that leaves before it's measured gets 1 byte for each write.** Those steps are marked. If
+  the failure needs a large file, edit their sizes.
+- **`--ignore '*.part'` hides how an upload was written,** since it arrives whole. Don't ignore the
+  names that your watcher may trip over.
+- **A recording is kept in memory until it ends,** at about 600 bytes a step. On four cores, one
+  test recorded three writers that made 2.7 million steps in eight seconds.
+
+### In replaying and shrinking
+- **`--expect` can miss the text of a check that logs through `exec > >(tee ...)`,** since `tee` is
+  killed when the check's shell ends. Use a pipeline, as in `{ ...; } | tee log` with `pipefail`.
+- **`--ready` and reports can lose a line that's written by `> /dev/stderr`.** Write `>&2` instead.
+- **An empty `--check` or `--ready` is accepted.** The first passes every try. The second skips
+  `--warmup` too, so a slow watcher is blamed. For a shell variable, write `"${CHECK:?}"`.
+- **A watcher can reach the real folder through a symbolic link** whose target was kept, as the fine
+  print describes. Look over the script's `symlink` steps before you replay it.
+- **A replay closes files at times when nobody did,** which a watcher may take for a finished
+  upload. That happens to a file that was made by `flock`, cut by its path or still open at the end.
+  One that's removed while it's open is closed early and loses its later writes. If it has another
+  name, those are inferred at the end.
+- **Each file that `flock` made stays open for the rest of a replay,** so many locks can use up the
+  limit on open files. Raise the hard limit with `ulimit -n`, or ignore the locks.
+- **A link from outside keeps two names in a replay,** even if the real source was removed. If your
+  watcher waits for there to be one, add a step that removes the name in ../outside.
+- **Files are filled in full on every replay,** even a sparse file or one in the setup. Ignore a
+  large one, or make its size smaller in the script.
+- **A failure that needs a pause is slow to shrink,** since removed steps pass their pauses on. One
+  recording of 30 seconds took 23 minutes. First delete any pauses that you can spare.
 
 ## Fine print on links and sizes
 
